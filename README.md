@@ -1,0 +1,3 @@
+# handrank
+
+Proposes which hands should beat which for an invented deck. It's being built: see SPEC.md.

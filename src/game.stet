@@ -1,0 +1,52 @@
+// What a designer describes: a deck, a hand size and the combinations that score.
+import unicode
+
+// The vector code keeps a card in 16 bits, with a byte each for its suit and its rank, and keeps a
+// card's position in the deck in 16 bits too.
+pub const max_names = 255
+pub const max_deck_size = 65_535
+
+// The largest hand that a common game deals, which is the landlord's in dou dizhu.
+pub const max_hand_size = 20
+
+pub type HandSize = Int where 1 <= it <= max_hand_size
+pub type Names = List<Text> where 1 <= it.size <= max_names
+
+// A card's rank and suit are positions in the game's lists of names. Rank 0 is the lowest.
+pub data Card { rank: u8, suit: u8 }
+
+Card is Ordered
+
+// With `ace`, the top rank may also start a run, below the lowest. With `around`, the ranks form a
+// circle. Either way, a run uses each rank once at most.
+pub type Wrap = no | ace | around
+
+pub table Shape | words: Str {
+  set           | "set"
+  run           | "run"
+  flush         | "flush"
+  suited_set    | "suited set"
+  suited_run    | "suited run"
+}
+
+// Asks for at least `size` cards that make the shape.
+pub data Part { shape: Shape, size: HandSize }
+
+// A hand holds a combination if it holds every part. Parts of one shape need different ranks, suits
+// or cards, and parts of different shapes may share cards.
+pub data Combination { name: Text, parts: List<Part> }
+
+pub data Game {
+  ranks: Names,
+  suits: Names,
+  deck: List<Card>,  // It has an item for each copy of a card.
+  hand_size: HandSize,
+  wrap: Wrap,
+  combinations: List<Combination>,
+} where hand_size <= deck.size <= max_deck_size
+
+// Writes a card as "7♠" if every suit is a single symbol, and otherwise as "7-Moons".
+pub fn Game.card_name(self, card: Card) -> Text {
+  separator = if @suits.all(suit => unicode.grapheme_count(suit) == 1) { "" } else { "-" }
+  "{@ranks[card.rank]}{separator}{@suits[card.suit]}"
+}

@@ -1,0 +1,2 @@
+// Proposes hand rankings for an invented deck. The command comes once its parts are there.
+fn main() {}
