@@ -1,0 +1,205 @@
+// Reads a designer's description of a game. README.md gives the format.
+must only panic explicitly
+
+import ./game { Card, Combination, Game, HandSize, Names, Part, Shape, Wrap }
+import ./game { max_deck_size, max_hand_size, max_names }
+
+// `line` counts from 1, and is none if the mistake isn't in any one line.
+pub data Mistake { line: Int?, message: Text }
+
+type Copies = Int where 0 <= it <= max_deck_size
+
+// A line such as "hand: 5" or "Pair = set 2".
+type Entry { line: Int, key: Text, value: Text }
+
+fn Entry.mistake(self, take message: Text) -> Mistake { Mistake { line: @line, message } }
+
+// The description's lines by kind. They're read afterward, so that they can come in any order.
+type Entries {
+  settings: Map<Text, Entry> = Map(),
+  exceptions: List<Entry> = [],  // the "copies of" lines
+  combinations: Map<Text, Entry> = Map(),
+}
+
+const setting_names: List<Text> = ["suits", "ranks", "copies", "hand", "wrap"]
+const separators = ascii_set(":=")
+
+fn single_spaced(text: Str) -> Text { text.words().list().join(" ") }
+
+fn add_once(edit entries: Map<Text, Entry>, entry: Entry) {
+  if entries.get(entry.key) is some(earlier) {
+    fail entry.mistake("\"{entry.key}\" is already given on line {earlier.line}")
+  }
+
+  entries[entry.key] = entry
+}
+
+fn Entries.add(edit self, line: Int, text: Str) {
+  if text.char_list().any(c => c != '\t' and c.is_unsafe_to_print()) {
+    fail Mistake { line, message: "the line has a control character in it" }
+  }
+
+  at = text.bytes.find_in(separators)
+    else fail Mistake { line, message: "expected \"setting: value\" or \"Name = combination\"" }
+
+  (key, value) = if text[at] == '=' { text.cut('=') } else { text.cut(':') }
+  entry = Entry { line, key: single_spaced(key), value: single_spaced(value else "") }
+  if text[at] == '=' {
+    add_once(edit @combinations, entry)
+  } else if setting_names.has(entry.key) {
+    add_once(edit @settings, entry)
+  } else if entry.key.starts_with("copies of ") {
+    @exceptions.push(entry)
+  } else {
+    fail entry.mistake("\"{entry.key}\" isn't a setting: try {setting_names.join(", ")}")
+  }
+}
+
+fn Entries.required(self, key: Str) -> Entry {
+  @settings.get(key) else fail Mistake { line: none, message: "there's no \"{key}:\" line" }
+}
+
+// Returns the names that a word stands for: "1..3" is 1, 2 and 3, and a word without ".." is
+// itself.
+fn expand(entry: Entry, word: Str) -> List<Text> {
+  (from, some(to)) = word.cut_text("..") else return [word]
+  (some(first), some(last)) = (from.parse_digits(10), to.parse_digits(10))
+    else fail entry.mistake("\"{word}\" isn't a range of numbers, such as 1..9")
+
+  if last < first { fail entry.mistake("the range {word} has to go upward") }
+  if last - first >= max_names { fail wrong_name_count(entry) }
+  List.filled_by(last - first + 1, step => "{first + step}")
+}
+
+fn wrong_name_count(entry: Entry) -> Mistake {
+  entry.mistake("there have to be from 1 to {max_names} {entry.key}")
+}
+
+fn read_names(entry: Entry) -> Names {
+  var names = Set<Text>()
+  for word in entry.value.words() {
+    if word.has(',') {
+      fail entry.mistake("separate the {entry.key} by spaces, without commas")
+    }
+
+    for name in expand(entry, word) {
+      if names.has(name) { fail entry.mistake("\"{name}\" is listed twice") }
+      if names.size == max_names { fail wrong_name_count(entry) }
+      names.add(name)
+    }
+  }
+
+  Names.of(names.keys()) else fail wrong_name_count(entry)
+}
+
+fn read_copies(entry: Entry) -> Copies {
+  if entry.value.parse_digits(10) is some(number) and number <= max_deck_size { return number }
+  fail entry.mistake("the copies have to be a number from 0 to {max_deck_size.with_commas()}")
+}
+
+fn read_size(entry: Entry, text: Str, what: Str) -> HandSize {
+  if text.parse_digits(10) is some(number) and 1 <= number <= max_hand_size { return number }
+  fail entry.mistake("{what} has to have from 1 to {max_hand_size} cards")
+}
+
+fn read_wrap(entry: Entry) -> Wrap {
+  Wrap.from_name(entry.value) else fail entry.mistake("wrap has to be no, ace or around")
+}
+
+// A "copies of" line. It covers every rank if `rank` is none, and likewise for `suit`.
+type Exception { rank: Int?, suit: Int?, copies: Copies }
+
+fn Exception.covers(self, card: Card) -> Bool {
+  (@rank is none or @rank == Int(card.rank)) and (@suit is none or @suit == Int(card.suit))
+}
+
+fn position(entry: Entry, names: Names, name: Str, what: Str) -> Int {
+  names.find_where(listed => listed == name) else fail entry.mistake("\"{name}\" isn't a {what}")
+}
+
+fn read_exception(entry: Entry, ranks: Names, suits: Names) -> Exception {
+  copies = read_copies(entry)
+  match entry.key.words().list() {
+    [_, _, "rank", rank] => {
+      Exception { rank: position(entry, ranks, rank, "rank"), suit: none, copies }
+    }
+    [_, _, "suit", suit] => {
+      Exception { rank: none, suit: position(entry, suits, suit, "suit"), copies }
+    }
+    [_, _, "card", rank, suit] => Exception {
+      rank: position(entry, ranks, rank, "rank"),
+      suit: position(entry, suits, suit, "suit"),
+      copies,
+    }
+    else => fail entry.mistake("expected copies of \"rank R\", \"suit S\" or \"card R S\"")
+  }
+}
+
+fn read_deck(entries: Entries, ranks: Names, suits: Names) -> List<Card> {
+  usual: Copies = if entries.settings.get("copies") is some(line) { read_copies(line) } else { 1 }
+  exceptions = entries.exceptions.map(entry => read_exception(entry, ranks, suits))
+  var deck = List<Card>()
+  for rank in 0..ranks.size {
+    for suit in 0..suits.size {
+      card = Card { rank: u8(rank), suit: u8(suit) }
+      copies = exceptions.last_where(exception => exception.covers(card))?.copies else usual
+      if deck.size + copies > max_deck_size {
+        message = "the deck has more than {max_deck_size.with_commas()} cards"
+        fail Mistake { line: none, message }
+      }
+
+      deck.grow_by(copies, card)
+    }
+  }
+
+  deck
+}
+
+fn read_part(entry: Entry, text: Str) -> Part {
+  (words, size) = text.cut_last(' ')
+  (some(shape), some(digits)) = (Shape.all.first_where(shape => shape.words == words), size) else {
+    shapes = Shape.all.map(shape => "{shape.words} N").join(", ")
+    fail entry.mistake("\"{text}\" isn't a part: join {shapes} with +")
+  }
+
+  Part { shape, size: read_size(entry, digits, "a {shape.words}") }
+}
+
+fn read_combination(entry: Entry) -> Combination {
+  if entry.key.is_empty() {
+    fail entry.mistake("the combination needs a name before the =")
+  }
+
+  parts = entry.value.split('+').map(text => read_part(entry, text.trim()))
+  for shape in [Shape.run, Shape.suited_run] {
+    if parts.count(part => part.shape == shape) > 1 {
+      fail entry.mistake("a combination can have only one {shape.words}")
+    }
+  }
+
+  Combination { name: entry.key, parts }
+}
+
+pub fn parse(text: Str) -> Game {
+  var entries = Entries {}
+  for index, line in text.lines() {
+    if not line.is_blank() and not line.trim().starts_with("#") { entries.add(index + 1, line) }
+  }
+
+  suits = read_names(entries.required("suits"))
+  ranks = read_names(entries.required("ranks"))
+  deck = read_deck(entries, ranks, suits)
+  hand = entries.required("hand")
+  hand_size = read_size(hand, hand.value, "a hand")
+  if hand_size > deck.size {
+    fail hand.mistake("the deck has only {deck.size.with_noun("card")}")
+  }
+
+  wrap = if entries.settings.get("wrap") is some(entry) { read_wrap(entry) } else { Wrap.no }
+  combinations = entries.combinations.map((_, entry) => read_combination(entry))
+  if combinations.is_empty() {
+    fail Mistake { line: none, message: "there's no combination, such as \"Pair = set 2\"" }
+  }
+
+  Game { ranks, suits, deck, hand_size, wrap, combinations }
+}

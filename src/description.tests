@@ -1,0 +1,94 @@
+const small = "suits: a b\nranks: 1..3\nhand: 2\nPair = set 2\n"
+
+fn cards(text: Str) -> Text {
+  game = parse(text)
+  game.deck.map(card => game.card_name(card)).join(" ")
+}
+
+fn complaint(text: Str) -> Text {
+  _ = parse(text) catch mistake {
+    return if mistake.line is some(line) { "{line}: {mistake.message}" } else { mistake.message }
+  }
+
+  "accepted"
+}
+
+test "reads every setting, in any order" {
+  game = parse(
+    "\u{feff}# A comment\r\n\r\n Full  house=set 3+ set 2\r\nwrap:ace\nhand :\t5\n"
+      + "ranks: 9..10 C#\nsuits: Moons =\ncopies: 2\nTwins = suited  set 2"
+  )
+
+  expect game.ranks == ["9", "10", "C#"]
+  expect game.suits == ["Moons", "="]
+  expect (game.deck.size, game.hand_size, game.wrap) == (12, 5, Wrap.ace)
+  expect game.card_name(game.deck[0]) == "9-Moons"
+  expect game.combinations.map(combination => combination.name) == ["Full house", "Twins"]
+  expect game.combinations[0].parts
+    == [Part { shape: :set, size: 3 }, Part { shape: :set, size: 2 }]
+  expect game.combinations[1].parts == [Part { shape: :suited_set, size: 2 }]
+}
+
+test "by default there's one of each card, and runs don't wrap" {
+  expect cards(small) == "1a 1b 2a 2b 3a 3b"
+  expect parse(small).wrap == :no
+}
+
+test "the last \"copies of\" line that covers a card decides" {
+  expect cards(small + "copies of rank 2: 0\ncopies: 2") == "1a 1a 1b 1b 3a 3a 3b 3b"
+  expect cards(small + "copies of suit b: 0\ncopies of card 3 b: 2") == "1a 2a 3a 3b 3b"
+  expect cards(small + "copies of card 3 b: 2\ncopies of suit b: 0") == "1a 2a 3a"
+}
+
+test "accepts the largest deck and hand" {
+  game = parse("suits: 1..255\nranks: 1..255\ncopies of rank 9: 3\nhand: 20\nAll = run 20")
+  expect game.deck.size == max_deck_size
+}
+
+table Wrong      | old_text: Str  | new_text: Str            | complaint: Str {
+  no_suits       | "suits: a b"   | ""                       | "there's no \"suits:\" line"
+  no_combination | "Pair = set 2" | ""                       | "there's no combination, such as \"Pair = set 2\""
+  no_separator   | "hand:"        | "hand"                   | "3: expected \"setting: value\" or \"Name = combination\""
+  misspelled     | "hand"         | "had"                    | "3: \"had\" isn't a setting: try suits, ranks, copies, hand, wrap"
+  set_twice      | "hand: 2"      | "hand: 2\nhand: 3"       | "4: \"hand\" is already given on line 3"
+  named_twice    | "Pair"         | "Pair = run 2\nPair"     | "5: \"Pair\" is already given on line 4"
+  control        | "Pair"         | "\u{1b}[2J"              | "4: the line has a control character in it"
+  empty_list     | "a b"          | ""                       | "1: there have to be from 1 to 255 suits"
+  commas         | "a b"          | "a, b"                   | "1: separate the suits by spaces, without commas"
+  listed_twice   | "1..3"         | "1..3 2"                 | "2: \"2\" is listed twice"
+  letter_range   | "1..3"         | "2..K"                   | "2: \"2..K\" isn't a range of numbers, such as 1..9"
+  backward       | "1..3"         | "3..1"                   | "2: the range 3..1 has to go upward"
+  too_many       | "1..3"         | "1..255 K"               | "2: there have to be from 1 to 255 ranks"
+  huge_range     | "1..3"         | "0..9223372036854775807" | "2: there have to be from 1 to 255 ranks"
+  empty_hand     | "hand: 2"      | "hand: 0"                | "3: a hand has to have from 1 to 20 cards"
+  large_hand     | "hand: 2"      | "hand: 21"               | "3: a hand has to have from 1 to 20 cards"
+  small_deck     | "hand: 2"      | "hand: 7"                | "3: the deck has only 6 cards"
+  no_name        | "Pair"         | ""                       | "4: the combination needs a name before the ="
+  empty_part     | "set 2"        | "set 0"                  | "4: a set has to have from 1 to 20 cards"
+  two_runs       | "set 2"        | "run 2 + run 2"          | "4: a combination can have only one run"
+}
+
+test "says what's wrong, and where" {
+  wrong = each(Wrong.all)
+  expect complaint(small.replace(wrong.old_text, wrong.new_text)) == wrong.complaint
+}
+
+test "says what's wrong with an added line" {
+  expect complaint(small + "wrap: yes") == "5: wrap has to be no, ace or around"
+  expect complaint(small + "copies: -1") == "5: the copies have to be a number from 0 to 65,535"
+  expect complaint(small + "copies: 10923") == "the deck has more than 65,535 cards"
+  expect complaint(small + "copies: 0") == "3: the deck has only 0 cards"
+  expect complaint(small + "copies of rank a: 2") == "5: \"a\" isn't a rank"
+  expect complaint(small + "copies of card 1 c: 2") == "5: \"c\" isn't a suit"
+  expect complaint(small + "copies of 1: 2")
+    == "5: expected copies of \"rank R\", \"suit S\" or \"card R S\""
+  expect complaint(small + "Two = set 2 set 2")
+    == "5: \"set 2 set 2\" isn't a part: join set N, run N, flush N, suited set N, suited run N with +"
+}
+
+test "damaged text is read or refused" (position: u8, removed: u8, inserted: Text) {
+  text = small + "copies of card 1 a: 2\nwrap: ace\nBig = suited run 2 + set 2"
+  from = position % text.size
+  to = min(from + removed % 8, text.size)
+  expect not complaint("{text[..from]}{inserted}{text[to..]}").is_empty()
+}
