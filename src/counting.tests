@@ -1,0 +1,43 @@
+import random
+import ./dealer
+import ./description
+import ./game { Card, Wrap }
+import ./plain
+import ./samples
+
+fn expect_plain_answers(game: Game, keys: Rows) {
+  var work = Workspace.new()
+  Counter.new(game).inspect(keys, edit work)
+  expect work.holders.size == game.combinations.size
+  for lane in 0..lanes {
+    hand = batch.hand_in(keys, game.hand_size, lane)
+    expect work.holders.map(holders => ((holders >> lane) & 1) == 1)
+      == game.combinations.map(combination => plain.holds(game, hand, combination))
+  }
+}
+
+test "each lane agrees with the plain version" (seed: Int) {
+  game = samples.random_game(seed)
+  var rng = random.new(seed), keys = batch.empty_rows()
+  dealer.deal(edit rng, game.deck.map(batch.key_of), game.hand_size, edit keys)
+  expect_plain_answers(game, keys)
+}
+
+// The 64 lanes have every sequence of three of the four cards.
+test "every order of a small hand agrees, for each shape, size and way to wrap" {
+  (ranks, suits) = each((1, 4), (2, 2), (4, 1))
+  var text = "ranks: 1..{ranks}\nsuits: 1..{suits}\ncopies: 3\nhand: 3\nwrap: {each(Wrap.all).name}"
+  for shape in Shape.all {
+    for size in 1..=4 { text += "\n{shape.words} {size} = {shape.words} {size}" }
+  }
+
+  var keys = batch.empty_rows()
+  for at in 0..3 {
+    for lane in 0..lanes {
+      number = (lane >> (2 * at)) & 3
+      keys[at][lane] = batch.key_of(Card { rank: u8(number % ranks), suit: u8(number / ranks) })
+    }
+  }
+
+  expect_plain_answers(description.parse(text), keys)
+}

@@ -1,0 +1,44 @@
+// Random games, for the tests that compare the vector code with the plain version.
+import random
+import ./description
+import ./game { Game, Shape, Wrap, max_hand_size }
+
+fn pick<T: Copy>(edit rng: random.Rng, choices: [T]) -> T {
+  rng.choice(choices) else panic("there's a choice")
+}
+
+fn random_combination(edit rng: random.Rng, hand_size: Int) -> Text {
+  var parts = List<Text>()
+  for shape in rng.sample(Shape.all, rng.between(1, 2)) {
+    times = if shape is :run | :suited_run { 1 } else { rng.between(1, 3) }
+    for _ in 0..times {
+      largest = min(pick(edit rng, [3, 5, hand_size + 1]), max_hand_size)
+      parts.push("{shape.words} {rng.between(1, largest)}")
+    }
+  }
+
+  parts.join(" + ")
+}
+
+// Few ranks and suits are in play, so that hands hold many things. But the lists of names may be as
+// long as they can be, with the cards at their two ends, where a byte could overflow.
+fn random_names(edit rng: random.Rng, what: Str, in_play: Int) -> Text {
+  if rng.below(8) != 0 { return "{what}s: 1..{in_play}\n" }
+  low = rng.between(0, in_play)
+  unused = List.filled_by(255 - in_play, at => "copies of {what} {low + at + 1}: 0\n")
+  "{what}s: 1..255\n{unused.join("")}"
+}
+
+pub fn random_game(seed: Int) -> Game {
+  var rng = random.new(seed)
+  (ranks, suits, copies) = (rng.between(1, 12), rng.between(1, 4), rng.between(1, 3))
+  hand_size = rng.between(1, min(ranks * suits * copies, max_hand_size))
+  var text = "hand: {hand_size}\ncopies: {copies}\nwrap: {pick(edit rng, Wrap.all).name}\n"
+  text += random_names(edit rng, "rank", ranks)
+  text += random_names(edit rng, "suit", suits)
+  for number in 0..8 {
+    text += "C{number} = {random_combination(edit rng, hand_size)}\n"
+  }
+
+  description.parse(text) catch mistake { panic("{mistake.message}") }
+}
