@@ -1,6 +1,7 @@
 // The plain version, which sorts and inspects each hand alone. It defines what a hand holds, and
 // the vector code is checked against it, so the two must share none of their logic.
 import ./game { Card, Combination, Game, Shape }
+import ./tally { Tally }
 
 // Returns the sizes of the hand's groups of cards with equal keys, largest first.
 fn group_sizes<K: Ordered + Equal>(hand: [Card], key: fn(Card) -> K) -> List<Int> {
@@ -63,4 +64,18 @@ pub fn holds(game: Game, hand: [Card], combination: Combination) -> Bool {
   }
 
   true
+}
+
+pub fn add_hand(game: Game, hand: [Card], edit tally: Tally) {
+  var has_scored = false
+  for at, combination in game.combinations {
+    if not holds(game, hand, combination) { continue }
+    has_scored = true
+    edit seen = tally.sightings[at]
+    seen.count += 1
+    if seen.example is none { seen.example = hand.sorted() }
+  }
+
+  tally.deals += 1
+  if not has_scored { tally.scoreless += 1 }
 }

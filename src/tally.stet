@@ -1,0 +1,27 @@
+// What a number of deals showed.
+import ./game { Card, Game }
+
+// How many hands held a combination, and the first one that did.
+pub data Sightings { count: Int = 0, example: List<Card>? = none }
+
+pub data Tally {
+  deals: Int = 0,
+  scoreless: Int = 0,          // the hands that held no combination
+  sightings: List<Sightings>,  // in the order of the game's combinations
+}
+
+pub fn Tally.new(game: Game) -> Tally {
+  Tally { sightings: game.combinations.map(_ => Sightings {}) }
+}
+
+// Adds the tally of deals that came after these.
+pub fn Tally.add(edit self, later: Tally) {
+  require later.sightings.size == @sightings.size
+
+  @deals += later.deals
+  @scoreless += later.scoreless
+  for at, more in later.sightings {
+    @sightings[at].count += more.count
+    if @sightings[at].example is none { @sightings[at].example = more.example }
+  }
+}
