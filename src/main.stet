@@ -3,6 +3,7 @@ import cli
 import io
 import system
 import ./description
+import ./report
 import ./simulation { Deals }
 
 // Deals many hands from the deck that DECK describes, and ranks its scoring combinations from
@@ -36,6 +37,9 @@ fn main() -> u8 {
     simulation.simulate_deals(game, options.deals, seed)
   }
 
-  for at, seen in tally.sightings { Console.print("{game.combinations[at].name}: {seen.count}") }
+  io.write_stdout(report.write(game, tally, seed)) catch e {
+    return complain(3, "the report is incomplete: {e}")
+  }
+
   0
 }

@@ -2,7 +2,7 @@
 import ./game { Card, Game }
 
 // How many hands held a combination, and the first one that did.
-pub data Sightings { count: Int = 0, example: List<Card>? = none }
+pub data Sightings { count: Size = 0, example: List<Card>? = none }
 
 pub data Tally {
   deals: Int = 0,

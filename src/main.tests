@@ -1,0 +1,68 @@
+// These tests run the real main on a simulated machine.
+import server/scenarios { CommandResult, run_command }
+
+const whole_deck = "suits: a\nranks: 1..3\nhand: 3\nwrap: around\nRun = run 3\nPair = set 2\n"
+const poker: [u8] = embed "../decks/poker.deck"
+
+fn with_tool(scene: fn()) {
+  scenarios.run(main, autostart: false, files: [("whole", whole_deck)], () => {
+    scenarios.write_file("poker", poker)
+    scenarios.write_file("binary", [u8(255)])
+    scene()
+  })
+}
+
+test "reports on a file or on standard input" with scenarios {
+  expected = """
+    Dealt 100 hands of 3 from 3 cards (1 suit, 3 ranks), with seed 4.
+    Runs wrap around. A hand counts toward every combination that it holds.
+
+    Rarest first, so each should beat those below it:
+
+    #  Combination  Hands  Odds       95% range     Example
+    1  Run            100  1 in 1.00  1.00 to 1.05  1a 2a 3a
+
+    No two of these are too close to order.
+
+    Never turned up, so not ranked. Each is impossible, or likely rarer than 1 in 33.8:
+      Pair
+
+    0 hands held no combination.
+
+    """
+
+  with_tool(() => {
+    expect run_command("whole -n 100 --seed 4") == CommandResult { stdout: expected }
+    expect run_command("- -n 100 --seed 4", input: whole_deck) == CommandResult { stdout: expected }
+  })
+}
+
+test "the seed in a report repeats it, with the plain version too" with scenarios {
+  with_tool(() => {
+    first = run_command("poker -n 300")
+    (_, some(rest)) = first.stdout.cut_text("with seed ") else panic("there's no seed")
+    seed = rest.cut('.').0
+    expect run_command("poker -n 300 --seed {seed}") == first
+    expect run_command("poker -n 300 --seed {seed} --plain") == first
+  })
+}
+
+test "each failure has its message and exit code" with scenarios {
+  with_tool(() => {
+    expect run_command("-", input: whole_deck + "hand: 2") == CommandResult {
+      exit_code: 1,
+      stderr: "handrank: line 7: \"hand\" is already given on line 3\n",
+    }
+
+    expect run_command("-", input: "")
+      == CommandResult { exit_code: 1, stderr: "handrank: there's no \"suits:\" line\n" }
+    expect run_command("binary")
+      == CommandResult { exit_code: 1, stderr: "handrank: the description isn't UTF-8 text\n" }
+    expect run_command("missing")
+      == CommandResult { exit_code: 2, stderr: "handrank: \"missing\": no such file or folder\n" }
+    expect run_command("whole -n 0") == CommandResult {
+      exit_code: 2,
+      stderr: "handrank: --deals must be at least 1 (see --help)\n",
+    }
+  })
+}

@@ -1,0 +1,98 @@
+import ./description
+import ./samples
+import ./simulation
+import ./tally { Sightings }
+
+const small = """
+  suits: a b c
+  ranks: 1..9
+  hand: 3
+  Pair = set 2
+  Run = run 3
+  Twins = suited set 2
+  Flush = flush 3
+  Triple = set 3
+  """
+
+// A hand such as "1a 2c".
+fn seen(count: Size, hand: Str) -> Sightings {
+  Sightings {
+    count,
+    example: hand.words().map(word => Card { rank: word[0] - '1', suit: word[1] - 'a' }),
+  }
+}
+
+test "marks what's too close, and sets apart what never turned up" {
+  sightings = [
+    seen(2400, "1a 4a 4c"),
+    seen(650, "2b 3a 4a"),
+    Sightings {},
+    seen(700, "1c 5c 9c"),
+    seen(30, "7a 7b 7c"),
+  ]
+
+  tally = Tally { deals: 10_000, scoreless: 6300, sightings }
+  expect write(description.parse(small), tally, 5) == """
+    Dealt 10,000 hands of 3 from 27 cards (3 suits, 9 ranks), with seed 5.
+    Runs don't wrap. A hand counts toward every combination that it holds.
+
+    Rarest first, so each should beat those below it:
+
+    #  Combination  Hands  Odds       95% range     Too close to  Example
+    1  Triple          30  1 in 333   230 to 486                  7a 7b 7c
+    2  Run            650  1 in 15.4  14.2 to 16.6  #3            2b 3a 4a
+    3  Flush          700  1 in 14.3  13.2 to 15.4  #2            1c 5c 9c
+    4  Pair         2,400  1 in 4.17  4.02 to 4.32                4a 4c (1a)
+
+    Those marked too close may be in the wrong order, or equally likely. More deals may tell.
+
+    Never turned up, so not ranked. Each is impossible, or likely rarer than 1 in 3,330:
+      Twins
+
+    6,300 hands held no combination.
+
+    """
+}
+
+test "names the other places in a span" {
+  expect rivals_text(2, Span { first: 2, last: 2 }) == ""
+  expect rivals_text(2, Span { first: 0, last: 3 }) == "#1-2, #4"
+  expect rivals_text(0, Span { first: 0, last: 4 }) == "#2-5"
+}
+
+test "odds have three digits, rounded as asked" {
+  expect three_digits(1.0, :down) == "1.00"
+  expect three_digits(2.034, :up) == "2.04"
+  expect three_digits(43.96, :down) == "43.9"
+  expect three_digits(999.6, :nearest) == "1,000"
+  expect three_digits(64_974.0, :nearest) == "65,000"
+  expect three_digits(64_974.0, :down) == "64,900"
+}
+
+test "each combination is in the report once" (seed: Int, extra_deals: u8) {
+  game = samples.random_game(seed)
+  tally = simulation.simulate_deals(game, 1 + Int(extra_deals), seed)
+  text = write(game, tally, seed)
+  (ranked, unseen) = text.cut_text("Never turned up")
+  for at, combination in game.combinations {
+    expect text.words().list().count(word => word == combination.name) == 1
+    section = if tally.sightings[at].count > 0 { ranked } else { unseen else "" }
+    expect section.words().has(combination.name)
+  }
+}
+
+test "an example is the whole hand, and its first cards make the combination" (seed: Int) {
+  game = samples.random_game(seed)
+  for at, sightings in simulation.simulate_deals(game, 20, seed).sightings {
+    hand = sightings.example else continue
+    text = example_text(game, hand, game.combinations[at])
+    expect text.words().map(word => word.trim_chars(ascii_set("()"))).sorted().join(" ")
+      == hand.map(card => game.card_name(card)).sorted().join(" ")
+
+    needed = text.cut('(').0.words().map(word => {
+      hand.first_where(card => game.card_name(card) == word) else panic("it's in the hand")
+    })
+
+    expect plain.holds(game, needed, game.combinations[at])
+  }
+}
