@@ -134,7 +134,6 @@ proof fn no_extra_copies(deck: [u16], positions: Rows, keys: Rows, lane: Int, si
   if size > 0 {
     last = Int(positions[size - 1][lane])
     other: u16 = if key == 0 { 1 } else { 0 }
-    count_of_with(deck, last, other, key)
     no_extra_copies(deck.with_item_at(last, other), positions, keys, lane, size - 1, key)
   }
 }
