@@ -14,3 +14,16 @@ README.md gives those choices.
    marked, and one that never turned up is named and isn't ranked.
 6. Every example is a hand that was dealt, and it holds the combination that it stands beside.
 7. A mistake in my description is pointed out, and never guessed at.
+
+## Other rules
+- A seed's deals depend only on the deck and the hand size. More deals extend the same sequence, and
+  changing the combinations or `wrap` leaves it alone.
+- Equal counts are listed in the description's order, and are always marked as too close.
+- A combination that can't fit in the hand or the deck isn't a mistake. It never turns up.
+- Settings may come in any order. A setting, a combination's name, a rank or a suit can't be given
+  twice, but `copies of` lines may overlap.
+- A rank or a suit can't have a space, a comma or `..` in it, start with `#`, or look like `1-9`. A
+  combination's name can't have `:` or `=` in it, or start with `#`.
+- A rank with no copies keeps its place in the order, so no run gets past it.
+- A card is written as `7♠` if every suit is one symbol, and otherwise as `7-Moons`.
+- Odds have three significant digits, and the ends of a range are rounded outward.

@@ -1,3 +1,117 @@
 # handrank
 
-Proposes which hands should beat which for an invented deck. It's being built: see SPEC.md.
+Describe an invented deck, and handrank deals ten million hands from it and ranks your scoring
+combinations from rarest to most common, with odds and an example of each.
+
+    stet release -o out/handrank
+    out/handrank decks/seven-suits.deck --seed 1
+
+    Dealt 10,000,000 hands of 5 from 63 cards (7 suits, 9 ranks), with seed 1.
+    Runs don't wrap. A hand counts toward every combination that it holds.
+
+    Rarest first, so each should beat those below it:
+
+    #  Combination          Hands  Odds          95% range           Example
+    1  Suited run              47  1 in 213,000  158,000 to 287,000  2☾ 3☾ 4☾ 5☾ 6☾
+    2  Five of a kind         290  1 in 34,500   30,600 to 38,800    5♣ 5♥ 5★ 5☾ 5☀
+    3  Flush                1,234  1 in 8,100    7,660 to 8,580      3☾ 5☾ 6☾ 7☾ 9☾
+    4  Four of a kind      25,214  1 in 397      391 to 402          4♦ 4♥ 4♠ 4☾ (9♥)
+    5  Full house          75,388  1 in 133      131 to 134          3♦ 3♠ 3☾ 8♣ 8♥
+    6  Run                119,581  1 in 83.6     83.1 to 84.1        5☀ 6♠ 7☾ 8♦ 9☀
+    7  Three of a kind    715,233  1 in 14.0     13.9 to 14.1        7♦ 7☾ 7☀ (3♥ 8☀)
+    8  Two pair         1,182,050  1 in 8.46     8.44 to 8.48        1♠ 1☾ 5♦ 5★ (9☾)
+    9  Pair             6,986,769  1 in 1.43     1.43 to 1.44        5♦ 5★ (1♠ 1☾ 9☾)
+
+    No two of these are too close to order.
+
+    2,892,463 hands held no combination.
+
+So with this deck a run still beats three of a kind, but a flush now beats four of a kind.
+
+| Option | |
+|-|-|
+| `-n N`, `--deals N` | Deals N hands, in place of 10,000,000. |
+| `--seed N` | Repeats a report's deals. Without it, each run has a new seed, which it prints. |
+| `--plain` | Sorts and inspects each hand alone. It gives the same report, far more slowly. |
+
+With `-` for the file, it reads standard input. It exits with 1 for a mistake in the description, 2
+for a wrong option or a file that can't be read, and 3 if the report couldn't be written.
+
+## Describing a deck
+
+    # A comment has a line of its own.
+    suits: Moons Waves Shells Storms
+    ranks: 1..10 Queen King
+    copies: 2
+    copies of suit Storms: 1
+    copies of rank King: 1
+    copies of card 1 Moons: 0
+    hand: 6
+    wrap: around
+
+    Full house = set 3 + set 2
+    Current = suited run 4
+
+- `suits` and `ranks` list up to 255 names each, the lowest rank first.
+- `copies` is 1 if it's left out. `copies of` lines make exceptions, and the last one that covers a
+  card decides. A deck has up to 65,535 cards. There are no wild cards.
+- `hand` is from 1 to 20 cards. Each hand is dealt from the whole deck.
+- `wrap` is `no` if it's left out. With `ace`, the top rank may also start a run, as in A 2 3. With
+  `around`, a run may go through it, as in K A 2. A run uses each rank once at most.
+
+A combination is a name, `=`, and parts that are joined by `+`.
+
+| Part | At least N cards |
+|-|-|
+| `set N` | of one rank |
+| `flush N` | of one suit |
+| `run N` | of consecutive ranks |
+| `suited set N` | that are copies of one card |
+| `suited run N` | of consecutive ranks and one suit |
+
+Parts of the same kind need different ranks, suits or cards, so four of a kind isn't
+`set 2 + set 2`. Parts of different kinds may share cards, so a straight flush is a
+`run 5 + flush 5`. A combination can have one `run` and one `suited run` at most.
+
+**A hand counts toward every combination that it holds.** A full house also counts as a pair, so
+no count depends on the ranking, or on what else you've listed.
+
+## Reading the report
+
+- **Odds** are estimates, and the **95% range** is their confidence interval (Wilson's, with a
+  continuity correction). About one range in twenty misses the true odds.
+- **Too close to** names the rows whose counts aren't more than three standard deviations from this
+  one's. The column only appears when it's needed. Try `out/handrank decks/tides.deck --seed 1`.
+- A combination that **never turned up** is listed apart, and isn't ranked. Dealing can't tell
+  whether it's impossible or just very rare.
+- An **example** is the first hand that held the combination. Its other cards are in parentheses.
+
+## How it works
+
+Sixty-four hands lie side by side, one in each 16-bit vector lane (src/batch.stet). They're dealt by
+Floyd's method (src/dealer.stet), sorted by Batcher's network once by rank and once by suit
+(src/network.stet), and then their runs, sets and suits are counted with no branch for any one hand
+(src/counting.stet). The deals are shared among the cores, and don't depend on how many there are.
+
+On four Xeon cores with AVX-512, the example above takes 0.03 s, and about 10 s with `--plain`, which
+uses one core. The largest deck and hand, with 100 combinations, take 0.25 s.
+
+## What's proved, and what's tested
+
+Proved, for every input:
+- The dealer never gives a hand more copies of a card than are in the deck that it's handed.
+  Building that deck from your description is only tested.
+- Given the counts, each combination that turned up is ranked once, each other one is listed once as
+  unseen, and nothing is ranked above something rarer.
+- Two counts are always too close if they're fewer than ten hands apart, or if some overlap between
+  the combinations would put them within three standard deviations. The rows that are found for a
+  mark leave out none that's too close.
+- Reading a description can't overflow or index out of range in the reader's own code.
+
+Only tested:
+- The vector tallies equal those of the plain version (src/plain.stet), on random games, and in the
+  built program on ten million deals and at every hand size.
+- The network of each size sorts every input of zeros and ones, and so sorts any hand.
+- The deals are fair. They match poker's known odds, and those of an uneven deck whose every hand
+  was counted separately.
+- The odds, their ranges, the examples, the error messages and the printing of the report.

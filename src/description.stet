@@ -1,6 +1,7 @@
 // Reads a designer's description of a game. README.md gives the format.
 must only panic explicitly
 
+import unicode
 import ./game { Card, Combination, Game, HandSize, Names, Part, Shape, Wrap }
 import ./game { max_deck_size, max_hand_size, max_names }
 
@@ -24,7 +25,7 @@ type Entries {
 const setting_names: List<Text> = ["suits", "ranks", "copies", "hand", "wrap"]
 const separators = ascii_set(":=")
 
-fn single_spaced(text: Str) -> Text { text.words().list().join(" ") }
+fn single_spaced(text: Str) -> Text { unicode.words(text).join(" ") }
 
 fn add_once(edit entries: Map<Text, Entry>, entry: Entry) {
   if entries.get(entry.key) is some(earlier) {
@@ -75,12 +76,21 @@ fn wrong_name_count(entry: Entry) -> Mistake {
   entry.mistake("there have to be from 1 to {max_names} {entry.key}")
 }
 
+// Some words could be names, but were almost surely meant as something else. Taking them as names
+// would give the odds for the wrong deck.
+fn likely_slip(word: Str) -> Text? {
+  if word.has(',') { return "separate the names by spaces, without commas" }
+  if word.starts_with("#") { return "a comment needs a line of its own" }
+  (from, to) = word.cut('-')
+  first = try from.parse_digits(10)
+  last = try (try to).parse_digits(10)
+  "write the range {word} as {first}..{last}"
+}
+
 fn read_names(entry: Entry) -> Names {
   var names = Set<Text>()
   for word in entry.value.words() {
-    if word.has(',') {
-      fail entry.mistake("separate the {entry.key} by spaces, without commas")
-    }
+    if likely_slip(word) is some(advice) { fail entry.mistake(advice) }
 
     for name in expand(entry, word) {
       if names.has(name) { fail entry.mistake("\"{name}\" is listed twice") }

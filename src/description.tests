@@ -29,6 +29,8 @@ test "reads every setting, in any order" {
   expect game.combinations[1].parts == [Part { shape: :suited_set, size: 2 }]
 }
 
+expect parse(small.replace("a b", "a\u{a0}b")).suits == ["a", "b"]
+
 test "by default there's one of each card, and runs don't wrap" {
   expect cards(small) == "1a 1b 2a 2b 3a 3b"
   expect parse(small).wrap == :no
@@ -54,7 +56,9 @@ table Wrong      | old_text: Str  | new_text: Str            | complaint: Str {
   named_twice    | "Pair"         | "Pair = run 2\nPair"     | "5: \"Pair\" is already given on line 4"
   control        | "Pair"         | "\u{1b}[2J"              | "4: the line has a control character in it"
   empty_list     | "a b"          | ""                       | "1: there have to be from 1 to 255 suits"
-  commas         | "a b"          | "a, b"                   | "1: separate the suits by spaces, without commas"
+  commas         | "a b"          | "a, b"                   | "1: separate the names by spaces, without commas"
+  late_comment   | "a b"          | "a b # two"              | "1: a comment needs a line of its own"
+  dashed_range   | "1..3"         | "1-3"                    | "2: write the range 1-3 as 1..3"
   listed_twice   | "1..3"         | "1..3 2"                 | "2: \"2\" is listed twice"
   letter_range   | "1..3"         | "2..K"                   | "2: \"2..K\" isn't a range of numbers, such as 1..9"
   backward       | "1..3"         | "3..1"                   | "2: the range 3..1 has to go upward"
