@@ -1,17 +1,26 @@
 import random
+import ./batch { Rows, lanes }
 import ./dealer
 import ./description
-import ./game { Card, Wrap }
+import ./game { Card }
 import ./plain
 import ./samples
+import ./wide
 
 fn expect_plain_answers(game: Game, keys: Rows) {
-  var work = Workspace.new()
-  Counter.new(game).inspect(keys, edit work)
-  expect work.holders.size == game.combinations.size
+  word = block.words - 1
+  counter = Counter.new(game)
+  var sorted = Sorted.new(), work = Workspace.new(counter)
+  var in_order = copy keys, ranks = batch.empty_rows()
+  wide.Deck.new(game).sort(edit in_order, edit ranks, word, edit sorted)
+  counter.inspect(sorted, edit work)
+  holders = List.filled_by(game.combinations.size, at => {
+    counter.holders(work, at, block.all_hands)[word]
+  })
+
   for lane in 0..lanes {
     hand = batch.hand_in(keys, game.hand_size, lane)
-    expect work.holders.map(holders => ((holders >> lane) & 1) == 1)
+    expect holders.map(bits => ((bits >> lane) & 1) == 1)
       == game.combinations.map(combination => plain.holds(game, hand, combination))
   }
 }

@@ -1,19 +1,20 @@
 // Deals many hands on all cores, and tallies what they hold. The deals depend only on the deck, the
 // hand size and the seed, so the vector code and the plain version can be given the same ones.
+import masks
 import parallel
 import random
 import ./batch { Rows, lanes }
+import ./block { Sorted, Word, stretch_size }
 import ./counting { Counter, Workspace }
 import ./dealer
-import ./game { Game }
+import ./game { Card, Game }
 import ./plain
-import ./tally { Tally }
+import ./tally { Sightings, Tally }
+import ./totals { Totals }
+import ./wide
 
 pub type Deals = Int where it >= 1
 
-// Each stretch of deals has a generator of its own, so that any core can deal it. Changing this
-// changes what a seed deals.
-const stretch_size = 256 * lanes
 const parallel_parts = 128
 
 type BatchSize = Int where 1 <= it <= lanes
@@ -35,39 +36,70 @@ fn deal_stretch(
   }
 }
 
-// `holders` has a bit for each lane that holds each combination.
-simd fn add_batch(game: Game, keys: Rows, size: BatchSize, holders: [u64], edit tally: Tally) {
-  in_use = u64.max_value() >> (lanes - size)
-  var scored: u64 = 0
-  for at, edit seen in tally.sightings {
-    found = holders[at] & in_use
-    scored |= found
-    seen.count += found.count_ones()
-    if seen.example is none and found != 0 {
-      seen.example = batch.hand_in(keys, game.hand_size, found.trailing_zeros()).sorted()
-    }
+// Deals one hand again, given its place among all the deals.
+fn hand_numbered(game: Game, deck: [u16], seed: Int, number: Int) -> List<Card> {
+  var rng = random.stream(seed, number / stretch_size), keys = batch.empty_rows()
+  for _ in 0..=number % stretch_size / lanes {
+    dealer.deal(edit rng, deck, game.hand_size, edit keys)
   }
 
-  tally.deals += size
-  tally.scoreless += size - scored.count_ones()
+  batch.hand_in(keys, game.hand_size, number % lanes).sorted()
+}
+
+// A bundle is the stretches that are dealt side by side, a block at a time.
+const bundle_size = block.stretches * stretch_size
+
+// Deals one bundle. `deal_block` sorts its next block, with the hands where `hand_at` says.
+inline fn count_bundle(
+  counter: Counter,
+  deals: Deals,
+  bundle: Int,
+  hand_at: fn(Word, Int) -> Int,
+  edit totals: Totals,
+  deal_block: fn(edit Sorted),
+) {
+  var sorted = Sorted.new(), work = Workspace.new(counter), dealt = block.all_hands
+  start = bundle * bundle_size
+  left = deals - start
+  for done in 0..min(left, stretch_size) by block.depth * lanes {
+    if left < bundle_size {
+      for word in 0..block.words {
+        dealt[word] = masks.bitmask_x64(bit => done + hand_at(word, bit) < left)
+      }
+    }
+
+    deal_block(edit sorted)
+    counter.inspect(sorted, edit work)
+    totals.add_block(counter, work, dealt, start + done, hand_at)
+  }
+}
+
+fn count_deals(game: Game, deals: Deals, seed: Int) -> Totals {
+  counter = Counter.new(game)
+  deck = wide.Deck.new(game)
+  parallel.fold(
+    deals.ceil_div(bundle_size),
+    parallel_parts,
+    Totals.new(game.combinations.size),
+    (edit totals, bundle) => {
+      var source = wide.Dealer.new(seed, bundle * block.stretches)
+      count_bundle(counter, deals, bundle, wide.hand_at, edit totals, (edit sorted) => {
+        source.deal_block(deck, edit sorted)
+      })
+    },
+    (edit totals, take later) => totals.add(later),
+  )
 }
 
 pub fn simulate_deals(game: Game, deals: Deals, seed: Int) -> Tally {
+  totals = count_deals(game, deals, seed)
   deck = game.deck.map(batch.key_of)
-  counter = Counter.new(game)
-  parallel.fold(
-    deals.ceil_div(stretch_size),
-    parallel_parts,
-    Tally.new(game),
-    (edit tally, stretch) => {
-      var work = Workspace.new()
-      deal_stretch(game, deck, deals, seed, stretch, (keys, size) => {
-        counter.inspect(keys, edit work)
-        add_batch(game, keys, size, work.holders, edit tally)
-      })
-    },
-    (edit tally, take later) => tally.add(later),
-  )
+  sightings = totals.combinations.map(total => Sightings {
+    count: total.count(),
+    example: total.first.map(number => hand_numbered(game, deck, seed, number)),
+  })
+
+  Tally { deals, scoreless: deals - totals.scored(), sightings }
 }
 
 // Gives the same deals to the plain version, one hand after another.

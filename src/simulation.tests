@@ -18,6 +18,13 @@ test "the tallies are equal at the edges of batches and stretches" {
   expect tally == simulate_plainly(game, deals, 7)
 }
 
+test "the tallies are equal where one bundle ends and the next begins" {
+  set_time_limit(120s)
+  game = description.parse(rare_pair)
+  deals = bundle_size + 70
+  expect simulate_deals(game, deals, 7) == simulate_plainly(game, deals, 7)
+}
+
 test "an example comes from the deck and holds its combination" (seed: Int) {
   game = samples.random_game(seed)
   for at, seen in simulate_deals(game, 100, seed).sightings {

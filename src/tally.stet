@@ -13,15 +13,3 @@ pub data Tally {
 pub fn Tally.new(game: Game) -> Tally {
   Tally { sightings: game.combinations.map(_ => Sightings {}) }
 }
-
-// Adds the tally of deals that came after these.
-pub fn Tally.add(edit self, later: Tally) {
-  require later.sightings.size == @sightings.size
-
-  @deals += later.deals
-  @scoreless += later.scoreless
-  for at, more in later.sightings {
-    @sightings[at].count += more.count
-    if @sightings[at].example is none { @sightings[at].example = more.example }
-  }
-}

@@ -1,0 +1,77 @@
+// Deals and sorts the hands of any deck, with a card in each 16-bit lane.
+import masks
+import random
+import ./batch { Rows, lanes, rank_bits, suit_bits }
+import ./block { Links, Sorted, Word, stretch_size, stretches }
+import ./dealer
+import ./game { Game, HandSize }
+import ./network { Network }
+
+pub type Deck { keys: List<u16>, hand_size: HandSize, top_rank: u16, network: Network }
+
+pub fn Deck.new(game: Game) -> Deck {
+  Deck {
+    keys: game.deck.map(batch.key_of),
+    hand_size: game.hand_size,
+    top_rank: u16(game.ranks.size - 1),
+    network: Network.new(game.hand_size),
+  }
+}
+
+// Says how many deals after the block's first this bit's hand comes. Each word is one batch.
+pub fn hand_at(word: Word, bit: Int) -> Int {
+  (word % stretches) * stretch_size + (word / stretches) * lanes + bit
+}
+
+inline fn Deck.link(self, keys: Rows, word: Word, edit links: Links) {
+  var first = keys[0]  // of the suit so far
+  for at in 1..@hand_size {
+    key = keys[at]
+    previous = keys[at - 1]
+    links.is_same[at][word] = masks.bitmask_x64(lane => key[lane] == previous[lane])
+    links.is_next[at][word] = masks.bitmask_x64(lane => key[lane] -% previous[lane] == 1)
+    links.in_suit[at][word] =
+      masks.bitmask_x64(lane => ((key[lane] ^ previous[lane]) & suit_bits) == 0)
+    for lane in 0..lanes {
+      first[lane] = if ((key[lane] ^ previous[lane]) & suit_bits) == 0 {
+        first[lane]
+      } else {
+        key[lane]
+      }
+    }
+
+    links.can_wrap[at][word] = masks.bitmask_x64(lane => key[lane] -% first[lane] == @top_rank)
+  }
+}
+
+// Sorts a batch into one word of the block. `keys` is left in order, and `ranks` is scratch space.
+pub simd fn Deck.sort(self, edit keys: Rows, edit ranks: Rows, word: Word, edit sorted: Sorted) {
+  for at in 0..@hand_size {
+    var row = keys[at]
+    for lane in 0..lanes { row[lane] &= rank_bits }
+    ranks[at] = row
+  }
+
+  @network.sort(edit ranks)
+  @link(ranks, word, edit sorted.ranks)
+  @network.sort(edit keys)
+  @link(keys, word, edit sorted.cards)
+}
+
+// Deals a block's stretches, each from a generator of its own.
+pub type Dealer { generators: List<random.Rng>, keys: Rows, ranks: Rows }
+
+pub fn Dealer.new(seed: Int, first_stretch: Int) -> Dealer {
+  Dealer {
+    generators: List.filled_by(stretches, at => random.stream(seed, first_stretch + at)),
+    keys: batch.empty_rows(),
+    ranks: batch.empty_rows(),
+  }
+}
+
+pub fn Dealer.deal_block(edit self, deck: Deck, edit sorted: Sorted) {
+  for word in 0..block.words {
+    dealer.deal(edit @generators[word % stretches], deck.keys, deck.hand_size, edit @keys)
+    deck.sort(edit @keys, edit @ranks, word, edit sorted)
+  }
+}
