@@ -3,11 +3,11 @@ import random
 import ./batch { Row, Rows, lanes }
 import ./game { HandSize, max_deck_size, max_hand_size }
 
-type Bound = Int where 1 <= it <= max_deck_size
+pub type Bound = Int where 1 <= it <= max_deck_size
 
 // Gives each lane a number below `bound`, each equally likely. This is Lemire's method on 16 bits:
 // the number is the high half of a product, and the low half tells of the few that would be biased.
-inline fn draw_below(edit rng: random.Rng, bound: Bound, edit draws: Row) {
+pub inline fn draw_below(edit rng: random.Rng, bound: Bound, edit draws: Row) {
   claim every lane in 0..lanes { draws[lane] < bound }
 
   var noise = [u8(0); 2 * lanes]
