@@ -8,6 +8,7 @@ import ./block { Sorted, Word, stretch_size }
 import ./counting { Counter, Workspace }
 import ./dealer
 import ./game { Card, Game }
+import ./narrow
 import ./plain
 import ./tally { Sightings, Tally }
 import ./totals { Totals }
@@ -76,16 +77,24 @@ inline fn count_bundle(
 
 fn count_deals(game: Game, deals: Deals, seed: Int) -> Totals {
   counter = Counter.new(game)
-  deck = wide.Deck.new(game)
+  wide_deck = wide.Deck.new(game)
+  narrow_deck = narrow.Deck.of(game)
   parallel.fold(
     deals.ceil_div(bundle_size),
     parallel_parts,
     Totals.new(game.combinations.size),
     (edit totals, bundle) => {
-      var source = wide.Dealer.new(seed, bundle * block.stretches)
-      count_bundle(counter, deals, bundle, wide.hand_at, edit totals, (edit sorted) => {
-        source.deal_block(deck, edit sorted)
-      })
+      if narrow_deck is some(deck) {
+        var source = narrow.Dealer.new(seed, bundle * block.stretches)
+        count_bundle(counter, deals, bundle, narrow.hand_at, edit totals, (edit sorted) => {
+          source.deal_block(deck, edit sorted)
+        })
+      } else {
+        var source = wide.Dealer.new(seed, bundle * block.stretches)
+        count_bundle(counter, deals, bundle, wide.hand_at, edit totals, (edit sorted) => {
+          source.deal_block(wide_deck, edit sorted)
+        })
+      }
     },
     (edit totals, take later) => totals.add(later),
   )

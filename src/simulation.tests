@@ -1,7 +1,9 @@
 import ./description
+import ./game { Shape }
 import ./samples
 
 const rare_pair = "suits: a b\nranks: 1..200\nhand: 2\nPair = set 2\nTwins = suited set 2"
+const small_deck = "suits: a b\nranks: 1..60\nhand: 2\nPair = set 2\nRun = suited run 2"
 
 test "the tallies equal the plain version's" (seed: Int, extra_deals: u8) {
   game = samples.random_game(seed)
@@ -10,7 +12,7 @@ test "the tallies equal the plain version's" (seed: Int, extra_deals: u8) {
 }
 
 test "the tallies are equal at the edges of batches and stretches" {
-  game = description.parse(rare_pair)
+  game = description.parse(each(rare_pair, small_deck))
   deals =
     each(1, lanes - 1, lanes, lanes + 1, stretch_size, stretch_size + 1, 2 * stretch_size + 70)
   tally = simulate_deals(game, deals, 7)
@@ -20,9 +22,36 @@ test "the tallies are equal at the edges of batches and stretches" {
 
 test "the tallies are equal where one bundle ends and the next begins" {
   set_time_limit(120s)
-  game = description.parse(rare_pair)
+  game = description.parse(each(rare_pair, small_deck))
   deals = bundle_size + 70
   expect simulate_deals(game, deals, 7) == simulate_plainly(game, deals, 7)
+}
+
+test "the tallies are equal on each side of the limits for bytes" {
+  (suits, ranks, size, fits) = each(
+    (4, 16, 64, true),
+    (4, 16, 65, true),
+    (8, 16, 128, true),
+    (8, 16, 129, true),
+    (4, 32, 192, true),
+    (16, 8, 193, true),
+    (1, 128, 255, true),
+    (128, 1, 255, true),
+    (4, 13, 256, false),
+    (9, 9, 81, false),
+    (8, 17, 136, false),
+    (1, 129, 129, false),
+  )
+
+  last_card = "copies of card {ranks} {suits}: {size - suits * ranks + 1}"
+  var text = "suits: 1..{suits}\nranks: 1..{ranks}\n{last_card}\nhand: 7\nwrap: around"
+  for shape in Shape.all {
+    for length in 2..=3 { text += "\n{shape.words} {length} = {shape.words} {length}" }
+  }
+
+  game = description.parse(text)
+  expect (narrow.Deck.of(game) is not none) == fits
+  expect simulate_deals(game, 600, 3) == simulate_plainly(game, 600, 3)
 }
 
 test "an example comes from the deck and holds its combination" (seed: Int) {
