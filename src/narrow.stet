@@ -5,46 +5,49 @@ import random
 import ./batch { lanes }
 import ./block { Level, Links, Sorted, Word, stretch_size, stretches }
 import ./draws { Bytes, Draws, Generators, Round, vectors }
-import ./game { Game, HandSize, Shape, max_hand_size }
+import ./game { Game, HandSize, max_hand_size }
 import ./network
 
 // A card's key is `suit * stride + rank`. The stride is a power of two, and at least twice the
 // number of ranks, so the difference between two keys tells whether they're of one suit.
 pub type Deck {
-  pages: [Bytes; 4],  // the key at each position
-  size: Int,
+  pages: List<Bytes>,  // the key at each position
+  hand_size: HandSize,
   rank_bits: u8,
   top_rank: u8,
   rounds: List<Round>,
   newest: [u8; max_hand_size],  // the position that each round opens
 
-  // These say which links the game's combinations depend on. The others are left as they are.
-  needs_ranks: Bool,
-  needs_cards: Bool,
-  has_copies: Bool,
+  // These say which links can matter to the game. The others are left as they are. If suits don't,
+  // the keys leave them out, so that the first sort is by rank.
+  needs_suits: Bool,
+  needs_both_sorts: Bool,
+  has_equal_keys: Bool,
   wraps: Bool,
 }
 
 // Returns none if the deck's positions or its keys don't fit in a byte.
 pub fn Deck.of(game: Game) -> Deck? {
+  shapes = game.combinations.flat_map(combination => combination.parts.map(part => part.shape))
+  needs_suits = shapes.any(shape => shape is :flush | :suited_set | :suited_run)
   stride = 2 << (game.ranks.size - 1).bit_width()
-  if game.deck.size > 255 or game.suits.size * stride > 256 { return none }
+  suit_step = if needs_suits { stride } else { 0 }
+  if game.deck.size > 255 or (game.suits.size - 1) * suit_step + stride > 256 { return none }
 
-  keys = game.deck.map(card => u8(Int(card.suit) * stride + Int(card.rank)))
-  var pages = [[u8(0); 64]; 4], newest = [u8(0); max_hand_size]
+  keys = game.deck.map(card => u8(Int(card.suit) * suit_step + Int(card.rank)))
+  var pages = List.filled(keys.size.ceil_div(64), [u8(0); 64]), newest = [u8(0); max_hand_size]
   for at, key in keys { pages[at / 64][at % 64] = key }
   for round in 0..game.hand_size { newest[round] = u8(keys.size - game.hand_size + round) }
-  shapes = game.combinations.flat_map(combination => combination.parts.map(part => part.shape))
   Deck {
     pages,
-    size: keys.size,
+    hand_size: game.hand_size,
     rank_bits: u8(stride - 1),
     top_rank: u8(game.ranks.size - 1),
     rounds: newest[..game.hand_size].map(position => Round.new(Int(position) + 1)),
     newest,
-    needs_ranks: shapes.any(shape => shape is :set | :run),
-    needs_cards: shapes.any(shape => shape is :flush | :suited_set | :suited_run),
-    has_copies: Set.of(keys).size < keys.size,
+    needs_suits,
+    needs_both_sorts: needs_suits and shapes.any(shape => shape is :set | :run),
+    has_equal_keys: Set.of(keys).size < keys.size,
     wraps: game.wrap != :no,
   }
 }
@@ -54,66 +57,69 @@ pub fn hand_at(word: Word, bit: Int) -> Int {
   draws.stretch_at(bit) * stretch_size + word / vectors * lanes + draws.lane_at(word % vectors, bit)
 }
 
-// Floyd's method: a lane that draws a position that it already has takes the newest instead.
-inline fn Deck.pick_positions<n>(self, rows: [Draws; max_hand_size], vector: Int) -> [Bytes; n] {
+// Changes a number to `newest` if it's one of the `count` positions from `first` on.
+inline fn replace_repeats<count, n>(
+  edit drawn: Bytes,
+  positions: [Bytes; n],
+  first: Int,
+  newest: u8,
+) {
+  var taken = [[u8(0); 64]; count]
+  for at in 0..count { taken[at] = positions[first + at] }
+  for k in 0..64 {
+    var is_fresh = true
+    for at in 0..count { is_fresh = is_fresh & (drawn[k] != taken[at][k]) }
+    drawn[k] = if is_fresh { drawn[k] } else { newest }
+  }
+}
+
+// One round of Floyd's method: a lane that draws a position that it already has takes the newest
+// one instead. Comparisons in one loop take an instruction each, so it makes up to six at a time.
+inline fn pick<n>(edit positions: [Bytes; n], round: Int, drawn: Bytes, newest: u8) {
+  var picked = drawn
+  for first in 0..round by 6 {
+    match round - first {
+      1 => replace_repeats<1, n>(edit picked, positions, first, newest)
+      2 => replace_repeats<2, n>(edit picked, positions, first, newest)
+      3 => replace_repeats<3, n>(edit picked, positions, first, newest)
+      4 => replace_repeats<4, n>(edit picked, positions, first, newest)
+      5 => replace_repeats<5, n>(edit picked, positions, first, newest)
+      else => replace_repeats<6, n>(edit picked, positions, first, newest)
+    }
+  }
+
+  positions[round] = picked
+}
+
+// Returns the key that's at each position.
+inline fn Deck.look_up<n>(self, positions: [Bytes; n]) -> [Bytes; n] {
   var hand = [[u8(0); 64]; n]
-  hand[0] = rows[0][vector]
-  for round in 1..n {
-    drawn = rows[round][vector]
-    newest = @newest[round]
-    var fresh = u64.max_value()
-    for earlier in 0..round {
-      taken = hand[earlier]
-      fresh = masks.bitmask_x64(k => (((fresh >> k) & 1) != 0) & (drawn[k] != taken[k]))
-    }
+  first_page = @pages[0]
+  for at in 0..n {
+    var row = positions[at]
+    for k in 0..64 { row[k] = first_page[row[k] & 63] }
+    hand[at] = row
+  }
 
-    var picked = [u8(0); 64]
-    for k in 0..64 {
-      picked[k] = if ((fresh >> k) & 1) != 0 { drawn[k] } else { newest }
-    }
+  for number in 1..@pages.size {
+    (page, start) = (@pages[number], u8(64 * number))
+    for at in 0..n {
+      position = positions[at]
+      var row = hand[at]
+      for k in 0..64 {
+        row[k] = if position[k] >= start { page[position[k] & 63] } else { row[k] }
+      }
 
-    hand[round] = picked
+      hand[at] = row
+    }
   }
 
   hand
 }
 
-// Replaces each position by the key that's there.
-inline fn Deck.look_up<n>(self, edit hand: [Bytes; n]) {
-  (first, second) = (@pages[0], @pages[1])
-  if @size <= 64 {
-    for at in 0..n {
-      var row = hand[at]
-      for k in 0..64 { row[k] = first[row[k] & 63] }
-      hand[at] = row
-    }
-  } else if @size <= 128 {
-    for at in 0..n {
-      var row = hand[at]
-      for k in 0..64 {
-        row[k] = if row[k] < 64 { first[row[k] & 63] } else { second[row[k] & 63] }
-      }
-
-      hand[at] = row
-    }
-  } else {
-    (third, fourth) = (@pages[2], @pages[3])
-    for at in 0..n {
-      var row = hand[at]
-      for k in 0..64 {
-        low = if row[k] < 64 { first[row[k] & 63] } else { second[row[k] & 63] }
-        high = if row[k] < 192 { third[row[k] & 63] } else { fourth[row[k] & 63] }
-        row[k] = if row[k] < 128 { low } else { high }
-      }
-
-      hand[at] = row
-    }
-  }
-}
-
-inline fn Deck.link_cards<n>(self, hand: [Bytes; n], word: Word, edit links: Links) {
+inline fn Deck.link<n>(self, hand: [Bytes; n], word: Word, edit links: Links) {
   top_rank = @top_rank
-  if @has_copies {
+  if @has_equal_keys {
     for at in 1..n {
       (key, previous) = (hand[at], hand[at - 1])
       links.is_same[at][word] = masks.bitmask_x64(k => key[k] == previous[k])
@@ -145,6 +151,7 @@ inline fn Deck.link_cards<n>(self, hand: [Bytes; n], word: Word, edit links: Lin
   }
 }
 
+// With one suit, there's less to find.
 inline fn Deck.link_ranks<n>(self, hand: [Bytes; n], word: Word, edit links: Links) {
   for at in 1..n {
     (rank, previous) = (hand[at], hand[at - 1])
@@ -158,26 +165,35 @@ inline fn Deck.link_ranks<n>(self, hand: [Bytes; n], word: Word, edit links: Lin
   }
 }
 
+// Picking waits for one comparison after another, and sorting doesn't. So each vector's positions
+// are picked in between the stages that sort the vector before it.
 simd fn Deck.sort<n>(self, rows: [Draws; max_hand_size], level: Level, edit sorted: Sorted) {
+  var positions = [[u8(0); 64]; n]
+  positions[0] = rows[0][0]
+  for round in 1..n { pick(edit positions, round, rows[round][0], @newest[round]) }
+
   for word in level * vectors..(level + 1) * vectors {
-    var hand = @pick_positions<n>(rows, word % vectors)
-    @look_up(edit hand)
-    if @needs_cards {
-      network.sort_bytes(edit hand)
-      @link_cards(hand, word, edit sorted.cards)
+    var hand = @look_up(positions)
+    next = (word + 1) % vectors
+    positions[0] = rows[0][next]
+    for round in 1..n {
+      pick(edit positions, round, rows[round][next], @newest[round])
+      network.sort_stage(edit hand, round)
     }
 
-    if @needs_ranks {
-      rank_bits = @rank_bits
-      for at in 0..n {
-        var row = hand[at]
-        for k in 0..64 { row[k] &= rank_bits }
-        hand[at] = row
-      }
+    edit links = if @needs_suits { sorted.cards } else { sorted.ranks }
+    @link(hand, word, edit links)
+    if not @needs_both_sorts { continue }
 
-      network.sort_bytes(edit hand)
-      @link_ranks(hand, word, edit sorted.ranks)
+    rank_bits = @rank_bits
+    for at in 0..n {
+      var row = hand[at]
+      for k in 0..64 { row[k] &= rank_bits }
+      hand[at] = row
     }
+
+    for stage in 1..n { network.sort_stage(edit hand, stage) }
+    @link_ranks(hand, word, edit sorted.ranks)
   }
 }
 
@@ -194,7 +210,7 @@ pub fn Dealer.new(seed: Int, first_stretch: Int) -> Dealer {
 pub fn Dealer.deal_block(edit self, deck: Deck, edit sorted: Sorted) {
   for level in 0..block.depth {
     @generators.draw(deck.rounds, edit @rows)
-    match deck.rounds.size {
+    match deck.hand_size {
       1 => deck.sort<1>(@rows, level, edit sorted)
       2 => deck.sort<2>(@rows, level, edit sorted)
       3 => deck.sort<3>(@rows, level, edit sorted)
@@ -214,7 +230,7 @@ pub fn Dealer.deal_block(edit self, deck: Deck, edit sorted: Sorted) {
       17 => deck.sort<17>(@rows, level, edit sorted)
       18 => deck.sort<18>(@rows, level, edit sorted)
       19 => deck.sort<19>(@rows, level, edit sorted)
-      else => deck.sort<20>(@rows, level, edit sorted)
+      20 => deck.sort<20>(@rows, level, edit sorted)
     }
   }
 }

@@ -45,39 +45,41 @@ pub simd fn Network.sort(self, edit keys: Rows) {
   }
 }
 
-// The networks again, as a constant that the compiler can unroll. Each is padded with comparators
-// that have the same wire at both ends.
-const unrolled = unroll()
+// The networks again, as a constant that the compiler can unroll. The one for `n` cards is cut into
+// stages 1 to `n - 1`, whose lengths grow as the rounds of dealing do. Each stage is padded with
+// comparators that have the same wire at both ends.
+const stages = cut_into_stages()
+const longest_stage = 10
 
-fn unroll() -> [[[Comparator; 64]; 2]; max_hand_size] {
-  var networks = [[[Comparator { low: 0, high: 0 }; 64]; 2]; max_hand_size]
-  for size in 1..=max_hand_size {
-    for at, comparator in Network.new(size).comparators {
-      networks[size - 1][at / 64][at % 64] = comparator
+fn cut_into_stages() -> [[[Comparator; longest_stage]; max_hand_size]; max_hand_size] {
+  var networks = [[[Comparator { low: 0, high: 0 }; longest_stage]; max_hand_size]; max_hand_size]
+  for size in 2..=max_hand_size {
+    comparators = Network.new(size).comparators
+    for stage in 1..size {
+      start = comparators.size * stage * (stage - 1) / (size * (size - 1))
+      end = comparators.size * (stage + 1) * stage / (size * (size - 1))
+      networks[size - 1][stage][..end - start].copy_from(comparators[start..end])
     }
   }
 
   networks
 }
 
-// Sorts every lane's hand of `n` bytes, without leaving the registers.
-pub inline fn sort_bytes<n>(edit keys: [[u8; 64]; n]) {
-  // The compiler unrolls a loop of up to 64 passes.
-  for half in 0..2 {
-    for at in 0..64 {
-      comparator = unrolled[n - 1][half][at]
-      if comparator.low == comparator.high { continue }
-      (a, b) = (keys[comparator.low], keys[comparator.high])
-      var smaller = [u8(0); 64], larger = [u8(0); 64]
-      for lane in 0..64 {
-        smaller[lane] = min(a[lane], b[lane])
+// Stages 1 to `n - 1`, in turn, sort every lane's hand of bytes without leaving the registers.
+pub inline fn sort_stage<n>(edit keys: [[u8; 64]; n], stage: Int) {
+  for at in 0..longest_stage {
+    comparator = stages[n - 1][stage][at]
+    if comparator.low == comparator.high { continue }
+    (a, b) = (keys[comparator.low], keys[comparator.high])
+    var smaller = [u8(0); 64], larger = [u8(0); 64]
+    for lane in 0..64 {
+      smaller[lane] = min(a[lane], b[lane])
 
-        // This is their maximum, on a part of the processor that the minimum doesn't keep busy.
-        larger[lane] = a[lane] ^ b[lane] ^ smaller[lane]
-      }
-
-      keys[comparator.low] = smaller
-      keys[comparator.high] = larger
+      // This is their maximum, on a part of the processor that the minimum doesn't keep busy.
+      larger[lane] = a[lane] ^ b[lane] ^ smaller[lane]
     }
+
+    keys[comparator.low] = smaller
+    keys[comparator.high] = larger
   }
 }

@@ -48,3 +48,9 @@ test "each lane is sorted by itself, and the other rows are left alone" (
     expect after[..size].map(row => row[lane]) == before[..size].map(row => row[lane]).sorted()
   }
 }
+
+test "the stages of each size make up its network" {
+  size = each(1..=max_hand_size)
+  expect stages[size - 1][1..size].flat_map(stage => stage.filter(step => step.low != step.high))
+    == Network.new(size).comparators
+}
