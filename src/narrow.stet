@@ -1,5 +1,5 @@
 // Deals and sorts the hands of a deck whose cards fit in bytes, as most decks' do. The deals are
-// those of src/dealer.stet. Each hand size has code of its own, which keeps the hand in registers.
+// those of src/dealer.stet.
 import masks
 import random
 import ./batch { lanes }
@@ -11,7 +11,7 @@ import ./network
 // A card's key is `suit * stride + rank`. The stride is a power of two, and at least twice the
 // number of ranks, so the difference between two keys tells whether they're of one suit.
 pub type Deck {
-  pages: List<Bytes>,  // the key at each position
+  pages: List<Bytes> where 1 <= it.size <= 4,  // the key at each position
   hand_size: HandSize,
   rank_bits: u8,
   top_rank: u8,
@@ -57,13 +57,15 @@ pub fn hand_at(word: Word, bit: Int) -> Int {
   draws.stretch_at(bit) * stretch_size + word / vectors * lanes + draws.lane_at(word % vectors, bit)
 }
 
+// `hands[at][lane]` belongs to card `at` of that lane's hand. Rows past its size mean nothing.
+type Hands = [Bytes; max_hand_size]
+type Place = Int where 0 <= it < max_hand_size
+
+// A row of numbers for each round of dealing.
+type Drawn = [Draws; max_hand_size]
+
 // Changes a number to `newest` if it's one of the `count` positions from `first` on.
-inline fn replace_repeats<count, n>(
-  edit drawn: Bytes,
-  positions: [Bytes; n],
-  first: Int,
-  newest: u8,
-) {
+inline fn replace_repeats<count>(edit drawn: Bytes, positions: Hands, first: Int, newest: u8) {
   var taken = [[u8(0); 64]; count]
   for at in 0..count { taken[at] = positions[first + at] }
   for k in 0..64 {
@@ -75,61 +77,59 @@ inline fn replace_repeats<count, n>(
 
 // One round of Floyd's method: a lane that draws a position that it already has takes the newest
 // one instead. Comparisons in one loop take an instruction each, so it makes up to six at a time.
-inline fn pick<n>(edit positions: [Bytes; n], round: Int, drawn: Bytes, newest: u8) {
+inline fn pick(edit positions: Hands, round: Place, drawn: Bytes, newest: u8) {
   var picked = drawn
   for first in 0..round by 6 {
     match round - first {
-      1 => replace_repeats<1, n>(edit picked, positions, first, newest)
-      2 => replace_repeats<2, n>(edit picked, positions, first, newest)
-      3 => replace_repeats<3, n>(edit picked, positions, first, newest)
-      4 => replace_repeats<4, n>(edit picked, positions, first, newest)
-      5 => replace_repeats<5, n>(edit picked, positions, first, newest)
-      else => replace_repeats<6, n>(edit picked, positions, first, newest)
+      1 => replace_repeats<1>(edit picked, positions, first, newest)
+      2 => replace_repeats<2>(edit picked, positions, first, newest)
+      3 => replace_repeats<3>(edit picked, positions, first, newest)
+      4 => replace_repeats<4>(edit picked, positions, first, newest)
+      5 => replace_repeats<5>(edit picked, positions, first, newest)
+      else => replace_repeats<6>(edit picked, positions, first, newest)
     }
   }
 
   positions[round] = picked
 }
 
-// Returns the key that's at each position.
-inline fn Deck.look_up<n>(self, positions: [Bytes; n]) -> [Bytes; n] {
-  var hand = [[u8(0); 64]; n]
+// Finds the key that's at each position. A vector instruction can read a table of one page.
+inline fn Deck.look_up(self, size: HandSize, positions: Hands, edit keys: Hands) {
   first_page = @pages[0]
-  for at in 0..n {
-    var row = positions[at]
-    for k in 0..64 { row[k] = first_page[row[k] & 63] }
-    hand[at] = row
+  for at in 0..size {
+    position = positions[at]
+    var row = [u8(0); 64]
+    for k in 0..64 { row[k] = first_page[position[k] & 63] }
+    keys[at] = row
   }
 
   for number in 1..@pages.size {
     (page, start) = (@pages[number], u8(64 * number))
-    for at in 0..n {
+    for at in 0..size {
       position = positions[at]
-      var row = hand[at]
+      var row = keys[at]
       for k in 0..64 {
         row[k] = if position[k] >= start { page[position[k] & 63] } else { row[k] }
       }
 
-      hand[at] = row
+      keys[at] = row
     }
   }
-
-  hand
 }
 
-inline fn Deck.link<n>(self, hand: [Bytes; n], word: Word, edit links: Links) {
+inline fn Deck.link(self, size: HandSize, keys: Hands, word: Word, edit links: Links) {
   top_rank = @top_rank
   if @has_equal_keys {
-    for at in 1..n {
-      (key, previous) = (hand[at], hand[at - 1])
+    for at in 1..size {
+      (key, previous) = (keys[at], keys[at - 1])
       links.is_same[at][word] = masks.bitmask_x64(k => key[k] == previous[k])
     }
   }
 
   if @wraps {
-    var first = hand[0]  // of the suit so far
-    for at in 1..n {
-      (key, previous) = (hand[at], hand[at - 1])
+    var first = keys[0]  // of the suit so far
+    for at in 1..size {
+      (key, previous) = (keys[at], keys[at - 1])
       var step = [u8(0); 64]
       for k in 0..64 { step[k] = key[k] -% previous[k] }
       links.is_next[at][word] = masks.bitmask_x64(k => step[k] == 1)
@@ -141,8 +141,8 @@ inline fn Deck.link<n>(self, hand: [Bytes; n], word: Word, edit links: Links) {
       links.can_wrap[at][word] = masks.bitmask_x64(k => key[k] -% first[k] == top_rank)
     }
   } else {
-    for at in 1..n {
-      (key, previous) = (hand[at], hand[at - 1])
+    for at in 1..size {
+      (key, previous) = (keys[at], keys[at - 1])
       var step = [u8(0); 64]
       for k in 0..64 { step[k] = key[k] -% previous[k] }
       links.is_next[at][word] = masks.bitmask_x64(k => step[k] == 1)
@@ -152,85 +152,109 @@ inline fn Deck.link<n>(self, hand: [Bytes; n], word: Word, edit links: Links) {
 }
 
 // With one suit, there's less to find.
-inline fn Deck.link_ranks<n>(self, hand: [Bytes; n], word: Word, edit links: Links) {
-  for at in 1..n {
-    (rank, previous) = (hand[at], hand[at - 1])
+inline fn Deck.link_ranks(self, size: HandSize, keys: Hands, word: Word, edit links: Links) {
+  for at in 1..size {
+    (rank, previous) = (keys[at], keys[at - 1])
     links.is_same[at][word] = masks.bitmask_x64(k => rank[k] == previous[k])
     links.is_next[at][word] = masks.bitmask_x64(k => rank[k] -% previous[k] == 1)
   }
 
-  if @wraps and n > 1 {
-    (highest, lowest, top_rank) = (hand[n - 1], hand[0], @top_rank)
-    links.can_wrap[n - 1][word] = masks.bitmask_x64(k => highest[k] -% lowest[k] == top_rank)
+  if @wraps and size > 1 {
+    (highest, lowest, top_rank) = (keys[size - 1], keys[0], @top_rank)
+    links.can_wrap[size - 1][word] = masks.bitmask_x64(k => highest[k] -% lowest[k] == top_rank)
   }
 }
 
-// Picking waits for one comparison after another, and sorting doesn't. So each vector's positions
-// are picked in between the stages that sort the vector before it.
-simd fn Deck.sort<n>(self, rows: [Draws; max_hand_size], level: Level, edit sorted: Sorted) {
-  var positions = [[u8(0); 64]; n]
-  positions[0] = rows[0][0]
-  for round in 1..n { pick(edit positions, round, rows[round][0], @newest[round]) }
+// Turns the numbers for one level of a block into sorted hands. Picking waits for one comparison
+// after another, and sorting doesn't, so each vector's positions are picked in between the stages
+// that sort the vector before it.
+inline fn Deck.sort_hands(self, size: HandSize, drawn: Drawn, level: Level, edit sorted: Sorted) {
+  var positions = [[u8(0); 64]; max_hand_size], keys = [[u8(0); 64]; max_hand_size]
+  for round in 0..size { pick(edit positions, round, drawn[round][0], @newest[round]) }
 
   for word in level * vectors..(level + 1) * vectors {
-    var hand = @look_up(positions)
-    next = (word + 1) % vectors
-    positions[0] = rows[0][next]
-    for round in 1..n {
-      pick(edit positions, round, rows[round][next], @newest[round])
-      network.sort_stage(edit hand, round)
+    @look_up(size, positions, edit keys)
+    next = (word + 1) % vectors  // After the last, what's picked goes unused.
+    for round in 0..size {
+      pick(edit positions, round, drawn[round][next], @newest[round])
+      network.sort_stage(edit keys, size, round)
     }
 
     edit links = if @needs_suits { sorted.cards } else { sorted.ranks }
-    @link(hand, word, edit links)
+    @link(size, keys, word, edit links)
     if not @needs_both_sorts { continue }
 
     rank_bits = @rank_bits
-    for at in 0..n {
-      var row = hand[at]
+    for at in 0..size {
+      var row = keys[at]
       for k in 0..64 { row[k] &= rank_bits }
-      hand[at] = row
+      keys[at] = row
     }
 
-    for stage in 1..n { network.sort_stage(edit hand, stage) }
-    @link_ranks(hand, word, edit sorted.ranks)
+    for stage in 0..size { network.sort_stage(edit keys, size, stage) }
+    @link_ranks(size, keys, word, edit sorted.ranks)
+  }
+}
+
+// Every hand size shares this copy, whose loops go through memory.
+simd fn Deck.sort_any_size(self, drawn: Drawn, level: Level, edit sorted: Sorted) {
+  @sort_hands(@hand_size, drawn, level, edit sorted)
+}
+
+// A `same as` claim needs a function with the same size parameter.
+fn Deck.sort_in_loops<size>(self, drawn: Drawn, level: Level, edit sorted: Sorted) {
+  require @hand_size == size
+
+  @sort_any_size(drawn, level, edit sorted)
+}
+
+// With AVX-512, each size has an unrolled copy that keeps the hands in registers. Narrower vectors
+// would gain far less from that, and their copies would double the size of the program.
+simd fn Deck.sort<size>(self, drawn: Drawn, level: Level, edit sorted: Sorted) {
+  require @hand_size == size
+  claim same as Deck.sort_in_loops
+
+  if has_avx512() {
+    @sort_hands(size, drawn, level, edit sorted)
+  } else {
+    @sort_any_size(drawn, level, edit sorted)
   }
 }
 
 // Deals a block's stretches.
-pub type Dealer { rows: [Draws; max_hand_size], generators: Generators }
+pub type Dealer { drawn: Drawn, generators: Generators }
 
 pub fn Dealer.new(seed: Int, first_stretch: Int) -> Dealer {
   Dealer {
-    rows: [[[0; 64]; vectors]; max_hand_size],
+    drawn: [[[0; 64]; vectors]; max_hand_size],
     generators: Generators.new(at => random.stream(seed, first_stretch + at)),
   }
 }
 
 pub fn Dealer.deal_block(edit self, deck: Deck, edit sorted: Sorted) {
   for level in 0..block.depth {
-    @generators.draw(deck.rounds, edit @rows)
+    @generators.draw(deck.rounds, edit @drawn)
     match deck.hand_size {
-      1 => deck.sort<1>(@rows, level, edit sorted)
-      2 => deck.sort<2>(@rows, level, edit sorted)
-      3 => deck.sort<3>(@rows, level, edit sorted)
-      4 => deck.sort<4>(@rows, level, edit sorted)
-      5 => deck.sort<5>(@rows, level, edit sorted)
-      6 => deck.sort<6>(@rows, level, edit sorted)
-      7 => deck.sort<7>(@rows, level, edit sorted)
-      8 => deck.sort<8>(@rows, level, edit sorted)
-      9 => deck.sort<9>(@rows, level, edit sorted)
-      10 => deck.sort<10>(@rows, level, edit sorted)
-      11 => deck.sort<11>(@rows, level, edit sorted)
-      12 => deck.sort<12>(@rows, level, edit sorted)
-      13 => deck.sort<13>(@rows, level, edit sorted)
-      14 => deck.sort<14>(@rows, level, edit sorted)
-      15 => deck.sort<15>(@rows, level, edit sorted)
-      16 => deck.sort<16>(@rows, level, edit sorted)
-      17 => deck.sort<17>(@rows, level, edit sorted)
-      18 => deck.sort<18>(@rows, level, edit sorted)
-      19 => deck.sort<19>(@rows, level, edit sorted)
-      20 => deck.sort<20>(@rows, level, edit sorted)
+      1 => deck.sort<1>(@drawn, level, edit sorted)
+      2 => deck.sort<2>(@drawn, level, edit sorted)
+      3 => deck.sort<3>(@drawn, level, edit sorted)
+      4 => deck.sort<4>(@drawn, level, edit sorted)
+      5 => deck.sort<5>(@drawn, level, edit sorted)
+      6 => deck.sort<6>(@drawn, level, edit sorted)
+      7 => deck.sort<7>(@drawn, level, edit sorted)
+      8 => deck.sort<8>(@drawn, level, edit sorted)
+      9 => deck.sort<9>(@drawn, level, edit sorted)
+      10 => deck.sort<10>(@drawn, level, edit sorted)
+      11 => deck.sort<11>(@drawn, level, edit sorted)
+      12 => deck.sort<12>(@drawn, level, edit sorted)
+      13 => deck.sort<13>(@drawn, level, edit sorted)
+      14 => deck.sort<14>(@drawn, level, edit sorted)
+      15 => deck.sort<15>(@drawn, level, edit sorted)
+      16 => deck.sort<16>(@drawn, level, edit sorted)
+      17 => deck.sort<17>(@drawn, level, edit sorted)
+      18 => deck.sort<18>(@drawn, level, edit sorted)
+      19 => deck.sort<19>(@drawn, level, edit sorted)
+      20 => deck.sort<20>(@drawn, level, edit sorted)
     }
   }
 }

@@ -45,8 +45,8 @@ pub simd fn Network.sort(self, edit keys: Rows) {
   }
 }
 
-// The networks again, as a constant that the compiler can unroll. The one for `n` cards is cut into
-// stages 1 to `n - 1`, whose lengths grow as the rounds of dealing do. Each stage is padded with
+// The networks again, as a constant that the compiler can unroll. Each is cut into a stage for each
+// card, which grow in length from nothing, as the rounds of dealing do. A stage is padded with
 // comparators that have the same wire at both ends.
 const stages = cut_into_stages()
 const longest_stage = 10
@@ -65,11 +65,11 @@ fn cut_into_stages() -> [[[Comparator; longest_stage]; max_hand_size]; max_hand_
   networks
 }
 
-// Stages 1 to `n - 1`, in turn, sort every lane's hand of bytes without leaving the registers.
-pub inline fn sort_stage<n>(edit keys: [[u8; 64]; n], stage: Int) {
+// Stages 0 to `size - 1`, in turn, sort every lane's hand of bytes.
+pub inline fn sort_stage(edit keys: [[u8; 64]; max_hand_size], size: HandSize, stage: Int) {
   for at in 0..longest_stage {
-    comparator = stages[n - 1][stage][at]
-    if comparator.low == comparator.high { continue }
+    comparator = stages[size - 1][stage][at]
+    if comparator.low == comparator.high { break }
     (a, b) = (keys[comparator.low], keys[comparator.high])
     var smaller = [u8(0); 64], larger = [u8(0); 64]
     for lane in 0..64 {

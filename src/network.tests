@@ -51,6 +51,6 @@ test "each lane is sorted by itself, and the other rows are left alone" (
 
 test "the stages of each size make up its network" {
   size = each(1..=max_hand_size)
-  expect stages[size - 1][1..size].flat_map(stage => stage.filter(step => step.low != step.high))
+  expect stages[size - 1][..size].flat_map(stage => stage.filter(step => step.low != step.high))
     == Network.new(size).comparators
 }
