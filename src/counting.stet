@@ -18,52 +18,70 @@ fn Need.can_be_met(self, game: Game) -> Bool {
   @size * @times <= game.hand_size and not (is_run and @size > game.ranks.size)
 }
 
-// Each sweep below goes along the hand, updates `reached` in place, and returns the hands that have
-// a bit anywhere in it. It covers only the first `width` places, since what starts any later can't
-// grow as large as is needed. On the first sweep, `reached` is taken to have every hand.
+// Unlike an assignment, this lets `plane` stay in registers.
+inline fn store(edit place: Plane, plane: Plane) {
+  for word in 0..words { place[word] = plane[word] }
+}
 
-// Lengthens the groups by a card. `reached[at]` has the hands where one starts at card `at`.
-inline fn sweep_groups(edit reached: Planes, links: Planes, size: Int, width: Int) -> Plane {
-  require 2 <= size, size + width <= max_hand_size + 1
+// Each sweep below goes along the hand, updates `reached` in place, and sets `met` to the hands
+// that get there anywhere in it. It covers only the first `width` places, since what starts any
+// later can't grow as large as is needed. The first sweep of a kind doesn't read `reached`.
 
-  var found = block.no_hands
-  if size == 2 {
-    for at in 0..width {
-      var starts = block.no_hands
-      for word in 0..words { starts[word] = ~links[at][word] & links[at + 1][word] }
-      for word in 0..words { found[word] |= starts[word] }
-      reached[at] = starts
+// Lengthens the groups from `size` cards by `more`. `reached[at]` has the hands where one starts at
+// card `at`.
+inline fn sweep_groups<more>(
+  edit reached: Planes,
+  links: Planes,
+  is_first: Bool,
+  size: Int,
+  width: Int,
+  edit met: Plane,
+) {
+  require 1 <= size, size + more + width <= max_hand_size + 1
+
+  var found = [u64(0); words]
+  for at in 0..width {
+    var starts = [u64(0); words]
+    if is_first {
+      for word in 0..words { starts[word] = ~links[at][word] }
+    } else {
+      for word in 0..words { starts[word] = reached[at][word] }
     }
-  } else {
-    for at in 0..width {
-      var starts = reached[at]
-      for word in 0..words { starts[word] &= links[at + size - 1][word] }
-      for word in 0..words { found[word] |= starts[word] }
-      reached[at] = starts
+
+    for card in 0..more {
+      for word in 0..words { starts[word] &= links[at + size + card][word] }
     }
+
+    for word in 0..words { found[word] |= starts[word] }
+    store(edit reached[at], starts)
   }
 
-  found
+  store(edit met, found)
 }
 
 // Counts one more group. `reached[at]` has the hands whose latest starts by card `first + at`.
-inline fn sweep_times(edit reached: Planes, starts: Planes, first: Int, width: Int) -> Plane {
+inline fn sweep_times(
+  edit reached: Planes,
+  starts: Planes,
+  is_first: Bool,
+  first: Int,
+  width: Int,
+  edit met: Plane,
+) {
   require 0 <= first, first + width <= max_hand_size
 
-  var found = block.no_hands
-  if first == 0 {
-    for at in 0..width {
+  var found = [u64(0); words]
+  for at in 0..width {
+    if is_first {
       for word in 0..words { found[word] |= starts[at][word] }
-      reached[at] = found
-    }
-  } else {
-    for at in 0..width {
+    } else {
       for word in 0..words { found[word] |= reached[at][word] & starts[first + at][word] }
-      reached[at] = found
     }
+
+    store(edit reached[at], found)
   }
 
-  found
+  store(edit met, found)
 }
 
 // Lengthens the runs by a rank. `reached[at]` has the hands where one has got to card `first + at`.
@@ -75,32 +93,28 @@ inline fn sweep_runs(
   is_first: Bool,
   first: Int,
   width: Int,
-) -> Plane {
+  edit met: Plane,
+) {
   require 0 <= first, first + width <= max_hand_size
 
-  var found = block.no_hands, running = block.no_hands
-  if is_first {
-    for at in 0..width {
-      for word in 0..words {
-        running[word] = (running[word] & keeps[first + at][word]) | gains[first + at][word]
-        found[word] |= running[word]
-      }
-
-      reached[at] = running
+  var found = [u64(0); words], running = [u64(0); words]
+  for at in 0..width {
+    var gained = [u64(0); words]
+    if is_first {
+      for word in 0..words { gained[word] = gains[first + at][word] }
+    } else {
+      for word in 0..words { gained[word] = reached[at][word] & gains[first + at][word] }
     }
-  } else {
-    for at in 0..width {
-      for word in 0..words {
-        gained = reached[at][word] & gains[first + at][word]
-        running[word] = (running[word] & keeps[first + at][word]) | gained
-        found[word] |= running[word]
-      }
 
-      reached[at] = running
+    for word in 0..words {
+      running[word] = (running[word] & keeps[first + at][word]) | gained[word]
+      found[word] |= running[word]
     }
+
+    store(edit reached[at], running)
   }
 
-  found
+  store(edit met, found)
 }
 
 // The memory that counting works in, which is reused from one block to the next.
@@ -119,139 +133,125 @@ inline fn find_groups(
   edit counted: Planes,
   edit met: [Plane],
 ) {
-  var size = 1
-  var times = 0
+  var size = 1, times = 0
   for at, need in needs {
-    if need.size == 1 and times == 0 {
-      for card in 0..hand_size {
-        for word in 0..words { starts[card][word] = ~links[card][word] }
-      }
+    edit found = met[at]
+    if need.size == 1 {
+      sweep_groups<0>(edit starts, links, true, 1, hand_size, edit found)
     }
 
-    var found = block.all_hands
-    while size < need.size {
-      (size, times) = (size + 1, 0)
-      found = sweep_groups(edit starts, links, size, hand_size - need.size + 1)
-    }
-
-    while need.times > 1 and times < need.times {
-      found = sweep_times(edit counted, starts, times * size, hand_size - need.times * size + 1)
-      times += 1
-    }
-
-    met[at] = found
-  }
-}
-
-inline fn find_plain_runs(
-  links: Links,
-  hand_size: HandSize,
-  needs: [Need],
-  edit reached: Planes,
-  edit met: [Plane],
-) {
-  var size = 1
-  for at, need in needs {
-    var found = block.all_hands
     width = hand_size - need.size + 1
     while size < need.size {
-      found = sweep_runs(edit reached, links.is_same, links.is_next, size == 1, size, width)
-      size += 1
+      more = min(need.size - size, 2)
+      match (size == 1, more == 1) {
+        (true, true) => sweep_groups<1>(edit starts, links, true, 1, width, edit found)
+        (true, false) => sweep_groups<2>(edit starts, links, true, 1, width, edit found)
+        (false, true) => sweep_groups<1>(edit starts, links, false, size, width, edit found)
+        (false, false) => sweep_groups<2>(edit starts, links, false, size, width, edit found)
+      }
+
+      (size, times) = (size + more, 0)
     }
 
-    met[at] = found
+    if need.times == 1 { continue }
+    room = hand_size - need.times * size + 1
+    if times == 0 { sweep_times(edit counted, starts, true, 0, room, edit found) }
+    for earlier in max(times, 1)..need.times {
+      sweep_times(edit counted, starts, false, earlier * size, room, edit found)
+    }
+
+    times = need.times
   }
 }
 
-// A suit that can wrap has its ace before its first card, so a run of two may get to card 0.
-inline fn find_ace_runs(
-  links: Links,
+// Finds the runs for each need in turn. `seconds` has the cards that make a run of two, and `lead`
+// is 1 if that can be a suit's first card. With `adds`, what's already in `met` is kept.
+inline fn find_runs(
+  keeps: Planes,
+  seconds: Planes,
+  gains: Planes,
+  lead: Int,
   hand_size: HandSize,
   needs: [Need],
   edit reached: Planes,
-  edit seconds: Planes,
   edit met: [Plane],
+  adds: Bool,
 ) {
-  var wraps = block.no_hands
+  var size = 1
+  for at, need in needs {
+    edit found = met[at]
+    var earlier = [u64(0); words]
+    if adds { store(edit earlier, found) }
+
+    width = hand_size - need.size + 1 + lead
+    if need.size == 1 {
+      found = block.all_hands
+    } else if size == 1 {
+      sweep_runs(edit reached, keeps, seconds, true, 1 - lead, width, edit found)
+    }
+
+    for length in max(size, 2)..need.size {
+      sweep_runs(edit reached, keeps, gains, false, length - lead, width, edit found)
+    }
+
+    size = need.size
+    if adds {
+      for word in 0..words { found[word] |= earlier[word] }
+    }
+  }
+}
+
+// With the ace low, a suit that has both ends starts with a run of two.
+inline fn find_seconds(links: Links, hand_size: HandSize, edit seconds: Planes) {
+  var wraps = [u64(0); words]
   for at in reverse 0..hand_size {
-    var gains = block.no_hands
+    var gains = [u64(0); words]
     for word in 0..words {
       wraps[word] |= links.can_wrap[at][word]
       gains[word] = links.is_next[at][word] | (wraps[word] & ~links.in_suit[at][word])
       wraps[word] &= links.in_suit[at][word]
     }
 
-    seconds[at] = gains
-  }
-
-  var size = 1
-  for at, need in needs {
-    var found = block.all_hands
-    width = hand_size - need.size + 2
-    while size < need.size {
-      found = if size == 1 {
-        sweep_runs(edit reached, links.is_same, seconds, true, 0, width)
-      } else {
-        sweep_runs(edit reached, links.is_same, links.is_next, false, size - 1, width)
-      }
-
-      size += 1
-    }
-
-    met[at] = found
+    store(edit seconds[at], gains)
   }
 }
 
-// Adds the runs that go through the top rank. Such a run is a suit's lowest run joined to its
-// highest, so it gains a rank at each step in those two, and at the gap that ends the lowest.
-inline fn add_wrapped_runs(
+// A run through the top rank is a suit's lowest run joined to its highest. So it gains a rank at
+// each step in those two, and at the gap that ends the lowest. `opens` is scratch space.
+inline fn find_wrapped_gains(
   links: Links,
   hand_size: HandSize,
-  needs: [Need],
-  edit reached: Planes,
   edit gains: Planes,
-  edit met: [Plane],
+  edit opens: Planes,
 ) {
   // Going down, this finds the steps of the highest run, and the first card of a suit that wraps.
-  var wraps = block.no_hands, in_highest = block.no_hands
+  var wraps = [u64(0); words], in_highest = [u64(0); words]
   for at in reverse 0..hand_size {
-    var steps = block.no_hands, opens = block.no_hands
+    var steps = [u64(0); words], firsts = [u64(0); words]
     for word in 0..words {
       wraps[word] |= links.can_wrap[at][word]
       in_highest[word] |= links.can_wrap[at][word]
       steps[word] = in_highest[word] & links.is_next[at][word]
-      opens[word] = wraps[word] & ~links.in_suit[at][word]
+      firsts[word] = wraps[word] & ~links.in_suit[at][word]
       wraps[word] &= links.in_suit[at][word]
       in_highest[word] = steps[word] | (in_highest[word] & links.is_same[at][word])
     }
 
-    gains[at] = steps
-    reached[at] = opens
+    store(edit gains[at], steps)
+    store(edit opens[at], firsts)
   }
 
-  var in_lowest = copy reached[0]
+  var in_lowest = copy opens[0]
   for at in 1..hand_size {
-    var steps = gains[at]
+    var steps = [u64(0); words]
     for word in 0..words {
-      steps[word] |= in_lowest[word] & links.in_suit[at][word] & ~links.is_same[at][word]
+      rises = links.in_suit[at][word] & ~links.is_same[at][word]
+      steps[word] = gains[at][word] | (in_lowest[word] & rises)
       in_lowest[word] &= links.is_same[at][word] | links.is_next[at][word]
-      in_lowest[word] |= reached[at][word]
+      in_lowest[word] |= opens[at][word]
     }
 
-    gains[at] = steps
-  }
-
-  var size = 1
-  for at, need in needs {
-    var found = block.no_hands
-    width = hand_size - need.size + 1
-    while size < need.size {
-      found = sweep_runs(edit reached, links.in_suit, gains, size == 1, size, width)
-      size += 1
-    }
-
-    for word in 0..words { found[word] |= met[at][word] }
-    met[at] = found
+    store(edit gains[at], steps)
   }
 }
 
@@ -291,34 +291,45 @@ pub fn Workspace.new(counter: Counter) -> Workspace {
   Workspace { met: List.filled(counter.need_count, block.no_hands) }
 }
 
+inline fn Counter.find_runs_in(
+  self,
+  links: Links,
+  needs: [Need],
+  edit reached: Planes,
+  edit spare: Planes,
+  edit met: [Plane],
+) {
+  same = links.is_same
+  next = links.is_next
+  if @wrap == :ace {
+    find_seconds(links, @hand_size, edit spare)
+    find_runs(same, spare, next, 1, @hand_size, needs, edit reached, edit met, adds: false)
+  } else {
+    find_runs(same, next, next, 0, @hand_size, needs, edit reached, edit met, adds: false)
+  }
+
+  if @wrap == :around {
+    find_wrapped_gains(links, @hand_size, edit spare, edit reached)
+    find_runs(links.in_suit, spare, spare, 0, @hand_size, needs, edit reached, edit met, adds: true)
+  }
+}
+
 pub simd fn Counter.inspect(self, sorted: Sorted, edit work: Workspace) {
   for search in @searches {
     edit met = work.met[search.first..search.first + search.needs.size]
     links = if search.shape is :set | :run { sorted.ranks } else { sorted.cards }
-    if search.shape is :set | :flush | :suited_set {
+    if search.shape is :run | :suited_run {
+      @find_runs_in(links, search.needs, edit work.reached, edit work.spare, edit met)
+    } else {
       together = if search.shape == :flush { links.in_suit } else { links.is_same }
       find_groups(together, @hand_size, search.needs, edit work.reached, edit work.spare, edit met)
-    } else if @wrap == :ace {
-      find_ace_runs(links, @hand_size, search.needs, edit work.reached, edit work.spare, edit met)
-    } else {
-      find_plain_runs(links, @hand_size, search.needs, edit work.reached, edit met)
-      if @wrap == :around {
-        add_wrapped_runs(
-          links,
-          @hand_size,
-          search.needs,
-          edit work.reached,
-          edit work.spare,
-          edit met,
-        )
-      }
     }
   }
 }
 
 // Returns those of these hands that hold a combination, in the block that was last inspected.
 pub inline fn Counter.holders(self, work: Workspace, combination: Int, among: Plane) -> Plane {
-  var holders = block.no_hands
+  var holders = [u64(0); words]
   if @needs_by_combination[combination] is some(needs) {
     holders = among
     for need in needs {

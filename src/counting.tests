@@ -26,7 +26,8 @@ fn expect_plain_answers(game: Game, keys: Rows) {
 }
 
 test "each lane agrees with the plain version" (seed: Int) {
-  game = samples.random_game(seed)
+  usual = samples.random_game(seed)
+  game = if each(false, true) { samples.with_repeated_parts(usual, seed) } else { usual }
   var rng = random.new(seed), keys = batch.empty_rows()
   dealer.deal(edit rng, game.deck.map(batch.key_of), game.hand_size, edit keys)
   expect_plain_answers(game, keys)

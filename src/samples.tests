@@ -1,7 +1,7 @@
 // Random games, for the tests that compare the vector code with the plain version.
 import random
 import ./description
-import ./game { Game, Shape, Wrap, max_hand_size }
+import ./game { Combination, Game, Part, Shape, Wrap, max_hand_size }
 
 fn pick<T: Copy>(edit rng: random.Rng, choices: [T]) -> T {
   rng.choice(choices) else panic("there's a choice")
@@ -41,4 +41,18 @@ pub fn random_game(seed: Int) -> Game {
   }
 
   description.parse(text) catch mistake { panic("{mistake.message}") }
+}
+
+// Returns the game with other combinations, each of one shape, whose sizes and numbers of parts go
+// up to a little more than the hand can hold.
+pub fn with_repeated_parts(game: Game, seed: Int) -> Game {
+  var rng = random.stream(seed, 1)
+  combinations = List.filled_by(rng.between(1, 30), number => {
+    shape = pick(edit rng, Shape.all)
+    size = rng.between(1, min(pick(edit rng, [3, game.hand_size + 1]), max_hand_size))
+    times = if shape is :run | :suited_run { 1 } else { rng.between(1, game.hand_size / size + 1) }
+    Combination { name: "C{number}", parts: List.filled(times, Part { shape, size }) }
+  })
+
+  Game { ..game, combinations }
 }
