@@ -264,16 +264,16 @@ pub type Counter {
   wrap: Wrap,
   searches: List<Search>,
   need_count: Size,
-  needs_by_combination: List<List<Int>?>,  // It's none if no hand is large enough.
+  needs_by_combination: List<List<Int>>,  // It's empty if no hand could hold the combination.
 }
 
 pub fn Counter.new(game: Game) -> Counter {
   wanted = game.combinations.map(combination => {
     needs = needs_of(combination)
-    if needs.all(need => need.can_be_met(game)) { some(needs) } else { none }
+    if needs.all(need => need.can_be_met(game)) { needs } else { [] }
   })
 
-  distinct = Set.of(wanted.flat_map(needs => needs else [])).keys()
+  distinct = Set.of(wanted.flat_map(needs => needs)).keys()
   all = distinct.sorted_by(need => (Int(need.shape), need.size, need.times))
   place = Map.of(List.filled_by(all.size, at => at), at => (all[at], at))
   Counter {
@@ -283,7 +283,7 @@ pub fn Counter.new(game: Game) -> Counter {
       Search { shape: needs[0].shape, needs: copy needs, first: place[needs[0]] }
     }),
     need_count: all.size,
-    needs_by_combination: wanted.map(needs => needs.map(list => list.map(need => place[need]))),
+    needs_by_combination: wanted.map(needs => needs.map(need => place[need])),
   }
 }
 
@@ -327,14 +327,17 @@ pub simd fn Counter.inspect(self, sorted: Sorted, edit work: Workspace) {
   }
 }
 
+pub fn Counter.is_possible(self, combination: Int) -> Bool {
+  not @needs_by_combination[combination].is_empty()
+}
+
 // Returns those of these hands that hold a combination, in the block that was last inspected.
 pub inline fn Counter.holders(self, work: Workspace, combination: Int, among: Plane) -> Plane {
-  var holders = [u64(0); words]
-  if @needs_by_combination[combination] is some(needs) {
-    holders = among
-    for need in needs {
-      for word in 0..words { holders[word] &= work.met[need][word] }
-    }
+  require @is_possible(combination)
+
+  var holders = among
+  for need in @needs_by_combination[combination] {
+    for word in 0..words { holders[word] &= work.met[need][word] }
   }
 
   holders

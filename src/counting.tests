@@ -15,7 +15,7 @@ fn expect_plain_answers(game: Game, keys: Rows) {
   wide.Deck.new(game).sort(edit in_order, edit ranks, word, edit sorted)
   counter.inspect(sorted, edit work)
   holders = List.filled_by(game.combinations.size, at => {
-    counter.holders(work, at, block.all_hands)[word]
+    if counter.is_possible(at) { counter.holders(work, at, block.all_hands)[word] } else { 0 }
   })
 
   for lane in 0..lanes {

@@ -11,12 +11,12 @@ import ./game { Card, Game }
 import ./narrow
 import ./plain
 import ./tally { Sightings, Tally }
-import ./totals { Totals }
+import ./totals { Register, Totals }
 import ./wide
 
 pub type Deals = Int where it >= 1
 
-const parallel_parts = 128
+const parallel_parts = 256
 
 type BatchSize = Int where 1 <= it <= lanes
 
@@ -50,17 +50,19 @@ fn hand_numbered(game: Game, deck: [u16], seed: Int, number: Int) -> List<Card> 
 // A bundle is the stretches that are dealt side by side, a block at a time.
 const bundle_size = block.stretches * stretch_size
 
-// Deals one bundle. `deal_block` sorts its next block, with the hands where `hand_at` says.
+// Counts the bundle whose first hand is number `start`. `deal_block` sorts its next block, with the
+// hands where `hand_at` says.
 inline fn count_bundle(
   counter: Counter,
   deals: Deals,
-  bundle: Int,
+  start: Int,
+  edit sorted: Sorted,
+  edit work: Workspace,
+  edit register: Register,
   hand_at: fn(Word, Int) -> Int,
-  edit totals: Totals,
   deal_block: fn(edit Sorted),
 ) {
-  var sorted = Sorted.new(), work = Workspace.new(counter), dealt = block.all_hands
-  start = bundle * bundle_size
+  var dealt = block.all_hands
   left = deals - start
   for done in 0..min(left, stretch_size) by block.depth * lanes {
     if left < bundle_size {
@@ -71,30 +73,63 @@ inline fn count_bundle(
 
     deal_block(edit sorted)
     counter.inspect(sorted, edit work)
-    totals.add_block(counter, work, dealt, start + done, hand_at)
+    register.add_block(counter, work, dealt, start + done, hand_at)
   }
 }
 
+type Deck = narrow(narrow.Deck) | wide(wide.Deck)
+
 fn count_deals(game: Game, deals: Deals, seed: Int) -> Totals {
   counter = Counter.new(game)
-  wide_deck = wide.Deck.new(game)
-  narrow_deck = narrow.Deck.of(game)
+  deck: Deck = if narrow.Deck.of(game) is some(fits) {
+    :narrow(fits)
+  } else {
+    :wide(wide.Deck.new(game))
+  }
+
+  bundles = deals.ceil_div(bundle_size)
+  parts = min(bundles, parallel_parts)
   parallel.fold(
-    deals.ceil_div(bundle_size),
-    parallel_parts,
+    parts,
+    parts,
     Totals.new(game.combinations.size),
-    (edit totals, bundle) => {
-      if narrow_deck is some(deck) {
-        var source = narrow.Dealer.new(seed, bundle * block.stretches)
-        count_bundle(counter, deals, bundle, narrow.hand_at, edit totals, (edit sorted) => {
-          source.deal_block(deck, edit sorted)
-        })
-      } else {
-        var source = wide.Dealer.new(seed, bundle * block.stretches)
-        count_bundle(counter, deals, bundle, wide.hand_at, edit totals, (edit sorted) => {
-          source.deal_block(wide_deck, edit sorted)
-        })
+    (edit totals, part) => {
+      var sorted = Sorted.new(), work = Workspace.new(counter)
+      var register = Register.new(game.combinations.size)
+      for bundle in bundles * part / parts..bundles * (part + 1) / parts {
+        (start, first_stretch) = (bundle * bundle_size, bundle * block.stretches)
+        match deck {
+          :narrow(cards) => {
+            var source = narrow.Dealer.new(seed, first_stretch)
+            count_bundle(
+              counter,
+              deals,
+              start,
+              edit sorted,
+              edit work,
+              edit register,
+              narrow.hand_at,
+              (edit next) => source.deal_block(cards, edit next),
+            )
+          }
+          :wide(cards) => {
+            stretches = min((deals - start).ceil_div(stretch_size), block.stretches)
+            var source = wide.Dealer.new(seed, first_stretch, stretches)
+            count_bundle(
+              counter,
+              deals,
+              start,
+              edit sorted,
+              edit work,
+              edit register,
+              wide.hand_at,
+              (edit next) => source.deal_block(cards, edit next),
+            )
+          }
+        }
       }
+
+      totals.add(register.totals())
     },
     (edit totals, take later) => totals.add(later),
   )
@@ -104,11 +139,11 @@ pub fn simulate_deals(game: Game, deals: Deals, seed: Int) -> Tally {
   totals = count_deals(game, deals, seed)
   deck = game.deck.map(batch.key_of)
   sightings = totals.combinations.map(total => Sightings {
-    count: total.count(),
+    count: total.count,
     example: total.first.map(number => hand_numbered(game, deck, seed, number)),
   })
 
-  Tally { deals, scoreless: deals - totals.scored(), sightings }
+  Tally { deals, scoreless: deals - totals.scored, sightings }
 }
 
 // Gives the same deals to the plain version, one hand after another.

@@ -3,7 +3,32 @@ import masks
 import ./block { Plane, Word, words }
 import ./counting { Counter, Workspace }
 
-// A count in eight parts, which fill a vector and are only added up at the end.
+// How many hands held a combination, and the place among all the deals of the earliest of them.
+pub data Total { count: Size = 0, first: Int? = none }
+
+pub data Totals {
+  scored: Size = 0,  // the hands that held any combination
+  combinations: List<Total>,
+}
+
+pub fn Totals.new(combinations: Size) -> Totals {
+  Totals { combinations: List.filled(combinations, Total {}) }
+}
+
+fn Total.note_holder(edit self, number: Int) { @first = min(number, @first else number) }
+
+pub fn Totals.add(edit self, other: Totals) {
+  require other.combinations.size == @combinations.size
+
+  @scored += other.scored
+  for at, more in other.combinations {
+    @combinations[at].count += more.count
+    if more.first is some(number) { @combinations[at].note_holder(number) }
+  }
+}
+
+// A count in eight parts, which fill a vector. None can be more than the number of deals, so they
+// never really wrap.
 type Count = [u64; 8]
 
 inline fn add_hands(edit count: Count, hands: Plane) {
@@ -15,31 +40,34 @@ inline fn add_hands(edit count: Count, hands: Plane) {
   count = sum
 }
 
-fn add_count(edit count: Count, more: Count) {
-  for part in 0..8 { count[part] += more[part] }
+// Totals in the form that's quickest to add a block to.
+pub type Register { scorers: Count = [0; 8], holders: List<Count>, firsts: List<Int> }
+
+const not_yet = Int.max_value()
+
+pub fn Register.new(combinations: Size) -> Register {
+  Register {
+    holders: List.filled(combinations, [0; 8]),
+    firsts: List.filled(combinations, not_yet),
+  }
 }
 
-pub type Total {
-  holders: Count = [0; 8],
-  pub readonly first: Int? = none,  // the place among all the deals of the earliest of them
+fn earliest(hands: Plane, hand_at: fn(Word, Int) -> Int) -> Int {
+  var least = not_yet
+  for word in 0..words {
+    var bits = hands[word]
+    while bits != 0 {
+      least = min(least, hand_at(word, masks.first_set_bit(bits)))
+      bits = masks.clear_first_set_bit(bits)
+    }
+  }
+
+  least
 }
-
-pub fn Total.count(self) -> Size { Size(@holders.sum()) }
-
-fn Total.note_holder(edit self, number: Int) { @first = min(number, @first else number) }
-
-pub type Totals { scorers: Count = [0; 8], pub readonly combinations: List<Total> }
-
-pub fn Totals.new(combinations: Size) -> Totals {
-  Totals { combinations: List.filled(combinations, Total {}) }
-}
-
-// How many hands held any combination.
-pub fn Totals.scored(self) -> Int { Int(@scorers.sum()) }
 
 // Adds the `dealt` hands of the block that was last inspected. Each of them is number
 // `start + hand_at(word, bit)` of the deals.
-pub simd fn Totals.add_block(
+pub simd fn Register.add_block(
   edit self,
   counter: Counter,
   work: Workspace,
@@ -47,36 +75,32 @@ pub simd fn Totals.add_block(
   start: Int,
   hand_at: fn(Word, Int) -> Int,
 ) {
-  var scorers = block.no_hands
-  for at, edit total in @combinations {
+  var scorers = [u64(0); words]
+  for at, edit count in @holders {
+    if not counter.is_possible(at) { continue }
     holders = counter.holders(work, at, dealt)
-    add_hands(edit total.holders, holders)
+    add_hands(edit count, holders)
     for word in 0..words { scorers[word] |= holders[word] }
 
     // Stretches are dealt side by side, so an earlier hand can turn up after a later one.
-    if total.first is some(first) and first < start { continue }
+    if @firsts[at] < start { continue }
     var any: u64 = 0
     for word in 0..words { any |= holders[word] }
     if any == 0 { continue }
-    again = counter.holders(work, at, dealt)
-    for word in 0..words {
-      var bits = again[word]
-      while bits != 0 {
-        total.note_holder(start + hand_at(word, masks.first_set_bit(bits)))
-        bits = masks.clear_first_set_bit(bits)
-      }
-    }
+
+    // Finding the holders again lets the first ones stay in registers.
+    @firsts[at] = min(@firsts[at], start + earliest(counter.holders(work, at, dealt), hand_at))
   }
 
   add_hands(edit @scorers, scorers)
 }
 
-pub fn Totals.add(edit self, other: Totals) {
-  require other.combinations.size == @combinations.size
-
-  add_count(edit @scorers, other.scorers)
-  for at, more in other.combinations {
-    add_count(edit @combinations[at].holders, more.holders)
-    if more.first is some(number) { @combinations[at].note_holder(number) }
+pub fn Register.totals(self) -> Totals {
+  Totals {
+    scored: Size(@scorers.sum()),
+    combinations: List.filled_by(@holders.size, at => Total {
+      count: Size(@holders[at].sum()),
+      first: if @firsts[at] == not_yet { none } else { @firsts[at] },
+    }),
   }
 }

@@ -58,20 +58,22 @@ pub simd fn Deck.sort(self, edit keys: Rows, edit ranks: Rows, word: Word, edit 
   @link(keys, word, edit sorted.cards)
 }
 
-// Deals a block's stretches, each from a generator of its own.
+// Deals a block's stretches, each from a generator of its own. The last block may have fewer.
 pub type Dealer { generators: List<random.Rng>, keys: Rows, ranks: Rows }
 
-pub fn Dealer.new(seed: Int, first_stretch: Int) -> Dealer {
+pub fn Dealer.new(seed: Int, first_stretch: Int, count: Size) -> Dealer {
   Dealer {
-    generators: List.filled_by(stretches, at => random.stream(seed, first_stretch + at)),
+    generators: List.filled_by(count, at => random.stream(seed, first_stretch + at)),
     keys: batch.empty_rows(),
     ranks: batch.empty_rows(),
   }
 }
 
 pub fn Dealer.deal_block(edit self, deck: Deck, edit sorted: Sorted) {
-  for word in 0..block.words {
-    dealer.deal(edit @generators[word % stretches], deck.keys, deck.hand_size, edit @keys)
-    deck.sort(edit @keys, edit @ranks, word, edit sorted)
+  for level in 0..block.depth {
+    for stretch, edit rng in @generators {
+      dealer.deal(edit rng, deck.keys, deck.hand_size, edit @keys)
+      deck.sort(edit @keys, edit @ranks, level * stretches + stretch, edit sorted)
+    }
   }
 }
