@@ -1,4 +1,5 @@
 // Deals a batch of hands, each from a whole deck of its own.
+import masks
 import random
 import ./batch { Row, Rows, lanes }
 import ./game { HandSize, max_deck_size, max_hand_size }
@@ -23,8 +24,10 @@ pub inline fn draw_below(edit rng: random.Rng, bound: Bound, edit draws: Row) {
   }
 
   if least >= least_fair { return }
-  for lane in 0..lanes {
-    if noise.load_le16(2 * lane) *% factor < least_fair { draws[lane] = u16(rng.below(bound)) }
+  var biased = masks.bitmask_x64(lane => noise.load_le16(2 * lane) *% factor < least_fair)
+  while biased != 0 {
+    draws[masks.first_set_bit(biased)] = u16(rng.below(bound))
+    biased = masks.clear_first_set_bit(biased)
   }
 }
 

@@ -24,22 +24,20 @@ pub fn hand_at(word: Word, bit: Int) -> Int {
 }
 
 inline fn Deck.link(self, keys: Rows, word: Word, edit links: Links) {
-  var first = keys[0]  // of the suit so far
+  var first = [u16(0); lanes]  // of the suit so far
+  for lane in 0..lanes { first[lane] = keys[0][lane] }
   for at in 1..@hand_size {
-    key = keys[at]
-    previous = keys[at - 1]
-    links.is_same[at][word] = masks.bitmask_x64(lane => key[lane] == previous[lane])
-    links.is_next[at][word] = masks.bitmask_x64(lane => key[lane] -% previous[lane] == 1)
-    links.in_suit[at][word] =
-      masks.bitmask_x64(lane => ((key[lane] ^ previous[lane]) & suit_bits) == 0)
+    var key = [u16(0); lanes], step = [u16(0); lanes], suit_change = [u16(0); lanes]
     for lane in 0..lanes {
-      first[lane] = if ((key[lane] ^ previous[lane]) & suit_bits) == 0 {
-        first[lane]
-      } else {
-        key[lane]
-      }
+      key[lane] = keys[at][lane]
+      step[lane] = key[lane] -% keys[at - 1][lane]
+      suit_change[lane] = (key[lane] ^ keys[at - 1][lane]) & suit_bits
+      first[lane] = if suit_change[lane] == 0 { first[lane] } else { key[lane] }
     }
 
+    links.is_same[at][word] = masks.bitmask_x64(lane => step[lane] == 0)
+    links.is_next[at][word] = masks.bitmask_x64(lane => step[lane] == 1)
+    links.in_suit[at][word] = masks.bitmask_x64(lane => suit_change[lane] == 0)
     links.can_wrap[at][word] = masks.bitmask_x64(lane => key[lane] -% first[lane] == @top_rank)
   }
 }
@@ -47,8 +45,8 @@ inline fn Deck.link(self, keys: Rows, word: Word, edit links: Links) {
 // Sorts a batch into one word of the block. `keys` is left in order, and `ranks` is scratch space.
 pub simd fn Deck.sort(self, edit keys: Rows, edit ranks: Rows, word: Word, edit sorted: Sorted) {
   for at in 0..@hand_size {
-    var row = keys[at]
-    for lane in 0..lanes { row[lane] &= rank_bits }
+    var row = [u16(0); lanes]
+    for lane in 0..lanes { row[lane] = keys[at][lane] & rank_bits }
     ranks[at] = row
   }
 
