@@ -11,6 +11,17 @@ test "the tallies equal the plain version's" (seed: Int, extra_deals: u8) {
   expect simulate_deals(game, deals, seed) == simulate_plainly(game, deals, seed)
 }
 
+test "the tallies are equal if the game ignores suits, or only counts suited things" (seed: Int) {
+  usual = samples.with_repeated_parts(samples.random_game(seed), seed)
+  by_rank = each(false, true)
+  combinations = usual.combinations.filter(combination => {
+    (combination.parts[0].shape is :set | :run) == by_rank
+  })
+
+  game = Game { ..usual, combinations }
+  expect simulate_deals(game, 100, seed) == simulate_plainly(game, 100, seed)
+}
+
 test "the tallies are equal at the edges of batches and stretches" {
   game = description.parse(each(rare_pair, small_deck))
   deals =
