@@ -66,6 +66,14 @@ type Drawn = [Draws; max_hand_size]
 
 // Changes a number to `newest` if it's one of the `count` positions from `first` on.
 inline fn replace_repeats<count>(edit drawn: Bytes, positions: Hands, first: Int, newest: u8) {
+  claim every k in 0..64 {
+    if every at in first..first + count { (old drawn)[k] != positions[at][k] } {
+      drawn[k] == (old drawn)[k]
+    } else {
+      drawn[k] == newest
+    }
+  }
+
   var taken = [[u8(0); 64]; count]
   for at in 0..count { taken[at] = positions[first + at] }
   for k in 0..64 {
@@ -78,8 +86,19 @@ inline fn replace_repeats<count>(edit drawn: Bytes, positions: Hands, first: Int
 // One round of Floyd's method: a lane that draws a position that it already has takes the newest
 // one instead. Comparisons in one loop take an instruction each, so it makes up to six at a time.
 inline fn pick(edit positions: Hands, round: Place, drawn: Bytes, newest: u8) {
+  // If the newest position is above those that a lane has, it never gets one twice.
+  claim every k in 0..64 {
+    if every at in 0..round { (old positions)[at][k] < newest } {
+      every at in 0..round { positions[at][k] != positions[round][k] }
+    }
+  }
+
   var picked = drawn
   for first in 0..round by 6 {
+    invariant every k in 0..64 {
+      picked[k] == newest or every at in 0..min(first, round) { picked[k] != positions[at][k] }
+    }
+
     match round - first {
       1 => replace_repeats<1>(edit picked, positions, first, newest)
       2 => replace_repeats<2>(edit picked, positions, first, newest)
