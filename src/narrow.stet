@@ -95,6 +95,7 @@ inline fn pick(edit positions: Hands, round: Place, drawn: Bytes, newest: u8) {
 
   var picked = drawn
   for first in 0..round by 6 {
+    // A lane has either changed to the newest position, or matched none of those so far.
     invariant every k in 0..64 {
       picked[k] == newest or every at in 0..min(first, round) { picked[k] != positions[at][k] }
     }
