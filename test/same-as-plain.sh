@@ -22,13 +22,18 @@ every_part() {
 compare "$decks/seven-suits.deck" 10000000
 compare "$decks/poker.deck" 500001
 compare "$decks/tides.deck" 500001
+for deck in "$decks"/sweep/*.deck; do compare "$deck" 140000; done
 
-for hand in $(seq 20); do
-  for wrap in no ace around; do
-    printf 'suits: a b c\nranks: 1..7\ncopies: 2\nhand: %s\nwrap: %s\n' "$hand" "$wrap" > deck
-    every_part >> deck
-    echo 'Mixed = set 3 + set 2 + set 2 + flush 4 + flush 3 + suited run 3' >> deck
-    compare deck 500
+# These decks have 42, 210 and 420 cards. The first two fit in bytes, with one page and with four.
+for copies in 2 10 20; do
+  for hand in $(seq 20); do
+    for wrap in no ace around; do
+      printf 'suits: a b c\nranks: 1..7\n' > deck
+      printf 'copies: %s\nhand: %s\nwrap: %s\n' "$copies" "$hand" "$wrap" >> deck
+      every_part >> deck
+      echo 'Mixed = set 3 + set 2 + set 2 + flush 4 + flush 3 + suited run 3' >> deck
+      compare deck 500
+    done
   done
 done
 
