@@ -17,7 +17,7 @@ README.md gives those choices.
 
 ## Other rules
 - A seed's deals depend only on the deck and the hand size. More deals extend the same sequence, and
-  changing the combinations or `wrap` leaves it alone.
+  changing the combinations or `wrap` leaves it alone. So do the processor and a later version.
 - Equal counts are listed in the description's order, and are always marked as too close.
 - A combination that can't fit in the hand or the deck isn't a mistake. It never turns up.
 - Settings may come in any order. A setting, a combination's name, a rank or a suit can't be given

@@ -88,19 +88,43 @@ no count depends on the ranking, or on what else you've listed.
 
 ## How it works
 
-Sixty-four hands lie side by side, one in each 16-bit vector lane (src/batch.stet). They're dealt by
-Floyd's method (src/dealer.stet), sorted by Batcher's network once by rank and once by suit
-(src/network.stet), and then their runs, sets and suits are counted with no branch for any one hand
-(src/counting.stet). The deals are shared among the cores, and don't depend on how many there are.
+Sixty-four hands lie side by side, one in each vector lane. They're dealt by Floyd's method, and
+sorted by Batcher's network once by suit and once by rank (src/network.stet). There are two paths,
+which give a seed the same deals.
 
-On four Xeon cores with AVX-512, the example above takes 0.03 s, and about 10 s with `--plain`, which
-uses one core. The largest deck and hand, with 100 combinations, take 0.25 s.
+- Most decks **fit in bytes** (src/narrow.stet), and take their random numbers from eight generators
+  in one vector (src/draws.stet). Such a deck has up to 255 cards. Its number of ranks, rounded up
+  to a power of two, times its number of suits, is at most 128. If no combination is about suits,
+  they count as one.
+- Any other deck has a card in each **16-bit** lane (src/wide.stet), and is several times slower.
+  Its dealer (src/dealer.stet) also deals for `--plain`, and deals the examples again.
+
+All that's kept of a sorted hand is how each card follows the one before it, at a bit for each fact
+(src/block.stet). Runs, sets and suits are counted from those bits, 2,048 hands at a time and with
+no branch for any one hand (src/counting.stet). The deals are shared among the cores, and don't
+depend on how many there are.
+
+On four Xeon cores, a billion hands of each deck in decks/sweep/ take about this long, in 3 MB:
+
+| Deck | Combinations | With AVX-512 | With only AVX2 |
+|-|-|-|-|
+| five.deck | 14 | 0.3 s | 1.2 s |
+| six.deck | 15 | 0.5 s | 1.9 s |
+| seven.deck | 18 | 0.5 s | 1.7 s |
+| fourteen.deck | 25 | 1.2 s | 4.8 s |
+
+With AVX-512, the example above takes under 0.01 s, and 10 to 15 s with `--plain`, which uses one
+core. Ten million of the largest hand from the largest deck, with 100 combinations, take 0.13 s.
 
 ## What's proved, and what's tested
 
 Proved, for every input:
-- The dealer never gives a hand more copies of a card than are in the deck that it's handed.
+- The 16-bit dealer never gives a hand more copies of a card than are in the deck that it's handed.
   Building that deck from your description is only tested.
+- For a deck that fits in bytes, only one step of that is proved: a round of dealing doesn't repeat
+  a position in the deck, provided that the hand's earlier positions are below the one it opens.
+- The code that's unrolled for AVX-512, to pick and sort hands of each size, gives the same answers
+  as the loops that other processors run.
 - Given the counts, each combination that turned up is ranked once, each other one is listed once as
   unseen, and nothing is ranked above something rarer.
 - Two counts are always too close if they're fewer than ten hands apart, or if some overlap between
@@ -109,8 +133,11 @@ Proved, for every input:
 - Reading a description can't overflow or index out of range in the reader's own code.
 
 Only tested:
+- A deck that fits in bytes gets the 16-bit dealer's hands, and so no more copies of a card than it
+  has.
 - The vector tallies equal those of the plain version (src/plain.stet), on random games, and in the
-  built program on ten million deals and at every hand size.
+  built program on ten million deals and at every hand size, on both paths.
+- A seed gives the report that it did in the first version.
 - The network of each size sorts every input of zeros and ones, and so sorts any hand.
 - The deals are fair. They match poker's known odds, and those of an uneven deck whose every hand
   was counted separately.
