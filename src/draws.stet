@@ -84,6 +84,10 @@ inline fn quarters_of(words: Words) -> Quarters {
 }
 
 inline fn bytes_of(quarters: Quarters) -> Bytes {
+  claim every at in 0..32 {
+    result[2 * at] == quarters[at] % 256 and result[2 * at + 1] == quarters[at] / 256
+  }
+
   var bytes = [u8(0); 64]
   for at in 0..32 { bytes.store_le16(2 * at, quarters[at]) }
   bytes
@@ -96,6 +100,10 @@ inline fn low_halves(numbers: Quarters, factor: u16) -> Quarters {
 }
 
 inline fn high_halves(numbers: Quarters, factor: u16) -> Bytes {
+  claim every at in 0..32 {
+    Int(result[2 * at]) + 256 * Int(result[2 * at + 1]) == Int(numbers[at]) * Int(factor) / 65_536
+  }
+
   var halves: Quarters = [0; 32]
   for at in 0..32 { halves[at] = u16((u32(numbers[at]) * u32(factor)) >> 16) }
   bytes_of(halves)
@@ -103,6 +111,10 @@ inline fn high_halves(numbers: Quarters, factor: u16) -> Bytes {
 
 // Adds the odd bytes of `odd` to `even`, which has none. On whole words, that's one instruction.
 inline fn interleave(even: Bytes, odd: Bytes) -> Bytes {
+  claim every k in 0..64 {
+    result[k] == (if k % 2 == 0 { even[k] } else { even[k] | odd[k] })
+  }
+
   var both = [u8(0); 64]
   for at in 0..8 {
     both.store_le64(
@@ -112,6 +124,14 @@ inline fn interleave(even: Bytes, odd: Bytes) -> Bytes {
   }
 
   both
+}
+
+// Scales two vectors of 16-bit numbers down to one of bytes.
+inline fn scale(even: Quarters, odd: Quarters, bound: u16) -> Bytes {
+  proved require 1 <= bound <= 255
+  claim every k in 0..64 { result[k] < bound }
+
+  interleave(high_halves(even, bound), high_halves(odd, bound <<% 8))
 }
 
 // For each stretch, this has 64 bits. Bit `16 * quarter + word` is set if that number is biased.
@@ -129,7 +149,8 @@ inline fn find_biased(lows: [Quarters; 2 * vectors], least_fair: u16) -> Bytes {
 
 // One round of dealing, whose numbers are below `bound`. A product with `bound` is biased if its
 // low half is less than `least_fair`, or for 64 bits, `least_fair_word`.
-pub type Round { bound: u16, least_fair: u16, least_fair_word: u64 }
+pub type Round { pub readonly bound: u16, least_fair: u16, least_fair_word: u64 }
+  claim 1 <= @bound <= 255
 
 pub fn Round.new(bound: Bound) -> Round {
   Round {
@@ -139,47 +160,77 @@ pub fn Round.new(bound: Bound) -> Round {
   }
 }
 
-// Fills a row for each round, by Lemire's method on 16 bits.
+pub spec fn are_below(row: [Bytes], bound: Int) -> Bool {
+  every vector in 0..row.size {
+    every k in 0..64 { row[vector][k] < bound }
+  }
+}
+
+// Fills a row by Lemire's method on 16 bits.
+inline fn draw_round(
+  round: Round,
+  edit row: Draws,
+  edit a: Words,
+  edit b: Words,
+  edit next_b: Words,
+  edit d: Words,
+) {
+  claim are_below(row, round.bound)
+
+  (bound, least_fair) = (round.bound, round.least_fair)
+  var lows = [[u16(0); 32]; 2 * vectors], least = [u16.max_value(); 32]
+  for vector in 0..vectors {
+    invariant every done in 0..vector {
+      every k in 0..64 { row[done][k] < bound }
+    }
+
+    even = quarters_of(scramble(b))
+    odd = quarters_of(scramble(next_b))
+    step_twice(edit a, edit b, edit next_b, edit d)
+    row[vector] = scale(even, odd, bound)
+    even_lows = low_halves(even, bound)
+    odd_lows = low_halves(odd, bound)
+    for k in 0..32 { least[k] = min(least[k], min(even_lows[k], odd_lows[k])) }
+    lows[2 * vector] = even_lows
+    lows[2 * vector + 1] = odd_lows
+  }
+
+  var unfair = masks.bitmask_x32(k => least[k] < least_fair)
+  if unfair == 0 { return }
+
+  // Each biased number is drawn again from a whole word, as `random.Rng.below` does, in the order
+  // of its batch's lanes. Only that stretch's generator moves on.
+  biased = find_biased(lows, least_fair)
+  while unfair != 0 {
+    invariant are_below(row, bound)
+
+    stretch = unfair.trailing_zeros() / 4
+    unfair &= ~(u32(15) << (4 * stretch))
+    var left = biased.load_le64(8 * stretch)
+    while left != 0 {
+      invariant are_below(row, bound)
+
+      word = u16.wrap(left | (left >> 16) | (left >> 32) | (left >> 48)).trailing_zeros()
+      quarter = ((left >> word) & 0x0001_0001_0001_0001).trailing_zeros() / 16
+      noise = scramble(b)[stretch]
+      step_only(stretch, edit a, edit b, edit next_b, edit d)
+      if noise *% u64(bound) < round.least_fair_word { continue }
+      row[word / 2][8 * stretch + 2 * quarter + word % 2] = u8(noise.mul_high(u64(bound)))
+      left ^= u64(1) << (16 * quarter + word)
+    }
+  }
+}
+
+// Fills a row for each round.
 pub simd fn Generators.draw(edit self, rounds: [Round], edit rows: [Draws]) {
   require rounds.size <= rows.size
+  claim every at in 0..rounds.size { are_below(rows[at], rounds[at].bound) }
 
   var a = @a, b = @b, next_b = @next_b, d = @d
   for at, round in rounds {
-    edit row = rows[at]
-    (bound, least_fair) = (round.bound, round.least_fair)
-    var lows = [[u16(0); 32]; 2 * vectors], least = [u16.max_value(); 32]
-    for vector in 0..vectors {
-      even = quarters_of(scramble(b))
-      odd = quarters_of(scramble(next_b))
-      step_twice(edit a, edit b, edit next_b, edit d)
-      row[vector] = interleave(high_halves(even, bound), high_halves(odd, bound <<% 8))
-      even_lows = low_halves(even, bound)
-      odd_lows = low_halves(odd, bound)
-      for k in 0..32 { least[k] = min(least[k], min(even_lows[k], odd_lows[k])) }
-      lows[2 * vector] = even_lows
-      lows[2 * vector + 1] = odd_lows
-    }
+    invariant every done in 0..at { are_below(rows[done], rounds[done].bound) }
 
-    var unfair = masks.bitmask_x32(k => least[k] < least_fair)
-    if unfair == 0 { continue }
-
-    // Each biased number is drawn again from a whole word, as `random.Rng.below` does, in the order
-    // of its batch's lanes. Only that stretch's generator moves on.
-    biased = find_biased(lows, least_fair)
-    while unfair != 0 {
-      stretch = unfair.trailing_zeros() / 4
-      unfair &= ~(u32(15) << (4 * stretch))
-      var left = biased.load_le64(8 * stretch)
-      while left != 0 {
-        word = u16.wrap(left | (left >> 16) | (left >> 32) | (left >> 48)).trailing_zeros()
-        quarter = ((left >> word) & 0x0001_0001_0001_0001).trailing_zeros() / 16
-        noise = scramble(b)[stretch]
-        step_only(stretch, edit a, edit b, edit next_b, edit d)
-        if noise *% u64(bound) < round.least_fair_word { continue }
-        row[word / 2][8 * stretch + 2 * quarter + word % 2] = u8(noise.mul_high(u64(bound)))
-        left ^= u64(1) << (16 * quarter + word)
-      }
-    }
+    draw_round(round, edit rows[at], edit a, edit b, edit next_b, edit d)
   }
 
   self = Generators { a, b, next_b, d }
