@@ -11,6 +11,28 @@ pub type Rows = [Row; max_hand_size]
 
 pub fn empty_rows() -> Rows { [[u16(0); lanes]; max_hand_size] }
 
+// The same, for cards that fit in bytes.
+pub type ByteRows = [[u8; lanes]; max_hand_size]
+
+// The numbers that one lane has in the first `size` rows.
+pub spec fn wide_lane(rows: Rows, size: Int, lane: Int) -> [Int] {
+  opaque
+
+  require 0 <= size <= max_hand_size, 0 <= lane < lanes
+  claim result.size == size, every at in 0..size { result[at] == rows[at][lane] }
+
+  rows[..size].map(row => Int(row[lane]))
+}
+
+pub spec fn byte_lane(rows: ByteRows, size: Int, lane: Int) -> [Int] {
+  opaque
+
+  require 0 <= size <= max_hand_size, 0 <= lane < lanes
+  claim result.size == size, every at in 0..size { result[at] == rows[at][lane] }
+
+  rows[..size].map(row => Int(row[lane]))
+}
+
 // A key has the suit in its high byte and the rank in its low one, so keys sort by suit and then by
 // rank. No rank is 255, so keys that differ by one are always of the same suit.
 pub const suit_bits: u16 = 0xff00

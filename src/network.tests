@@ -1,5 +1,13 @@
 import random
 
+test "a network that lacks a comparator is refused" {
+  size = each(2..=8)
+  var comparators = merge_exchange(size)
+  expect Network.of(cut_into_stages(comparators, size), size) is not none
+  _ = comparators.remove(each(0..comparators.size))
+  expect Network.of(cut_into_stages(comparators, size), size) is none
+}
+
 // Bit b of the nth word is bit n of b, so six wires hold all 64 of their inputs at once.
 const low_wires: [u64; 6] = [
   0xaaaa_aaaa_aaaa_aaaa,
@@ -13,7 +21,7 @@ const low_wires: [u64; 6] = [
 // A network that sorts every input of zeros and ones sorts every input.
 test "the network of each size sorts all inputs of zeros and ones" {
   size = each(1..=max_hand_size)
-  network = Network.new(size)
+  comparators = merge_exchange(size)
   var unsorted: u64 = 0
   for high_wires in 0..1 << max(size - 6, 0) {
     var wires = [u64(0); max_hand_size]
@@ -21,7 +29,7 @@ test "the network of each size sorts all inputs of zeros and ones" {
       wires[at] = if at < 6 { low_wires[at] } else { u64.wrap(-((high_wires >> (at - 6)) & 1)) }
     }
 
-    for step in network.comparators {
+    for step in comparators {
       (low, high) = (wires[step.low], wires[step.high])
       (wires[step.low], wires[step.high]) = (low & high, low | high)
     }
@@ -42,7 +50,7 @@ test "each lane is sorted by itself, and the other rows are left alone" (
   }
 
   var after = copy before
-  Network.new(size).sort(edit after)
+  sort(edit after, size)
   expect after[size..] == before[size..]
   for lane in 0..lanes {
     expect after[..size].map(row => row[lane]) == before[..size].map(row => row[lane]).sorted()
@@ -51,6 +59,7 @@ test "each lane is sorted by itself, and the other rows are left alone" (
 
 test "the stages of each size make up its network" {
   size = each(1..=max_hand_size)
-  expect stages[size - 1][..size].flat_map(stage => stage.filter(step => step.low != step.high))
-    == Network.new(size).comparators
+  stages = networks.by_size[size - 1].stages
+  expect stages[..size].flat_map(stage => stage.filter(step => step.low != step.high))
+    == merge_exchange(size)
 }

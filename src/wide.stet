@@ -5,16 +5,15 @@ import ./batch { Rows, lanes, rank_bits, suit_bits }
 import ./block { Links, Sorted, Word, stretch_size, stretches }
 import ./dealer
 import ./game { Game, HandSize }
-import ./network { Network }
+import ./network
 
-pub type Deck { keys: List<u16>, hand_size: HandSize, top_rank: u16, network: Network }
+pub type Deck { keys: List<u16>, hand_size: HandSize, top_rank: u16 }
 
 pub fn Deck.new(game: Game) -> Deck {
   Deck {
     keys: game.deck.map(batch.key_of),
     hand_size: game.hand_size,
     top_rank: u16(game.ranks.size - 1),
-    network: Network.new(game.hand_size),
   }
 }
 
@@ -50,9 +49,9 @@ pub simd fn Deck.sort(self, edit keys: Rows, edit ranks: Rows, word: Word, edit 
     ranks[at] = row
   }
 
-  @network.sort(edit ranks)
+  network.sort(edit ranks, @hand_size)
   @link(ranks, word, edit sorted.ranks)
-  @network.sort(edit keys)
+  network.sort(edit keys, @hand_size)
   @link(keys, word, edit sorted.cards)
 }
 
