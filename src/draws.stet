@@ -153,6 +153,8 @@ pub type Round { pub readonly bound: u16, least_fair: u16, least_fair_word: u64 
   claim 1 <= @bound <= 255
 
 pub fn Round.new(bound: Bound) -> Round {
+  claim result.bound == bound
+
   Round {
     bound: u16(bound),
     least_fair: u16(65_536 % bound),

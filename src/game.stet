@@ -1,5 +1,6 @@
 // What a designer describes: a deck, a hand size and the combinations that score.
 import unicode
+import ./lists
 
 // The vector code keeps a card in 16 bits, with a byte each for its suit and its rank, and keeps a
 // card's position in the deck in 16 bits too.
@@ -44,6 +45,13 @@ pub data Game {
   wrap: Wrap,
   combinations: List<Combination>,
 } where hand_size <= deck.size <= max_deck_size
+
+// The hand has the right size, and no more copies of any card than the deck does.
+pub spec fn Game.can_deal(self, hand: [Card]) -> Bool {
+  opaque
+
+  hand.size == @hand_size and lists.comes_from(hand, @deck)
+}
 
 // Writes a card as "7♠" if every suit is a single symbol, and otherwise as "7-Moons".
 pub fn Game.card_name(self, card: Card) -> Text {

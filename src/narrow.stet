@@ -1,16 +1,20 @@
 // Deals and sorts the hands of a deck whose cards fit in bytes, as most decks' do. The deals are
 // those of src/dealer.stet.
+part proofs/narrow
+
 import masks
 import random
-import ./batch { lanes }
+import ./batch { byte_lane, lanes }
 import ./block { Level, Links, Sorted, Word, stretch_size, stretches }
 import ./draws { Bytes, Draws, Generators, Round, vectors }
-import ./game { Game, HandSize, max_hand_size }
+import ./game { Card, Game, HandSize, max_hand_size }
+import ./lists { ascending }
 import ./network
 
 // A card's key is `suit * stride + rank`. The stride is a power of two, and at least twice the
 // number of ranks, so the difference between two keys tells whether they're of one suit.
 pub type Deck {
+  pub readonly game: ProofOnly<Game>,
   pages: List<Bytes> where 1 <= it.size <= 4,  // the key at each position
   hand_size: HandSize,
   rank_bits: u8,
@@ -25,9 +29,29 @@ pub type Deck {
   has_equal_keys: Bool,
   wraps: Bool,
 }
+  claim @hand_size == @game.hand_size, @rounds.size == @hand_size
+  claim every round in 0..@hand_size { @newest[round] == @game.deck.size - @hand_size + round }
+  claim every round in 0..@hand_size { @rounds[round].bound == @newest[round] + 1 }
+  claim are_paged(byte_keys(@game.deck, if @needs_suits { @rank_bits + 1 } else { 0 }), @pages)
+
+fn cut_into_pages(keys: [u8]) -> List<Bytes> {
+  claim result.size == keys.size.ceil_div(64)
+  claim every at in 0..keys.size { result[at / 64][at % 64] == keys[at] }
+
+  var pages = List.filled(keys.size.ceil_div(64), [u8(0); 64])
+  for at, key in keys {
+    invariant every done in 0..at { pages[done / 64][done % 64] == keys[done] }
+
+    pages[at / 64][at % 64] = key
+  }
+
+  pages
+}
 
 // Returns none if the deck's positions or its keys don't fit in a byte.
 pub fn Deck.of(game: Game) -> Deck? {
+  claim if result is some(deck) { identical(deck.game, game) }
+
   shapes = game.combinations.flat_map(combination => combination.parts.map(part => part.shape))
   needs_suits = shapes.any(shape => shape is :flush | :suited_set | :suited_run)
   stride = 2 << (game.ranks.size - 1).bit_width()
@@ -35,11 +59,11 @@ pub fn Deck.of(game: Game) -> Deck? {
   if game.deck.size > 255 or (game.suits.size - 1) * suit_step + stride > 256 { return none }
 
   keys = game.deck.map(card => u8(Int(card.suit) * suit_step + Int(card.rank)))
-  var pages = List.filled(keys.size.ceil_div(64), [u8(0); 64]), newest = [u8(0); max_hand_size]
-  for at, key in keys { pages[at / 64][at % 64] = key }
+  var newest = [u8(0); max_hand_size]
   for round in 0..game.hand_size { newest[round] = u8(keys.size - game.hand_size + round) }
   Deck {
-    pages,
+    game: proof_only(game),
+    pages: cut_into_pages(keys),
     hand_size: game.hand_size,
     rank_bits: u8(stride - 1),
     top_rank: u8(game.ranks.size - 1),
@@ -93,11 +117,20 @@ inline fn pick(edit positions: Hands, round: Place, drawn: Bytes, newest: u8) {
     }
   }
 
+  claim every k in 0..64 {
+    byte_lane(positions, round + 1, k)
+      == with_pick(byte_lane(old positions, round, k), drawn[k], newest)
+  }
+
   var picked = drawn
   for first in 0..round by 6 {
-    // A lane has either changed to the newest position, or matched none of those so far.
+    // A lane has changed to the newest position, unless it matched none of those so far.
     invariant every k in 0..64 {
-      picked[k] == newest or every at in 0..min(first, round) { picked[k] != positions[at][k] }
+      if every at in 0..min(first, round) { drawn[k] != positions[at][k] } {
+        picked[k] == drawn[k]
+      } else {
+        picked[k] == newest
+      }
     }
 
     match round - first {
@@ -114,18 +147,28 @@ inline fn pick(edit positions: Hands, round: Place, drawn: Bytes, newest: u8) {
 }
 
 // Finds the key that's at each position. A vector instruction can read a table of one page.
-inline fn Deck.look_up(self, size: HandSize, positions: Hands, edit keys: Hands) {
-  first_page = @pages[0]
+inline fn look_up(pages: [Bytes], size: HandSize, positions: Hands, edit keys: Hands) {
+  proved require 1 <= pages.size <= 4
+  claim every at in 0..size { are_found(pages, pages.size, positions[at], keys[at]) }
+
+  first_page = pages[0]
   for at in 0..size {
+    invariant every done in 0..at { are_found(pages, 1, positions[done], keys[done]) }
+
     position = positions[at]
     var row = [u8(0); 64]
     for k in 0..64 { row[k] = first_page[position[k] & 63] }
     keys[at] = row
   }
 
-  for number in 1..@pages.size {
-    (page, start) = (@pages[number], u8(64 * number))
+  for number in 1..pages.size {
+    invariant every at in 0..size { are_found(pages, number, positions[at], keys[at]) }
+
+    (page, start) = (pages[number], u8(64 * number))
     for at in 0..size {
+      invariant every done in 0..at { are_found(pages, number + 1, positions[done], keys[done]) }
+      invariant every left in at..size { are_found(pages, number, positions[left], keys[left]) }
+
       position = positions[at]
       var row = keys[at]
       for k in 0..64 {
@@ -185,21 +228,65 @@ inline fn Deck.link_ranks(self, size: HandSize, keys: Hands, word: Word, edit li
   }
 }
 
-// Turns the numbers for one level of a block into sorted hands. Picking waits for one comparison
-// after another, and sorting doesn't, so each vector's positions are picked in between the stages
-// that sort the vector before it.
-inline fn Deck.sort_hands(self, size: HandSize, drawn: Drawn, level: Level, edit sorted: Sorted) {
-  var positions = [[u8(0); 64]; max_hand_size], keys = [[u8(0); 64]; max_hand_size]
-  for round in 0..size { pick(edit positions, round, drawn[round][0], @newest[round]) }
+// Turns one word's positions into sorted keys, and leaves the next word's in their place. Picking
+// waits for one comparison after another, and sorting doesn't, so the two take turns.
+inline fn Deck.sort_and_pick(
+  self,
+  size: HandSize,
+  drawn: Drawn,
+  word: Word,
+  edit positions: Hands,
+  edit keys: Hands,
+) {
+  proved require size == @hand_size, are_in_bounds(@game, drawn)
+  proved require are_picked(@game, drawn, word % vectors, size, positions)
 
-  for word in level * vectors..(level + 1) * vectors {
-    @look_up(size, positions, edit keys)
-    next = (word + 1) % vectors  // After the last, what's picked goes unused.
-    for round in 0..size {
-      pick(edit positions, round, drawn[round][next], @newest[round])
-      network.sort_stage(edit keys, size, round)
+  // No hand has more copies of a card than the deck does.
+  claim every k in 0..64 { @game.can_deal(hand_of(@game, drawn, word % vectors, k)) } by {
+    hand_is_from_deck(@game, drawn, word % vectors, k)
+  }
+
+  claim every k in 0..64 {
+    byte_lane(keys, size, k) == ascending(@keys_of(hand_of(@game, drawn, word % vectors, k)))
+  }
+
+  claim are_picked(@game, drawn, (word + 1) % vectors, size, positions)
+
+  look_up(@pages, size, positions, edit keys)
+  spec dealt = keys
+  prove every k in 0..64 {
+    byte_lane(dealt, size, k) == @keys_of(hand_of(@game, drawn, word % vectors, k))
+  } by {
+    keys_are_the_hand(self, drawn, word % vectors, k, positions, keys)
+  }
+
+  next = (word + 1) % vectors  // After the last, what's picked goes unused.
+  for round in 0..size {
+    invariant are_picked(@game, drawn, next, round, positions)
+    invariant every k in 0..64 {
+      byte_lane(keys, size, k) == network.after_stages(size, round, byte_lane(dealt, size, k))
     }
 
+    pick(edit positions, round, drawn[round][next], @newest[round])
+    network.sort_stage(edit keys, size, round)
+  }
+}
+
+// Turns the numbers for one level of a block into sorted hands.
+inline fn Deck.sort_hands(self, size: HandSize, drawn: Drawn, level: Level, edit sorted: Sorted) {
+  proved require size == @hand_size, are_in_bounds(@game, drawn)
+
+  var positions = [[u8(0); 64]; max_hand_size], keys = [[u8(0); 64]; max_hand_size]
+  for round in 0..size {
+    invariant are_picked(@game, drawn, 0, round, positions)
+
+    pick(edit positions, round, drawn[round][0], @newest[round])
+  }
+
+  for word in level * vectors..(level + 1) * vectors {
+    invariant are_picked(@game, drawn, word % vectors, size, positions)
+
+    @sort_and_pick(size, drawn, word, edit positions, edit keys)
     edit links = if @needs_suits { sorted.cards } else { sorted.ranks }
     @link(size, keys, word, edit links)
     if not @needs_both_sorts { continue }
@@ -218,12 +305,15 @@ inline fn Deck.sort_hands(self, size: HandSize, drawn: Drawn, level: Level, edit
 
 // Every hand size shares this copy, whose loops go through memory.
 simd fn Deck.sort_any_size(self, drawn: Drawn, level: Level, edit sorted: Sorted) {
+  proved require are_in_bounds(@game, drawn)
+
   @sort_hands(@hand_size, drawn, level, edit sorted)
 }
 
 // A `same as` claim needs a function with the same size parameter.
 fn Deck.sort_in_loops<size>(self, drawn: Drawn, level: Level, edit sorted: Sorted) {
   require @hand_size == size
+  proved require are_in_bounds(@game, drawn)
 
   @sort_any_size(drawn, level, edit sorted)
 }
@@ -232,6 +322,7 @@ fn Deck.sort_in_loops<size>(self, drawn: Drawn, level: Level, edit sorted: Sorte
 // would gain far less from that, and their copies would double the size of the program.
 simd fn Deck.sort<size>(self, drawn: Drawn, level: Level, edit sorted: Sorted) {
   require @hand_size == size
+  proved require are_in_bounds(@game, drawn)
   claim same as Deck.sort_in_loops
 
   if has_avx512() {

@@ -22,7 +22,7 @@ fn expect_plain_deals(game: Game, deck: Deck, seed: Int) {
       pick(edit positions, round, source.drawn[round][vector], deck.newest[round])
     }
 
-    deck.look_up(game.hand_size, positions, edit keys)
+    look_up(deck.pages, game.hand_size, positions, edit keys)
     for bit in 0..64 {
       number = hand_at(vector, bit)
       hand = batch.hand_in(plain_batches[number / stretch_size], game.hand_size, number % lanes)
