@@ -46,6 +46,17 @@ pub fn key_of(card: Card) -> u16 {
 
 pub fn card_of(key: u16) -> Card { Card { rank: u8(key % 256), suit: u8(key / 256) } }
 
+pub spec fn cards_in(keys: Rows, hand_size: HandSize, lane: Lane) -> [Card] {
+  opaque
+
+  claim result.size == hand_size
+  claim every at in 0..hand_size { result[at] == card_of(keys[at][lane]) }
+
+  keys[..hand_size].map(row => card_of(row[lane]))
+}
+
 pub fn hand_in(keys: Rows, hand_size: HandSize, lane: Lane) -> List<Card> {
+  claim result == cards_in(keys, hand_size, lane)
+
   List.filled_by(hand_size, at => card_of(keys[at][lane]))
 }

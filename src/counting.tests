@@ -29,7 +29,7 @@ test "each lane agrees with the plain version" (seed: Int) {
   usual = samples.random_game(seed)
   game = if each(false, true) { samples.with_repeated_parts(usual, seed) } else { usual }
   var rng = random.new(seed), keys = batch.empty_rows()
-  dealer.deal(edit rng, game.deck.map(batch.key_of), game.hand_size, edit keys)
+  dealer.Deck.new(game).deal(edit rng, edit keys)
   expect_plain_answers(game, keys)
 }
 

@@ -2,7 +2,7 @@
 import masks
 import random
 import ./batch { Row, Rows, lanes }
-import ./game { HandSize, max_deck_size, max_hand_size }
+import ./game { Game, HandSize, max_deck_size, max_hand_size }
 
 pub type Bound = Int where 1 <= it <= max_deck_size
 
@@ -82,7 +82,7 @@ simd fn pick_positions(
 }
 
 // Fills the first `hand_size` rows with cards from `deck`, which has a key for each copy of a card.
-pub fn deal(edit rng: random.Rng, deck: [u16], hand_size: HandSize, edit keys: Rows) {
+fn deal(edit rng: random.Rng, deck: [u16], hand_size: HandSize, edit keys: Rows) {
   require hand_size <= deck.size <= max_deck_size
 
   // No hand has more copies of a card than the deck does.
@@ -101,6 +101,55 @@ pub fn deal(edit rng: random.Rng, deck: [u16], hand_size: HandSize, edit keys: R
     }
   } by {
     no_extra_copies(deck, positions, keys, lane, hand_size, key)
+  }
+}
+
+// A game's cards, with a key for each copy.
+pub type Deck {
+  pub readonly game: ProofOnly<Game>,
+  pub readonly hand_size: HandSize,
+  keys: List<u16>,
+}
+  claim @hand_size == @game.hand_size, @keys.map(key => batch.card_of(key)) == @game.deck
+
+pub fn Deck.new(game: Game) -> Deck {
+  claim identical(result.game, game)
+
+  Deck { game: proof_only(game), hand_size: game.hand_size, keys: game.deck.map(batch.key_of) }
+}
+
+pub fn Deck.deal(self, edit rng: random.Rng, edit keys: Rows) {
+  // No hand has more copies of a card than the game's deck does.
+  claim every lane in 0..lanes { @game.can_deal(batch.cards_in(keys, @hand_size, lane)) }
+
+  deal(edit rng, @keys, @hand_size, edit keys)
+  prove every lane in 0..lanes { @game.can_deal(batch.cards_in(keys, @hand_size, lane)) } by {
+    keys_stand_for_cards(self, keys, lane)
+  }
+}
+
+proof fn deck_counts_agree(keys: [u16], key: u16) {
+  claim keys.map(each => batch.card_of(each)).count_of(batch.card_of(key)) == keys.count_of(key)
+
+  if keys.size > 0 { deck_counts_agree(keys[..keys.size - 1], key) }
+}
+
+proof fn keys_stand_for_cards(deck: Deck, keys: Rows, lane: batch.Lane) {
+  require every key: u16 {
+    copies_dealt(keys, lane, deck.hand_size, key) <= deck.keys.count_of(key)
+  }
+
+  claim deck.game.can_deal(batch.cards_in(keys, deck.hand_size, lane))
+
+  hand = batch.cards_in(keys, deck.hand_size, lane)
+  prove every at in 0..hand.size {
+    hand.count_of(hand[at]) <= deck.game.deck.count_of(hand[at])
+  } by {
+    key = keys[at][lane]
+    deck_counts_agree(deck.keys, key)
+    prove every size in 0..hand.size + 1 {
+      hand[..size].count_of(hand[at]) == copies_dealt(keys, lane, size, key)
+    }
   }
 }
 

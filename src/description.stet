@@ -145,14 +145,69 @@ fn read_exception(entry: Entry, ranks: Names, suits: Names) -> Exception {
   }
 }
 
-fn read_deck(entries: Entries, ranks: Names, suits: Names) -> List<Card> {
+// What a description says about its cards.
+type Cards { ranks: Names, suits: Names, usual: Copies, exceptions: List<Exception> }
+
+fn read_cards(entries: Entries) -> Cards {
+  suits = read_names(entries.required("suits"))
+  ranks = read_names(entries.required("ranks"))
   usual: Copies = if entries.settings.get("copies") is some(line) { read_copies(line) } else { 1 }
   exceptions = entries.exceptions.map(entry => read_exception(entry, ranks, suits))
+  Cards { ranks, suits, usual, exceptions }
+}
+
+// Of the first `lines` exceptions, the last that covers a card decides how many copies it has.
+spec fn Cards.copies_after(self, lines: Int, card: Card) -> Int {
+  require 0 <= lines <= @exceptions.size
+
+  if lines == 0 { return @usual }
+  line = @exceptions[lines - 1]
+  if line.rank is some(rank) and rank != card.rank { return @copies_after(lines - 1, card) }
+  if line.suit is some(suit) and suit != card.suit { return @copies_after(lines - 1, card) }
+  line.copies
+}
+
+spec fn Cards.described_copies(self, card: Card) -> Int {
+  is_listed = card.rank < @ranks.size and card.suit < @suits.size
+  if is_listed { @copies_after(@exceptions.size, card) } else { 0 }
+}
+
+fn Cards.copies(self, card: Card) -> Copies {
+  claim result == @copies_after(@exceptions.size, card)
+
+  for at, exception in reverse @exceptions {
+    invariant @copies_after(at, card) == @copies_after(@exceptions.size, card)
+
+    if exception.covers(card) { return exception.copies }
+  }
+
+  @usual
+}
+
+fn Cards.build_deck(self) -> List<Card> {
+  claim if succeeds { result.size <= max_deck_size }
+  claim if succeeds {
+    result.all(card => card.rank < @ranks.size and card.suit < @suits.size)
+  }
+
+  claim if succeeds {
+    every card: Card { result.count_of(card) == @described_copies(card) }
+  }
+
   var deck = List<Card>()
-  for rank in 0..ranks.size {
-    for suit in 0..suits.size {
+  for rank in 0..@ranks.size {
+    invariant every other: Card {
+      deck.count_of(other) == (if other.rank < rank { @described_copies(other) } else { 0 })
+    }
+
+    for suit in 0..@suits.size {
+      invariant every other: Card {
+        is_done = other.rank < rank or (other.rank == rank and other.suit < suit)
+        deck.count_of(other) == (if is_done { @described_copies(other) } else { 0 })
+      }
+
       card = Card { rank: u8(rank), suit: u8(suit) }
-      copies = exceptions.last_where(exception => exception.covers(card))?.copies else usual
+      copies = @copies(card)
       if deck.size + copies > max_deck_size {
         message = "the deck has more than {max_deck_size.with_commas()} cards"
         fail Mistake { line: none, message }
@@ -190,15 +245,27 @@ fn read_combination(entry: Entry) -> Combination {
   Combination { name: entry.key, parts }
 }
 
-pub fn parse(text: Str) -> Game {
+fn read_entries(text: Str) -> Entries {
   var entries = Entries {}
   for index, line in text.lines() {
     if not line.is_blank() and not line.trim().starts_with("#") { entries.add(index + 1, line) }
   }
 
-  suits = read_names(entries.required("suits"))
-  ranks = read_names(entries.required("ranks"))
-  deck = read_deck(entries, ranks, suits)
+  entries
+}
+
+pub fn parse(text: Str) -> Game {
+  // The deck has just the copies of each card that the description gives it.
+  // - Reading the lines' names and numbers is only tested.
+  claim if succeeds {
+    every card: Card {
+      result.deck.count_of(card) == read_cards(read_entries(text)).described_copies(card)
+    }
+  }
+
+  entries = read_entries(text)
+  cards = read_cards(entries)
+  deck = cards.build_deck()
   hand = entries.required("hand")
   hand_size = read_size(hand, hand.value, "a hand")
   if hand_size > deck.size {
@@ -211,5 +278,5 @@ pub fn parse(text: Str) -> Game {
     fail Mistake { line: none, message: "there's no combination, such as \"Pair = set 2\"" }
   }
 
-  Game { ranks, suits, deck, hand_size, wrap, combinations }
+  Game { ranks: cards.ranks, suits: cards.suits, deck, hand_size, wrap, combinations }
 }

@@ -44,7 +44,9 @@ pub data Game {
   hand_size: HandSize,
   wrap: Wrap,
   combinations: List<Combination>,
-} where hand_size <= deck.size <= max_deck_size
+}
+  where hand_size <= deck.size <= max_deck_size
+    and deck.all(card => card.rank < ranks.size and card.suit < suits.size)
 
 // The hand has the right size, and no more copies of any card than the deck does.
 pub spec fn Game.can_deal(self, hand: [Card]) -> Bool {

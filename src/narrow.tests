@@ -11,7 +11,7 @@ fn expect_plain_deals(game: Game, deck: Deck, seed: Int) {
   source.generators.draw(deck.rounds, edit source.drawn)
   plain_batches = List.filled_by(stretches, stretch => {
     var rng = random.stream(seed, stretch), keys = batch.empty_rows()
-    dealer.deal(edit rng, game.deck.map(batch.key_of), game.hand_size, edit keys)
+    dealer.Deck.new(game).deal(edit rng, edit keys)
     keys
   })
 

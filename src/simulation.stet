@@ -22,8 +22,7 @@ type BatchSize = Int where 1 <= it <= lanes
 
 // Deals one stretch. Only the first `size` lanes of a batch count, since the last may not be full.
 fn deal_stretch(
-  game: Game,
-  deck: [u16],
+  deck: dealer.Deck,
   deals: Deals,
   seed: Int,
   stretch: Int,
@@ -32,17 +31,15 @@ fn deal_stretch(
   var rng = random.stream(seed, stretch), keys = batch.empty_rows()
   total = min(stretch_size, deals - stretch * stretch_size)
   for done in 0..total by lanes {
-    dealer.deal(edit rng, deck, game.hand_size, edit keys)
+    deck.deal(edit rng, edit keys)
     visit(keys, min(lanes, total - done))
   }
 }
 
 // Deals one hand again, given its place among all the deals.
-fn hand_numbered(game: Game, deck: [u16], seed: Int, number: Int) -> List<Card> {
+fn hand_numbered(game: Game, deck: dealer.Deck, seed: Int, number: Int) -> List<Card> {
   var rng = random.stream(seed, number / stretch_size), keys = batch.empty_rows()
-  for _ in 0..=number % stretch_size / lanes {
-    dealer.deal(edit rng, deck, game.hand_size, edit keys)
-  }
+  for _ in 0..=number % stretch_size / lanes { deck.deal(edit rng, edit keys) }
 
   batch.hand_in(keys, game.hand_size, number % lanes).sorted()
 }
@@ -137,7 +134,7 @@ fn count_deals(game: Game, deals: Deals, seed: Int) -> Totals {
 
 pub fn simulate_deals(game: Game, deals: Deals, seed: Int) -> Tally {
   totals = count_deals(game, deals, seed)
-  deck = game.deck.map(batch.key_of)
+  deck = dealer.Deck.new(game)
   sightings = totals.combinations.map(total => Sightings {
     count: total.count,
     example: total.first.map(number => hand_numbered(game, deck, seed, number)),
@@ -148,10 +145,10 @@ pub fn simulate_deals(game: Game, deals: Deals, seed: Int) -> Tally {
 
 // Gives the same deals to the plain version, one hand after another.
 pub fn simulate_plainly(game: Game, deals: Deals, seed: Int) -> Tally {
-  deck = game.deck.map(batch.key_of)
+  deck = dealer.Deck.new(game)
   var tally = Tally.new(game)
   for stretch in 0..deals.ceil_div(stretch_size) {
-    deal_stretch(game, deck, deals, seed, stretch, (keys, size) => {
+    deal_stretch(deck, deals, seed, stretch, (keys, size) => {
       for lane in 0..size {
         plain.add_hand(game, batch.hand_in(keys, game.hand_size, lane), edit tally)
       }

@@ -80,10 +80,10 @@ test "an example comes from the deck and holds its combination" (seed: Int) {
 
 test "each stretch and each seed has deals of its own" {
   game = description.parse(rare_pair)
-  deck = game.deck.map(batch.key_of)
+  deck = dealer.Deck.new(game)
   var first_rows = Set<List<u16>>()
   for (seed, stretch) in [(0, 0), (0, 1), (1, 0), (1, 1)] {
-    deal_stretch(game, deck, stretch * stretch_size + 1, seed, stretch, (keys, _) => {
+    deal_stretch(deck, stretch * stretch_size + 1, seed, stretch, (keys, _) => {
       first_rows.add(copy keys[0][..])
     })
   }

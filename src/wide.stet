@@ -7,11 +7,14 @@ import ./dealer
 import ./game { Game, HandSize }
 import ./network
 
-pub type Deck { keys: List<u16>, hand_size: HandSize, top_rank: u16 }
+pub type Deck { pub readonly cards: dealer.Deck, hand_size: HandSize, top_rank: u16 }
+  claim @hand_size == @cards.hand_size, @top_rank == @cards.game.ranks.size - 1
 
 pub fn Deck.new(game: Game) -> Deck {
+  claim identical(result.cards.game, game)
+
   Deck {
-    keys: game.deck.map(batch.key_of),
+    cards: dealer.Deck.new(game),
     hand_size: game.hand_size,
     top_rank: u16(game.ranks.size - 1),
   }
@@ -69,7 +72,7 @@ pub fn Dealer.new(seed: Int, first_stretch: Int, count: Size) -> Dealer {
 pub fn Dealer.deal_block(edit self, deck: Deck, edit sorted: Sorted) {
   for level in 0..block.depth {
     for stretch, edit rng in @generators {
-      dealer.deal(edit rng, deck.keys, deck.hand_size, edit @keys)
+      deck.cards.deal(edit rng, edit @keys)
       deck.sort(edit @keys, edit @ranks, level * stretches + stretch, edit sorted)
     }
   }
