@@ -7,11 +7,11 @@ import ./batch { Rows, lanes }
 import ./block { Sorted, Word, stretch_size }
 import ./counting { Counter, Workspace }
 import ./dealer
-import ./game { Card, Game }
+import ./game { Card, Combination, Game }
 import ./narrow
 import ./plain
 import ./tally { Sightings, Tally }
-import ./totals { Register, Totals }
+import ./totals { Register, Total, Totals }
 import ./wide
 
 pub type Deals = Int where it >= 1
@@ -37,11 +37,39 @@ fn deal_stretch(
 }
 
 // Deals one hand again, given its place among all the deals.
-fn hand_numbered(game: Game, deck: dealer.Deck, seed: Int, number: Int) -> List<Card> {
-  var rng = random.stream(seed, number / stretch_size), keys = batch.empty_rows()
-  for _ in 0..=number % stretch_size / lanes { deck.deal(edit rng, edit keys) }
+fn hand_numbered(deck: dealer.Deck, seed: Int, number: Int) -> List<Card> {
+  claim deck.game.can_deal(result)
 
-  batch.hand_in(keys, game.hand_size, number % lanes).sorted()
+  var rng = random.stream(seed, number / stretch_size), keys = batch.empty_rows()
+  for _ in 0..number % stretch_size / lanes { deck.deal(edit rng, edit keys) }
+
+  deck.deal(edit rng, edit keys)
+  batch.hand_in(keys, deck.hand_size, number % lanes).sorted()
+}
+
+spec fn is_example(game: Game, hand: [Card], combination: Combination) -> Bool {
+  game.can_deal(hand) and plain.holds(game, hand, combination)
+}
+
+fn sightings_of(
+  game: Game,
+  deck: dealer.Deck,
+  seed: Int,
+  combination: Combination,
+  total: Total,
+) -> Sightings {
+  proved require identical(deck.game, game)
+  claim if result.example is some(hand) { is_example(game, hand, combination) }
+
+  number = total.first else return Sightings { count: total.count }
+  example = hand_numbered(deck, seed, number)
+
+  // Nothing proves that this is the hand that was counted, which another dealer may have dealt.
+  if not plain.holds(game, example, combination) {
+    panic("deal {number} was counted for a combination that it doesn't hold")
+  }
+
+  Sightings { count: total.count, example }
 }
 
 // A bundle is the stretches that are dealt side by side, a block at a time.
@@ -133,11 +161,18 @@ fn count_deals(game: Game, deals: Deals, seed: Int) -> Totals {
 }
 
 pub fn simulate_deals(game: Game, deals: Deals, seed: Int) -> Tally {
+  // An example is a hand from the deck, and holds the combination that it stands beside.
+  // - The second half is checked on every call.
+  claim every at, seen in result.sightings {
+    if seen.example is some(hand) {
+      game.combinations.get(at) is some(combination) and is_example(game, hand, combination)
+    }
+  }
+
   totals = count_deals(game, deals, seed)
   deck = dealer.Deck.new(game)
-  sightings = totals.combinations.map(total => Sightings {
-    count: total.count,
-    example: total.first.map(number => hand_numbered(game, deck, seed, number)),
+  sightings = List.filled_by(game.combinations.size, at => {
+    sightings_of(game, deck, seed, game.combinations[at], totals.combinations[at])
   })
 
   Tally { deals, scoreless: deals - totals.scored, sightings }

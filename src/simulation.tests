@@ -78,6 +78,29 @@ test "an example comes from the deck and holds its combination" (seed: Int) {
   }
 }
 
+test "a hand's number deals it again, at the edges of batches, stretches and bundles" {
+  game = description.parse(rare_pair)
+  deck = dealer.Deck.new(game)
+  stretch = each(0, 1, block.stretches, 1_000_000)
+  var hands = List<List<Card>>()
+  deal_stretch(deck, (stretch + 1) * stretch_size, 7, stretch, (keys, size) => {
+    for lane in 0..size { hands.push(batch.hand_in(keys, game.hand_size, lane)) }
+  })
+
+  for place in [0, lanes - 1, lanes, 5 * lanes + 3, stretch_size - 1] {
+    expect hand_numbered(deck, 7, stretch * stretch_size + place) == hands[place].sorted()
+  }
+}
+
+// Only one of this deck's 7,260 hands is twins, so a later stretch often has it in an earlier
+// block.
+test "a rare example is the first hand that held its combination" {
+  game = description.parse(small_deck + "\ncopies of card 1 a: 2\nTwins = suited set 2")
+  seed = each(1..=4)
+  expect simulate_deals(game, 2 * stretch_size, seed)
+    == simulate_plainly(game, 2 * stretch_size, seed)
+}
+
 test "each stretch and each seed has deals of its own" {
   game = description.parse(rare_pair)
   deck = dealer.Deck.new(game)
