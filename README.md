@@ -119,10 +119,11 @@ core. Ten million of the largest hand from the largest deck, with 100 combinatio
 ## What's proved, and what's tested
 
 Proved, for every input:
-- The 16-bit dealer never gives a hand more copies of a card than are in the deck that it's handed.
-  Building that deck from your description is only tested.
-- For a deck that fits in bytes, only one step of that is proved: a round of dealing doesn't repeat
-  a position in the deck, provided that the hand's earlier positions are below the one it opens.
+- The deck has just the copies of each card that your description's lines give it, once their names
+  and numbers have been read.
+- Neither dealer ever gives a hand more copies of a card than that deck has, with any seed. That
+  covers the examples too.
+- The network of each size sorts any hand, in bytes and in 16 bits.
 - The code that's unrolled for AVX-512, to pick and sort hands of each size, gives the same answers
   as the loops that other processors run.
 - Given the counts, each combination that turned up is ranked once, each other one is listed once as
@@ -132,13 +133,15 @@ Proved, for every input:
   mark leave out none that's too close.
 - Reading a description can't overflow or index out of range in the reader's own code.
 
+Checked on every run: each example that's dealt again holds its combination, according to the plain
+version. If one didn't, handrank would stop without a report.
+
 Only tested:
-- A deck that fits in bytes gets the 16-bit dealer's hands, and so no more copies of a card than it
-  has.
+- The two dealers give a seed the same hands, so that an example is the hand that was counted.
+- The reports are the same with AVX-512 and without it. No older or other processor is tried.
 - The vector tallies equal those of the plain version (src/plain.stet), on random games, and in the
   built program on ten million deals and at every hand size, on both paths.
 - A seed gives the report that it did in the first version.
-- The network of each size sorts every input of zeros and ones, and so sorts any hand.
 - The deals are fair. They match poker's known odds, and those of an uneven deck whose every hand
   was counted separately.
-- The odds, their ranges, the examples, the error messages and the printing of the report.
+- The odds, their ranges, reading a line, the error messages and the printing of the report.
