@@ -1,69 +1,133 @@
 // The plain version, which sorts and inspects each hand alone. It defines what a hand holds, and
 // the vector code is checked against it, so the two must share none of their logic.
-import ./game { Card, Combination, Game, Shape }
+part proofs/plain
+
+import ./game { Card, Combination, Game, Part, Shape, max_hand_size }
+import ./lists
+import ./rules { keys_for }
 import ./tally { Tally }
 
-// Returns the sizes of the hand's groups of cards with equal keys, largest first.
-fn group_sizes<K: Ordered + Equal>(hand: [Card], key: fn(Card) -> K) -> List<Int> {
-  sorted = hand.sorted_by(key)
-  sorted.chunks_by(key).map(group => group.size).sorted_by(size => -size)
+// Cards with the same key are in the same group.
+fn group_key(shape: Shape, card: Card) -> Int {
+  match shape {
+    :set | :run => card.rank
+    :flush => card.suit
+    :suited_set | :suited_run => Int(card.suit) * 256 + card.rank
+  }
 }
 
-// Walks up from each card's rank for as long as the next rank is there too.
-fn longest_run(game: Game, cards: [Card]) -> Int {
-  top = game.ranks.size - 1
-  var longest = 0
-  for card in cards {
-    var rank = Int(card.rank), length = 1
-    while length < game.ranks.size {
-      may_pass_top = match game.wrap {
-        :no => false
-        :ace => length == 1
-        :around => true
-      }
+// Returns the sizes of the hand's groups, largest first.
+fn group_sizes(hand: [Card], shape: Shape) -> List<Int> {
+  claim is_descending(result)
+  claim every size in 1..=max_hand_size {
+    at_least(result, size) == rules.groups(keys_for(shape, hand), size)
+  }
 
-      if rank == top and not may_pass_top { break }
-      rank = if rank == top { 0 } else { rank + 1 }
-      if not cards.any(other => other.rank == rank) { break }
-      length += 1
+  sorted = hand.sorted_by(card => group_key(shape, card))
+  sizes = sorted.chunks_by(card => group_key(shape, card)).map(group => group.size)
+  prove every size in 1..=max_hand_size {
+    at_least(sizes, size) == rules.groups(keys_for(shape, hand), size)
+  } by {
+    sorting_finds_groups(hand, sorted, shape, size)
+  }
+
+  sizes.sorted_by(size => -size)
+}
+
+fn has_rank(hand: [Card], shape: Shape, first: Card, rank: Int) -> Bool {
+  proved require shape is :run | :suited_run, 0 <= rank < 256
+  claim result == keys_for(shape, hand).has(256 * suit_for(shape, first) + rank)
+
+  hand.any(other => other.rank == rank and (shape == :run or other.suit == first.suit))
+}
+
+// Walks up from a card's rank for as long as the next rank is there too.
+fn run_length(game: Game, hand: [Card], shape: Shape, first: Card) -> Int {
+  proved require shape is :run | :suited_run, hand.has(first), first.rank < game.ranks.size
+  claim every size in 1..=max_hand_size {
+    (result >= size) == starts_run(game, hand, shape, first, size)
+  }
+
+  top = game.ranks.size - 1
+  var rank = Int(first.rank), length = 1
+  while length < game.ranks.size {
+    invariant 1 <= length <= game.ranks.size, starts_run(game, hand, shape, first, length)
+    invariant rank
+      == first.rank
+        + length
+        - 1
+        - (if first.rank + length > game.ranks.size { game.ranks.size } else { 0 })
+
+    may_pass_top = match game.wrap {
+      :no => false
+      :ace => length == 1
+      :around => true
     }
 
-    longest = max(longest, length)
+    if rank == top and not may_pass_top { break }
+    rank = if rank == top { 0 } else { rank + 1 }
+    if not has_rank(hand, shape, first, rank) { break }
+    length += 1
+  }
+
+  length
+}
+
+fn longest_run(game: Game, hand: [Card], shape: Shape) -> Int {
+  proved require shape is :run | :suited_run, rules.are_listed(game, hand)
+  claim every size in 1..=max_hand_size {
+    (result >= size) == rules.has_run(keys_for(shape, hand), game.ranks.size, game.wrap, size)
+  }
+
+  var longest = 0
+  for at, card in hand {
+    invariant every size in 1..=max_hand_size {
+      (longest >= size) == any done in 0..at { starts_run(game, hand, shape, hand[done], size) }
+    }
+
+    longest = max(longest, run_length(game, hand, shape, card))
+  }
+
+  prove every size in 1..=max_hand_size {
+    (longest >= size) == rules.has_run(keys_for(shape, hand), game.ranks.size, game.wrap, size)
+  } by {
+    some_card_starts_a_run(game, hand, shape, size)
   }
 
   longest
 }
 
-fn longest_suited_run(game: Game, hand: [Card]) -> Int {
-  sorted = hand.sorted_by(card => card.suit)
-  sorted.chunks_by(card => card.suit).map(cards => longest_run(game, cards)).max() else 0
-}
-
 // Returns the sizes of the hand's groups of this shape, largest first. Only its longest run counts.
 fn sizes_held(game: Game, hand: [Card], shape: Shape) -> List<Int> {
+  proved require rules.are_listed(game, hand)
+  claim are_sizes_held(game, hand, shape, result)
+
   match shape {
-    :set => group_sizes(hand, card => card.rank)
-    :flush => group_sizes(hand, card => card.suit)
-    :suited_set => group_sizes(hand, card => card)
-    :run => [longest_run(game, hand)]
-    :suited_run => [longest_suited_run(game, hand)]
+    :set | :flush | :suited_set => group_sizes(hand, shape)
+    :run | :suited_run => [longest_run(game, hand, shape)]
   }
+}
+
+fn holds_shape(game: Game, hand: [Card], all_parts: [Part], shape: Shape) -> Bool {
+  proved require rules.are_listed(game, hand)
+  claim result == has_parts(game, hand, all_parts, shape)
+
+  parts = all_parts.filter(part => part.shape == shape).sorted_by(part => -part.size)
+  prove every part in all_parts { part.shape != shape or parts.has(part) }
+  if parts.is_empty() { return true }
+
+  // The largest part gets the largest group, the next part gets the next group, and so on.
+  sizes = sizes_held(game, hand, shape)
+  proof largest_first_is_best(game, hand, all_parts, shape, parts, sizes)
+  sizes.size >= parts.size and every at in 0..parts.size { sizes[at] >= parts[at].size }
 }
 
 pub fn holds(game: Game, hand: [Card], combination: Combination) -> Bool {
-  for shape in Shape.all {
-    parts = combination.parts.filter(part => part.shape == shape).sorted_by(part => -part.size)
-    if parts.is_empty() { continue }
+  require hand.all(card => card.rank < game.ranks.size)
+  claim result == rules.holds(game, hand, combination)
 
-    // The largest part gets the largest group, the next part gets the next group, and so on.
-    sizes = sizes_held(game, hand, shape)
-    if sizes.size < parts.size { return false }
-    for at, part in parts {
-      if sizes[at] < part.size { return false }
-    }
-  }
-
-  true
+  proof shapes_are_independent(game, hand, combination)
+  Shape.all.all(shape => holds_shape(game, hand, combination.parts, shape))
 }
 
 pub fn add_hand(game: Game, hand: [Card], edit tally: Tally) {

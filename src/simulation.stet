@@ -10,6 +10,7 @@ import ./dealer
 import ./game { Card, Combination, Game }
 import ./narrow
 import ./plain
+import ./rules
 import ./tally { Sightings, Tally }
 import ./totals { Register, Total, Totals }
 import ./wide
@@ -48,7 +49,7 @@ fn hand_numbered(deck: dealer.Deck, seed: Int, number: Int) -> List<Card> {
 }
 
 spec fn is_example(game: Game, hand: [Card], combination: Combination) -> Bool {
-  game.can_deal(hand) and plain.holds(game, hand, combination)
+  game.can_deal(hand) and rules.holds(game, hand, combination)
 }
 
 fn sightings_of(
