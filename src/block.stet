@@ -1,7 +1,11 @@
 // The hands that are counted together. A fact about each of them takes one bit, so one vector
 // instruction reasons about 512 hands.
+part proofs/block
+
 import ./batch { lanes }
-import ./game { max_hand_size }
+import ./game { Card, Game, max_hand_size }
+import ./lists { ascending }
+import ./rules { keys_for }
 
 // Each stretch of deals has a generator of its own, so that stretches can be dealt side by side and
 // on any core. Changing this changes what a seed deals.
@@ -40,8 +44,89 @@ pub data Sorted {
   cards: Links,  // by suit and then by rank
 }
 
+pub spec fn Sorted.is_blank(self) -> Bool {
+  @ranks.start_empty()
+    and @cards.start_empty()
+    and are_filled(@ranks.is_same, 0, max_hand_size, 0)
+    and are_filled(@cards.is_same, 0, max_hand_size, 0)
+    and are_filled(@ranks.can_wrap, 0, max_hand_size, 0)
+    and are_filled(@ranks.in_suit, 1, max_hand_size, u64.max_value())
+}
+
 pub fn Sorted.new() -> Sorted {
+  claim result.is_blank()
+
   var sorted = Sorted { ranks: Links {}, cards: Links {} }
   sorted.ranks.in_suit[1..].fill(all_hands)
   sorted
+}
+
+// In these, `keys` is a sorted hand, as src/rules.stet numbers its cards.
+pub spec fn is_same_at(keys: [Int], at: Int) -> Bool {
+  0 < at < keys.size and keys[at] == keys[at - 1]
+}
+
+pub spec fn is_next_at(keys: [Int], at: Int) -> Bool {
+  0 < at < keys.size and keys[at] == keys[at - 1] + 1
+}
+
+pub spec fn in_suit_at(keys: [Int], at: Int) -> Bool {
+  0 < at < keys.size and keys[at] / 256 == keys[at - 1] / 256
+}
+
+// The place of the first card in this one's suit.
+pub spec fn suit_start(keys: [Int], at: Int) -> Int {
+  require 0 <= at < keys.size
+  claim 0 <= result <= at, keys[result] / 256 == keys[at] / 256, not in_suit_at(keys, result)
+
+  if in_suit_at(keys, at) { suit_start(keys, at - 1) } else { at }
+}
+
+// If a suit has several copies of the top rank, only the last has to be marked.
+pub spec fn marks_wrap(is_marked: Bool, keys: [Int], at: Int, top_rank: Int) -> Bool {
+  require 0 <= at < keys.size
+
+  wraps = at > 0 and keys[at] - keys[suit_start(keys, at)] == top_rank
+  if is_marked { wraps } else { not wraps or in_suit_at(keys, at + 1) }
+}
+
+// This bit of the planes tells the truth about the sorted hand.
+pub spec fn Links.show(self, game: Game, word: Word, bit: Int, keys: [Int]) -> Bool {
+  opaque
+
+  keys.size <= max_hand_size
+    and (every at in 0..keys.size { has_bit(@is_same[at][word], bit) == is_same_at(keys, at) })
+    and (every at in 0..keys.size { has_bit(@is_next[at][word], bit) == is_next_at(keys, at) })
+    and (every at in 0..keys.size { has_bit(@in_suit[at][word], bit) == in_suit_at(keys, at) })
+    and (game.wrap == :no or every at in 0..keys.size {
+      marks_wrap(has_bit(@can_wrap[at][word], bit), keys, at, game.ranks.size - 1)
+    })
+}
+
+// This bit tells the truth about the hand, in each order that the game needs.
+pub spec fn Sorted.shows(self, game: Game, word: Word, bit: Int, hand: [Card]) -> Bool {
+  opaque
+
+  (not game.needs_rank_order() or @ranks.show(game, word, bit, ascending(keys_for(:set, hand))))
+    and (not game.needs_suit_order()
+      or @cards.show(game, word, bit, ascending(keys_for(:suited_set, hand))))
+}
+
+pub spec data Hand { cards: List<Card> }
+
+pub spec fn Sorted.shows_a_deal(self, game: Game, word: Word, bit: Int) -> Bool {
+  opaque
+
+  any hand: Hand {
+    game.can_deal(hand.cards) and @shows(game, word, bit, hand.cards)
+  }
+}
+
+// Below `end`, each level's first `width` words show hands from the game's deck.
+pub spec fn Sorted.is_dealt(self, game: Game, end: Int, width: Int) -> Bool {
+  every word in 0..words {
+    every bit in 0..64 {
+      word >= end or word % stretches >= width or @shows_a_deal(game, word, bit)
+    }
+  }
 }

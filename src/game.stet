@@ -55,6 +55,22 @@ pub spec fn Game.can_deal(self, hand: [Card]) -> Bool {
   hand.size == @hand_size and lists.comes_from(hand, @deck)
 }
 
+pub spec fn Game.needs_rank_order(self) -> Bool {
+  opaque
+
+  any combination in @combinations {
+    any part in combination.parts { part.shape is :set | :run }
+  }
+}
+
+pub spec fn Game.needs_suit_order(self) -> Bool {
+  opaque
+
+  any combination in @combinations {
+    any part in combination.parts { part.shape is :flush | :suited_set | :suited_run }
+  }
+}
+
 // Writes a card as "7♠" if every suit is a single symbol, and otherwise as "7-Moons".
 pub fn Game.card_name(self, card: Card) -> Text {
   separator = if @suits.all(suit => unicode.grapheme_count(suit) == 1) { "" } else { "-" }
