@@ -1,15 +1,16 @@
 // Deals and sorts the hands of a deck whose cards fit in bytes, as most decks' do. The deals are
 // those of src/dealer.stet.
-part proofs/narrow
+part proofs/narrow, proofs/narrow_links
 
 import masks
 import random
 import ./batch { byte_lane, lanes }
-import ./block { Level, Links, Sorted, Word, stretch_size, stretches }
+import ./block { Level, Links, Planes, Sorted, Word, differ_only_in, stretch_size, stretches }
 import ./draws { Bytes, Draws, Generators, Round, vectors }
 import ./game { Card, Game, HandSize, max_hand_size }
 import ./lists { ascending }
 import ./network
+import ./rules { keys_for }
 
 // A card's key is `suit * stride + rank`. The stride is a power of two, and at least twice the
 // number of ranks, so the difference between two keys tells whether they're of one suit.
@@ -33,6 +34,11 @@ pub type Deck {
   claim every round in 0..@hand_size { @newest[round] == @game.deck.size - @hand_size + round }
   claim every round in 0..@hand_size { @rounds[round].bound == @newest[round] + 1 }
   claim are_paged(byte_keys(@game.deck, if @needs_suits { @rank_bits + 1 } else { 0 }), @pages)
+  claim is_mask(@rank_bits), @top_rank == @game.ranks.size - 1, 2 * @top_rank < @rank_bits
+  claim @needs_suits == @game.needs_suit_order(), @wraps == (@game.wrap != :no)
+  claim @needs_both_sorts == (@needs_suits and @game.needs_rank_order())
+  claim @has_equal_keys
+    or byte_keys(@game.deck, if @needs_suits { @rank_bits + 1 } else { 0 }).all_distinct(key => key)
 
 fn cut_into_pages(keys: [u8]) -> List<Bytes> {
   claim result.size == keys.size.ceil_div(64)
@@ -180,43 +186,91 @@ inline fn look_up(pages: [Bytes], size: HandSize, positions: Hands, edit keys: H
   }
 }
 
-inline fn Deck.link(self, size: HandSize, keys: Hands, word: Word, edit links: Links) {
-  top_rank = @top_rank
-  if @has_equal_keys {
-    for at in 1..size {
-      (key, previous) = (keys[at], keys[at - 1])
-      links.is_same[at][word] = masks.bitmask_x64(k => key[k] == previous[k])
-    }
+inline fn link_equals(size: HandSize, keys: Hands, word: Word, edit is_same: Planes) {
+  claim every at in 1..size { marks_steps(is_same[at][word], keys, at, 0, 0) }
+  claim differ_only_in(is_same, old is_same, word, 1, size)
+
+  for at in 1..size {
+    invariant every done in 1..at { marks_steps(is_same[done][word], keys, done, 0, 0) }
+    invariant differ_only_in(is_same, old is_same, word, 1, size)
+
+    (key, previous) = (keys[at], keys[at - 1])
+    is_same[at][word] = masks.bitmask_x64(k => key[k] == previous[k])
   }
+}
 
+inline fn link_steps(size: HandSize, keys: Hands, word: Word, top_rank: u8, edit links: Links) {
+  claim are_steps_marked(links, word, keys, size, top_rank), links.differ_only_in(old links, word)
+
+  for at in 1..size {
+    invariant are_steps_marked(links, word, keys, at, top_rank),
+      links.differ_only_in(old links, word)
+
+    (key, previous) = (keys[at], keys[at - 1])
+    var step = [u8(0); 64]
+    for k in 0..64 { step[k] = key[k] -% previous[k] }
+    links.is_next[at][word] = masks.bitmask_x64(k => step[k] == 1)
+    links.in_suit[at][word] = masks.bitmask_x64(k => step[k] <= top_rank)
+  }
+}
+
+inline fn link_steps_and_wraps(
+  size: HandSize,
+  keys: Hands,
+  word: Word,
+  top_rank: u8,
+  edit links: Links,
+) {
+  claim are_steps_marked(links, word, keys, size, top_rank), links.differ_only_in(old links, word)
+  claim every at in 1..size { marks_wraps(links.can_wrap[at][word], keys, at, top_rank) }
+
+  var first = keys[0]  // of the suit so far
+  for at in 1..size {
+    invariant are_steps_marked(links, word, keys, at, top_rank),
+      links.differ_only_in(old links, word)
+    invariant every done in 1..at {
+      marks_wraps(links.can_wrap[done][word], keys, done, top_rank)
+    }
+
+    invariant every k in 0..64 { first[k] == first_in_suit(keys, at - 1, k, top_rank) }
+
+    (key, previous) = (keys[at], keys[at - 1])
+    var step = [u8(0); 64]
+    for k in 0..64 { step[k] = key[k] -% previous[k] }
+    links.is_next[at][word] = masks.bitmask_x64(k => step[k] == 1)
+    links.in_suit[at][word] = masks.bitmask_x64(k => step[k] <= top_rank)
+    for k in 0..64 {
+      first[k] = if step[k] <= top_rank { first[k] } else { key[k] }
+    }
+
+    links.can_wrap[at][word] = masks.bitmask_x64(k => key[k] -% first[k] == top_rank)
+  }
+}
+
+inline fn Deck.link(self, size: HandSize, keys: Hands, word: Word, edit links: Links) {
+  proved require size == @hand_size, @can_link(links)
+  claim @is_linked(keys, word, links), @can_link(links), links.differ_only_in(old links, word)
+
+  if @has_equal_keys { link_equals(size, keys, word, edit links.is_same) }
   if @wraps {
-    var first = keys[0]  // of the suit so far
-    for at in 1..size {
-      (key, previous) = (keys[at], keys[at - 1])
-      var step = [u8(0); 64]
-      for k in 0..64 { step[k] = key[k] -% previous[k] }
-      links.is_next[at][word] = masks.bitmask_x64(k => step[k] == 1)
-      links.in_suit[at][word] = masks.bitmask_x64(k => step[k] <= top_rank)
-      for k in 0..64 {
-        first[k] = if step[k] <= top_rank { first[k] } else { key[k] }
-      }
-
-      links.can_wrap[at][word] = masks.bitmask_x64(k => key[k] -% first[k] == top_rank)
-    }
+    link_steps_and_wraps(size, keys, word, @top_rank, edit links)
   } else {
-    for at in 1..size {
-      (key, previous) = (keys[at], keys[at - 1])
-      var step = [u8(0); 64]
-      for k in 0..64 { step[k] = key[k] -% previous[k] }
-      links.is_next[at][word] = masks.bitmask_x64(k => step[k] == 1)
-      links.in_suit[at][word] = masks.bitmask_x64(k => step[k] <= top_rank)
-    }
+    link_steps(size, keys, word, @top_rank, edit links)
   }
 }
 
 // With one suit, there's less to find.
 inline fn Deck.link_ranks(self, size: HandSize, keys: Hands, word: Word, edit links: Links) {
+  proved require size == @hand_size, @can_link_ranks(links)
+  claim @are_ranks_linked(keys, word, links),
+    @can_link_ranks(links),
+    links.differ_only_in(old links, word)
+
   for at in 1..size {
+    invariant every done in 1..at { marks_steps(links.is_same[done][word], keys, done, 0, 0) }
+    invariant every done in 1..at { marks_steps(links.is_next[done][word], keys, done, 1, 1) }
+    invariant links.differ_only_in(old links, word)
+
     (rank, previous) = (keys[at], keys[at - 1])
     links.is_same[at][word] = masks.bitmask_x64(k => rank[k] == previous[k])
     links.is_next[at][word] = masks.bitmask_x64(k => rank[k] -% previous[k] == 1)
@@ -272,9 +326,90 @@ inline fn Deck.sort_and_pick(
   }
 }
 
+inline fn sort_by_rank(size: HandSize, rank_bits: u8, edit keys: Hands) {
+  proved require is_mask(rank_bits)
+  claim every k in 0..64 {
+    byte_lane(keys, size, k) == ascending(ranks_of(byte_lane(old keys, size, k), rank_bits))
+  }
+
+  for at in 0..size {
+    invariant every done in 0..at {
+      every k in 0..64 { keys[done][k] == ((old keys)[done][k] & rank_bits) }
+    }
+
+    invariant every left in at..size { keys[left] == (old keys)[left] }
+
+    var row = keys[at]
+    for k in 0..64 { row[k] &= rank_bits }
+    keys[at] = row
+  }
+
+  spec ranks = keys
+  prove every k in 0..64 {
+    byte_lane(ranks, size, k) == ranks_of(byte_lane(old keys, size, k), rank_bits)
+  } by {
+    masking_leaves_ranks(old keys, ranks, size, k, rank_bits)
+  }
+
+  for stage in 0..size {
+    invariant every k in 0..64 {
+      byte_lane(keys, size, k) == network.after_stages(size, stage, byte_lane(ranks, size, k))
+    }
+
+    network.sort_stage(edit keys, size, stage)
+  }
+}
+
+// Records how the cards of one word's sorted hands follow each other, in each order that's needed.
+inline fn Deck.link_word(
+  self,
+  size: HandSize,
+  drawn: ProofOnly<Drawn>,
+  word: Word,
+  edit keys: Hands,
+  edit sorted: Sorted,
+) {
+  proved require size == @hand_size, are_in_bounds(@game, drawn), @can_fill(sorted)
+  proved require every k in 0..64 {
+    byte_lane(keys, size, k) == ascending(@keys_of(hand_of(@game, drawn, word % vectors, k)))
+  }
+
+  // The links are those of the hands that were dealt.
+  claim every k in 0..64 {
+    sorted.shows(@game, word, k, hand_of(@game, drawn, word % vectors, k))
+  }
+
+  claim @can_fill(sorted), sorted.differs_only_in(old sorted, word)
+
+  spec cards = keys
+  edit links = if @needs_suits { sorted.cards } else { sorted.ranks }
+  @link(size, keys, word, edit links)
+  if @needs_both_sorts {
+    sort_by_rank(size, @rank_bits, edit keys)
+    @link_ranks(size, keys, word, edit sorted.ranks)
+  }
+
+  prove every k in 0..64 {
+    sorted.shows(@game, word, k, hand_of(@game, drawn, word % vectors, k))
+  } by {
+    hand_is_from_deck(@game, drawn, word % vectors, k)
+    both_orders_are_shown(
+      self,
+      cards,
+      keys,
+      word,
+      k,
+      sorted,
+      hand_of(@game, drawn, word % vectors, k),
+    )
+  }
+}
+
 // Turns the numbers for one level of a block into sorted hands.
 inline fn Deck.sort_hands(self, size: HandSize, drawn: Drawn, level: Level, edit sorted: Sorted) {
-  proved require size == @hand_size, are_in_bounds(@game, drawn)
+  proved require size == @hand_size
+  proved require @can_sort(drawn, level, sorted)
+  claim @has_dealt(level + 1, sorted)
 
   var positions = [[u8(0); 64]; max_hand_size], keys = [[u8(0); 64]; max_hand_size]
   for round in 0..size {
@@ -285,27 +420,19 @@ inline fn Deck.sort_hands(self, size: HandSize, drawn: Drawn, level: Level, edit
 
   for word in level * vectors..(level + 1) * vectors {
     invariant are_picked(@game, drawn, word % vectors, size, positions)
+    invariant @can_fill(sorted), sorted.is_dealt(@game, word, stretches)
 
     @sort_and_pick(size, drawn, word, edit positions, edit keys)
-    edit links = if @needs_suits { sorted.cards } else { sorted.ranks }
-    @link(size, keys, word, edit links)
-    if not @needs_both_sorts { continue }
-
-    rank_bits = @rank_bits
-    for at in 0..size {
-      var row = keys[at]
-      for k in 0..64 { row[k] &= rank_bits }
-      keys[at] = row
-    }
-
-    for stage in 0..size { network.sort_stage(edit keys, size, stage) }
-    @link_ranks(size, keys, word, edit sorted.ranks)
+    spec before = sorted
+    @link_word(size, proof_only(drawn), word, edit keys, edit sorted)
+    proof word_is_dealt(@game, drawn, word, sorted, before)
   }
 }
 
 // Every hand size shares this copy, whose loops go through memory.
 simd fn Deck.sort_any_size(self, drawn: Drawn, level: Level, edit sorted: Sorted) {
-  proved require are_in_bounds(@game, drawn)
+  proved require @can_sort(drawn, level, sorted)
+  claim @has_dealt(level + 1, sorted)
 
   @sort_hands(@hand_size, drawn, level, edit sorted)
 }
@@ -313,7 +440,8 @@ simd fn Deck.sort_any_size(self, drawn: Drawn, level: Level, edit sorted: Sorted
 // A `same as` claim needs a function with the same size parameter.
 fn Deck.sort_in_loops<size>(self, drawn: Drawn, level: Level, edit sorted: Sorted) {
   require @hand_size == size
-  proved require are_in_bounds(@game, drawn)
+  proved require @can_sort(drawn, level, sorted)
+  claim @has_dealt(level + 1, sorted)
 
   @sort_any_size(drawn, level, edit sorted)
 }
@@ -322,7 +450,8 @@ fn Deck.sort_in_loops<size>(self, drawn: Drawn, level: Level, edit sorted: Sorte
 // would gain far less from that, and their copies would double the size of the program.
 simd fn Deck.sort<size>(self, drawn: Drawn, level: Level, edit sorted: Sorted) {
   require @hand_size == size
-  proved require are_in_bounds(@game, drawn)
+  proved require @can_sort(drawn, level, sorted)
+  claim @has_dealt(level + 1, sorted)
   claim same as Deck.sort_in_loops
 
   if has_avx512() {
@@ -343,7 +472,15 @@ pub fn Dealer.new(seed: Int, first_stretch: Int) -> Dealer {
 }
 
 pub fn Dealer.deal_block(edit self, deck: Deck, edit sorted: Sorted) {
+  proved require deck.can_fill(sorted)
+
+  // Each hand that's left for counting is one that the deck can make.
+  claim sorted.is_dealt(deck.game, block.words, stretches)
+  claim deck.can_fill(sorted)
+
   for level in 0..block.depth {
+    invariant deck.has_dealt(level, sorted)
+
     @generators.draw(deck.rounds, edit @drawn)
     match deck.hand_size {
       1 => deck.sort<1>(@drawn, level, edit sorted)
