@@ -1,25 +1,56 @@
 // Finds which hands of a block hold each combination, by sweeping along their sorted cards.
-import ./block { Links, Plane, Planes, Sorted, words }
-import ./game { Combination, Game, HandSize, Shape, Wrap, max_hand_size }
+part proofs/groups
+
+import ./block { Links, Plane, Planes, Sorted, Word, words }
+import ./game { Card, Combination, Game, HandSize, Part, Shape, Wrap, max_hand_size }
+import ./lists { ascending }
+import ./rules { keys_for }
 
 // Asks for at least `times` groups of this shape that have at least `size` cards each. A full house
 // needs one set of three, and two sets of two, since the set of three is also one of those.
-type Need { shape: Shape, size: HandSize, times: Size }
+pub type Need { shape: Shape, size: HandSize, times: Size }
 
-fn needs_of(combination: Combination) -> List<Need> {
-  Set.of(combination.parts.map(part => {
-    times = combination.parts.count(other => other.shape == part.shape and other.size >= part.size)
-    Need { shape: part.shape, size: part.size, times }
-  })).keys()
+spec fn Need.fits(self, game: Game) -> Bool {
+  1 <= @times
+    and @size * @times <= game.hand_size
+    and is_sorted_for(game, @shape)
+    and (@shape is :set | :flush | :suited_set or (@size <= game.ranks.size and @times == 1))
+}
+
+fn Need.of(part: Part, parts: [Part]) -> Need {
+  claim result.shape == part.shape,
+    result.size == part.size,
+    result.times == rules.rivals(parts, part)
+
+  times = parts.count(other => other.shape == part.shape and other.size >= part.size)
+  Need { shape: part.shape, size: part.size, times }
 }
 
 fn Need.can_be_met(self, game: Game) -> Bool {
   is_run = @shape is :run | :suited_run
-  @size * @times <= game.hand_size and not (is_run and @size > game.ranks.size)
+  @size * @times <= game.hand_size and not (is_run and (@size > game.ranks.size or @times > 1))
+}
+
+// Returns no needs if no hand could hold the combination.
+fn needs_of(game: Game, combination: Combination) -> List<Need> {
+  proved require game.combinations.has(combination)
+  claim every need in result { need.fits(game) }
+
+  needs = combination.parts.map(part => Need.of(part, combination.parts))
+  if needs.all(need => need.can_be_met(game)) { Set.of(needs).keys() } else { [] }
+}
+
+spec fn are_in_order(needs: [Need]) -> Bool {
+  every at in 1..needs.size {
+    needs[at - 1].size < needs[at].size
+      or (needs[at - 1].size == needs[at].size and needs[at - 1].times < needs[at].times)
+  }
 }
 
 // Unlike an assignment, this lets `plane` stay in registers.
 inline fn store(edit place: Plane, plane: Plane) {
+  claim place == plane
+
   for word in 0..words { place[word] = plane[word] }
 }
 
@@ -38,9 +69,22 @@ inline fn sweep_groups<more>(
   edit met: Plane,
 ) {
   require 1 <= size, size + more + width <= max_hand_size + 1
+  proved require 0 <= width,
+    if is_first {
+      size == 1
+    } else {
+      every at in 0..width { marks_starts(reached[at], links, size, at) }
+    }
+
+  claim every at in 0..width { marks_starts(reached[at], links, size + more, at) }
+  claim marks_started(met, links, size + more, width, 1)
 
   var found = [u64(0); words]
   for at in 0..width {
+    invariant every done in 0..at { marks_starts(reached[done], links, size + more, done) }
+    invariant every left in at..width { reached[left] == (old reached)[left] }
+    invariant marks_started(found, links, size + more, at, 1)
+
     var starts = [u64(0); words]
     if is_first {
       for word in 0..words { starts[word] = ~links[at][word] }
@@ -49,9 +93,12 @@ inline fn sweep_groups<more>(
     }
 
     for card in 0..more {
+      invariant marks_starts(starts, links, size + card, at)
+
       for word in 0..words { starts[word] &= links[at + size + card][word] }
     }
 
+    prove marks_starts(starts, links, size + more, at)
     for word in 0..words { found[word] |= starts[word] }
     store(edit reached[at], starts)
   }
@@ -67,17 +114,38 @@ inline fn sweep_times(
   first: Int,
   width: Int,
   edit met: Plane,
+  groups: ProofOnly<Groups>,
 ) {
   require 0 <= first, first + width <= max_hand_size
+  spec links = groups.links
+  spec size = groups.size
+  spec times = groups.times
+  proved require 0 <= width, 1 <= size, 0 <= times, is_first == (times == 0), first == times * size
+  proved require every at in 0..first + width { marks_starts(starts[at], links, size, at) }
+  proved require is_first or groups.are_counted(reached, first - size, width)
+  claim Groups { links, size, times: times + 1 }.are_counted(reached, first, width)
+  claim marks_started(met, links, size, first + width, times + 1)
+
+  prove every word in 0..words {
+    every bit in 0..64 { started(links, word, bit, size, first) <= times }
+  } by {
+    groups_take_room(links, word, bit, size, first, times)
+  }
 
   var found = [u64(0); words]
   for at in 0..width {
+    invariant Groups { links, size, times: times + 1 }.are_counted(reached, first, at)
+    invariant every left in at..width { reached[left] == (old reached)[left] }
+    invariant marks_started(found, links, size, first + at, times + 1)
+
+    spec before = found
     if is_first {
       for word in 0..words { found[word] |= starts[at][word] }
     } else {
       for word in 0..words { found[word] |= reached[at][word] & starts[first + at][word] }
     }
 
+    proof one_more_start(groups, first + at, before, reached[at], starts[first + at], found)
     store(edit reached[at], found)
   }
 
@@ -124,6 +192,60 @@ pub type Workspace {
   met: List<Plane>,  // the hands that meet each need
 }
 
+// Counts on from `times` groups, to as many as are needed.
+inline fn count_groups(
+  links: ProofOnly<Planes>,
+  hand_size: HandSize,
+  need: Need,
+  times: Int,
+  starts: Planes,
+  edit counted: Planes,
+  edit found: Plane,
+) {
+  proved require 0 <= times < need.times, need.size * need.times <= hand_size
+  proved require every at in 0..hand_size - need.size + 1 {
+    marks_starts(starts[at], links, need.size, at)
+  }
+
+  proved require times == 0
+    or Groups { links, size: need.size, times }.are_counted(
+      counted,
+      times * need.size - need.size,
+      hand_size - times * need.size + 1,
+    )
+  spec cards = need.times * need.size
+  claim Groups { links, size: need.size, times: need.times }.are_counted(
+    counted,
+    cards - need.size,
+    hand_size - cards + 1,
+  )
+  claim marks_started(found, links, need.size, hand_size - need.size + 1, need.times)
+
+  size = need.size
+  room = hand_size - need.times * size + 1
+  if times == 0 {
+    sweep_times(
+      edit counted,
+      starts,
+      true,
+      0,
+      room,
+      edit found,
+      proof_only(Groups { links, size, times }),
+    )
+  }
+
+  for earlier in max(times, 1)..need.times {
+    spec groups = Groups { links, size, times: earlier }
+
+    invariant groups.are_counted(counted, earlier * size - size, room)
+    invariant earlier == times
+      or marks_started(found, links, size, earlier * size - size + room, earlier)
+
+    sweep_times(edit counted, starts, false, earlier * size, room, edit found, proof_only(groups))
+  }
+}
+
 // `links` has the hands where a card is in the same group as the one before it.
 inline fn find_groups(
   links: Planes,
@@ -133,8 +255,40 @@ inline fn find_groups(
   edit counted: Planes,
   edit met: [Plane],
 ) {
+  proved require met.size == needs.size, are_in_order(needs)
+  proved require every need in needs { 1 <= need.times and need.size * need.times <= hand_size }
+  claim every at, need in needs {
+    marks_started(met[at], links, need.size, hand_size - need.size + 1, need.times)
+  }
+
   var size = 1, times = 0
   for at, need in needs {
+    invariant every done in 0..at {
+      marks_started(
+        met[done],
+        links,
+        needs[done].size,
+        hand_size - needs[done].size + 1,
+        needs[done].times,
+      )
+    }
+
+    invariant if at == 0 {
+      size == 1 and times == 0
+    } else {
+      size == needs[at - 1].size and 0 <= times <= needs[at - 1].times
+    }
+
+    invariant at == 0
+      or every card in 0..hand_size - size + 1 { marks_starts(starts[card], links, size, card) }
+    invariant times == 0
+      or Groups { links, size, times }.are_counted(
+        counted,
+        times * size - size,
+        hand_size - times * size + 1,
+      )
+
+    spec (last_size, last_times) = (size, times)
     edit found = met[at]
     if need.size == 1 {
       sweep_groups<0>(edit starts, links, true, 1, hand_size, edit found)
@@ -142,6 +296,12 @@ inline fn find_groups(
 
     width = hand_size - need.size + 1
     while size < need.size {
+      invariant (size == last_size and need.size > 1) or marks_started(found, links, size, width, 1)
+      invariant last_size <= size <= need.size,
+        times == (if size == last_size { last_times } else { 0 })
+      invariant (size == 1 and need.size > 1)
+        or every card in 0..width { marks_starts(starts[card], links, size, card) }
+
       more = min(need.size - size, 2)
       match (size == 1, more == 1) {
         (true, true) => sweep_groups<1>(edit starts, links, true, 1, width, edit found)
@@ -154,12 +314,7 @@ inline fn find_groups(
     }
 
     if need.times == 1 { continue }
-    room = hand_size - need.times * size + 1
-    if times == 0 { sweep_times(edit counted, starts, true, 0, room, edit found) }
-    for earlier in max(times, 1)..need.times {
-      sweep_times(edit counted, starts, false, earlier * size, room, edit found)
-    }
-
+    count_groups(proof_only(links), hand_size, need, times, starts, edit counted, edit found)
     times = need.times
   }
 }
@@ -258,37 +413,81 @@ inline fn find_wrapped_gains(
 // The needs of one shape, smallest first. The first of them has this place among all the needs.
 type Search { shape: Shape, needs: List<Need>, first: Size }
 
+spec fn Search.is_part_of(self, all: [Need], game: Game) -> Bool {
+  are_in_order(@needs) and @first + @needs.size <= all.size and every at, need in @needs {
+    need.shape == @shape and need.fits(game) and all[@first + at] == need
+  }
+}
+
+spec fn is_searched(searches: [Search], place: Int) -> Bool {
+  any search in searches { search.first <= place < search.first + search.needs.size }
+}
+
 // A game's combinations, prepared for counting. A need that several of them share is tested once.
 pub type Counter {
+  pub readonly game: ProofOnly<Game>,
   hand_size: HandSize,
   wrap: Wrap,
   searches: List<Search>,
-  need_count: Size,
+  needs: List<Need>,
   needs_by_combination: List<List<Int>>,  // It's empty if no hand could hold the combination.
+}
+  claim @hand_size == @game.hand_size, @wrap == @game.wrap
+  claim every search in @searches { search.is_part_of(@needs, @game) }
+  claim every place in 0..@needs.size { is_searched(@searches, place) }
+
+fn needs_of_shape(needs: [Need], shape: Shape) -> List<Need> {
+  claim are_in_order(result)
+  claim every need in result { need.shape == shape and needs.has(need) }
+  claim every need in needs { need.shape != shape or result.has(need) }
+
+  distinct = Set.of(needs.filter(need => need.shape == shape)).keys()
+  distinct.sorted_by(need => (need.size, need.times))
+}
+
+// Returns a search for each shape that's wanted, and all their needs in a row.
+fn plan_searches(game: ProofOnly<Game>, wanted: [Need]) -> (List<Search>, List<Need>) {
+  proved require every need in wanted { need.fits(game) }
+  claim every search in result.0 { search.is_part_of(result.1, game) }
+  claim every place in 0..result.1.size { is_searched(result.0, place) }
+  claim every need in wanted { result.1.has(need) }
+
+  var searches = List<Search>(), all = List<Need>()
+  for at, shape in Shape.all {
+    invariant every search in searches { search.is_part_of(all, game) }
+    invariant every place in 0..all.size { is_searched(searches, place) }
+    invariant every need in wanted { Int(need.shape) >= at or all.has(need) }
+
+    needs = needs_of_shape(wanted, shape)
+    if needs.is_empty() { continue }
+    searches.push(Search { shape, needs, first: all.size })
+    all.extend(needs)
+  }
+
+  (searches, all)
+}
+
+fn places_of(needs: [Need], all: [Need]) -> List<Int> {
+  needs.map(need => all.find(need) else panic("every need is searched for"))
 }
 
 pub fn Counter.new(game: Game) -> Counter {
-  wanted = game.combinations.map(combination => {
-    needs = needs_of(combination)
-    if needs.all(need => need.can_be_met(game)) { needs } else { [] }
-  })
+  claim identical(result.game, game)
 
-  distinct = Set.of(wanted.flat_map(needs => needs)).keys()
-  all = distinct.sorted_by(need => (Int(need.shape), need.size, need.times))
-  place = Map.of(List.filled_by(all.size, at => at), at => (all[at], at))
+  wanted = game.combinations.map(combination => needs_of(game, combination))
+  (searches, all) = plan_searches(proof_only(game), wanted.flat_map(needs => needs))
   Counter {
+    game: proof_only(game),
     hand_size: game.hand_size,
     wrap: game.wrap,
-    searches: all.chunks_by(need => need.shape).map(needs => {
-      Search { shape: needs[0].shape, needs: copy needs, first: place[needs[0]] }
-    }),
-    need_count: all.size,
-    needs_by_combination: wanted.map(needs => needs.map(need => place[need])),
+    searches,
+    needs_by_combination: wanted.map(needs => places_of(needs, all)),
+    needs: all,
   }
 }
 
 pub fn Workspace.new(counter: Counter) -> Workspace {
-  Workspace { met: List.filled(counter.need_count, block.no_hands) }
+  Workspace { met: List.filled(counter.needs.size, block.no_hands) }
 }
 
 inline fn Counter.find_runs_in(
