@@ -1,10 +1,10 @@
 // Finds which hands of a block hold each combination, by sweeping along their sorted cards.
-part proofs/groups
+part proofs/groups, proofs/runs
 
 import ./block { Links, Plane, Planes, Sorted, Word, words }
 import ./game { Card, Combination, Game, HandSize, Part, Shape, Wrap, max_hand_size }
 import ./lists { ascending }
-import ./rules { keys_for }
+import ./rules { has_ranks, keys_for }
 
 // Asks for at least `times` groups of this shape that have at least `size` cards each. A full house
 // needs one set of three, and two sets of two, since the set of three is also one of those.
@@ -162,11 +162,31 @@ inline fn sweep_runs(
   first: Int,
   width: Int,
   edit met: Plane,
+  track: ProofOnly<Track>,
 ) {
   require 0 <= first, first + width <= max_hand_size
+  spec size = first + 1 + track.lead
+  proved require 0 <= width, 2 <= size, is_first == (size == 2), identical(keeps, track.keeps)
+  proved require identical(gains, if is_first { track.seconds } else { track.gains })
+  proved require is_first
+    or every at in 0..width { track.marks_reached(reached[at], size - 1, first + at - 1) }
+  claim every at in 0..width { track.marks_reached(reached[at], size, first + at) }
+  claim track.marks_found(met, size, first + width)
+
+  prove every word in 0..words {
+    every bit in 0..64 { not track.finds(word, bit, size, first) }
+  } by {
+    finds_any(track, word, bit, size, first)
+  }
 
   var found = [u64(0); words], running = [u64(0); words]
   for at in 0..width {
+    invariant track.marks_reached(running, size, first + at - 1),
+      track.marks_found(found, size, first + at)
+    invariant every done in 0..at { track.marks_reached(reached[done], size, first + done) }
+    invariant every left in at..width { reached[left] == (old reached)[left] }
+
+    spec before = found
     var gained = [u64(0); words]
     if is_first {
       for word in 0..words { gained[word] = gains[first + at][word] }
@@ -179,6 +199,8 @@ inline fn sweep_runs(
       found[word] |= running[word]
     }
 
+    prove track.marks_reached(running, size, first + at)
+    proof one_more_card(track, size, first + at, before, running, found)
     store(edit reached[at], running)
   }
 
@@ -332,8 +354,26 @@ inline fn find_runs(
   edit met: [Plane],
   adds: Bool,
 ) {
+  spec track = Track { keeps, seconds, gains, lead }
+  proved require 0 <= lead <= 1, met.size == needs.size, are_in_order(needs)
+  proved require every need in needs { need.times == 1 and need.size <= hand_size }
+  claim every at, need in needs {
+    track.marks_runs(met[at], (old met)[at], adds, need.size, hand_size)
+  }
+
   var size = 1
   for at, need in needs {
+    invariant size == (if at == 0 { 1 } else { needs[at - 1].size })
+    invariant size == 1 or every card in 0..hand_size - size + 1 + lead {
+      track.marks_reached(reached[card], size, size - 1 - lead + card)
+    }
+
+    invariant every done in 0..at {
+      track.marks_runs(met[done], (old met)[done], adds, needs[done].size, hand_size)
+    }
+
+    invariant every left in at..needs.size { identical(met[left], (old met)[left]) }
+
     edit found = met[at]
     var earlier = [u64(0); words]
     if adds { store(edit earlier, found) }
@@ -342,24 +382,50 @@ inline fn find_runs(
     if need.size == 1 {
       found = block.all_hands
     } else if size == 1 {
-      sweep_runs(edit reached, keeps, seconds, true, 1 - lead, width, edit found)
+      sweep_runs(edit reached, keeps, seconds, true, 1 - lead, width, edit found, proof_only(track))
     }
 
     for length in max(size, 2)..need.size {
-      sweep_runs(edit reached, keeps, gains, false, length - lead, width, edit found)
+      invariant need.size == 1 or every card in 0..width {
+        track.marks_reached(reached[card], length, length - 1 - lead + card)
+      }
+
+      invariant need.size == 1
+        or length == size
+        or track.marks_found(found, length, length - 1 - lead + width)
+      invariant need.size > 1 or found == block.all_hands
+
+      sweep_runs(
+        edit reached,
+        keeps,
+        gains,
+        false,
+        length - lead,
+        width,
+        edit found,
+        proof_only(track),
+      )
     }
 
+    spec swept = found
     size = need.size
     if adds {
       for word in 0..words { found[word] |= earlier[word] }
     }
+
+    proof runs_are_added(track, size, hand_size, swept, (old met)[at], adds, found)
   }
 }
 
 // With the ace low, a suit that has both ends starts with a run of two.
 inline fn find_seconds(links: Links, hand_size: HandSize, edit seconds: Planes) {
+  claim every at in 0..hand_size { marks(seconds[at], :second, links, hand_size, at) }
+
   var wraps = [u64(0); words]
   for at in reverse 0..hand_size {
+    invariant marks(wraps, :wraps_on, links, hand_size, at)
+    invariant every done in at..hand_size { marks(seconds[done], :second, links, hand_size, done) }
+
     var gains = [u64(0); words]
     for word in 0..words {
       wraps[word] |= links.can_wrap[at][word]
@@ -367,6 +433,7 @@ inline fn find_seconds(links: Links, hand_size: HandSize, edit seconds: Planes) 
       wraps[word] &= links.in_suit[at][word]
     }
 
+    prove marks(gains, :second, links, hand_size, at)
     store(edit seconds[at], gains)
   }
 }
@@ -379,9 +446,16 @@ inline fn find_wrapped_gains(
   edit gains: Planes,
   edit opens: Planes,
 ) {
+  claim every at in 0..hand_size { marks(gains[at], :wrapped_gain, links, hand_size, at) }
+
   // Going down, this finds the steps of the highest run, and the first card of a suit that wraps.
   var wraps = [u64(0); words], in_highest = [u64(0); words]
   for at in reverse 0..hand_size {
+    invariant marks(wraps, :wraps_on, links, hand_size, at)
+    invariant marks(in_highest, :highest_on, links, hand_size, at)
+    invariant every done in at..hand_size { marks(gains[done], :high_step, links, hand_size, done) }
+    invariant every done in at..hand_size { marks(opens[done], :opens, links, hand_size, done) }
+
     var steps = [u64(0); words], firsts = [u64(0); words]
     for word in 0..words {
       wraps[word] |= links.can_wrap[at][word]
@@ -392,12 +466,19 @@ inline fn find_wrapped_gains(
       in_highest[word] = steps[word] | (in_highest[word] & links.is_same[at][word])
     }
 
+    prove marks(steps, :high_step, links, hand_size, at),
+      marks(firsts, :opens, links, hand_size, at)
     store(edit gains[at], steps)
     store(edit opens[at], firsts)
   }
 
   var in_lowest = copy opens[0]
   for at in 1..hand_size {
+    invariant marks(in_lowest, :in_lowest, links, hand_size, at - 1)
+    invariant every done in 0..at { marks(gains[done], :wrapped_gain, links, hand_size, done) }
+    invariant every left in at..hand_size { marks(gains[left], :high_step, links, hand_size, left) }
+
+    spec before = in_lowest
     var steps = [u64(0); words]
     for word in 0..words {
       rises = links.in_suit[at][word] & ~links.is_same[at][word]
@@ -406,6 +487,7 @@ inline fn find_wrapped_gains(
       in_lowest[word] |= opens[at][word]
     }
 
+    proof gains_are_marked(links, hand_size, at, gains[at], before, steps)
     store(edit gains[at], steps)
   }
 }
@@ -498,6 +580,10 @@ inline fn Counter.find_runs_in(
   edit spare: Planes,
   edit met: [Plane],
 ) {
+  proved require met.size == needs.size, are_in_order(needs)
+  proved require every need in needs { need.fits(@game) and need.shape is :run | :suited_run }
+  claim every at, need in needs { marks_true_runs(met[at], @game, links, need.size) }
+
   same = links.is_same
   next = links.is_next
   if @wrap == :ace {
@@ -507,9 +593,22 @@ inline fn Counter.find_runs_in(
     find_runs(same, next, next, 0, @hand_size, needs, edit reached, edit met, adds: false)
   }
 
+  spec straight = Track {
+    keeps: same,
+    seconds: if @wrap == :ace { spare } else { next },
+    gains: next,
+    lead: Int(@wrap == :ace),
+  }
+
+  spec found = met[..]
   if @wrap == :around {
     find_wrapped_gains(links, @hand_size, edit spare, edit reached)
     find_runs(links.in_suit, spare, spare, 0, @hand_size, needs, edit reached, edit met, adds: true)
+  }
+
+  spec wrapped = Track { keeps: links.in_suit, seconds: spare, gains: spare, lead: 0 }
+  prove every at, need in needs { marks_true_runs(met[at], @game, links, need.size) } by {
+    runs_are_marked(@game, links, need.size, straight, wrapped, (old met)[at], found[at], met[at])
   }
 }
 
