@@ -1,20 +1,22 @@
 // Finds which hands of a block hold each combination, by sweeping along their sorted cards.
-part proofs/groups, proofs/runs
+part proofs/groups, proofs/needs, proofs/runs
 
-import ./block { Links, Plane, Planes, Sorted, Word, words }
+import ./block { Hand, Links, Plane, Planes, Sorted, Word, words }
 import ./game { Card, Combination, Game, HandSize, Part, Shape, Wrap, max_hand_size }
 import ./lists { ascending }
 import ./rules { has_ranks, keys_for }
 
 // Asks for at least `times` groups of this shape that have at least `size` cards each. A full house
 // needs one set of three, and two sets of two, since the set of three is also one of those.
-pub type Need { shape: Shape, size: HandSize, times: Size }
+type Need { shape: Shape, size: HandSize, times: Size }
+
+spec fn Need.is_in_reach(self, game: Game) -> Bool {
+  @size * @times <= game.hand_size
+    and (@shape is :set | :flush | :suited_set or (@size <= game.ranks.size and @times <= 1))
+}
 
 spec fn Need.fits(self, game: Game) -> Bool {
-  1 <= @times
-    and @size * @times <= game.hand_size
-    and is_sorted_for(game, @shape)
-    and (@shape is :set | :flush | :suited_set or (@size <= game.ranks.size and @times == 1))
+  1 <= @times and @is_in_reach(game) and is_sorted_for(game, @shape)
 }
 
 fn Need.of(part: Part, parts: [Part]) -> Need {
@@ -27,6 +29,8 @@ fn Need.of(part: Part, parts: [Part]) -> Need {
 }
 
 fn Need.can_be_met(self, game: Game) -> Bool {
+  claim result == @is_in_reach(game)
+
   is_run = @shape is :run | :suited_run
   @size * @times <= game.hand_size and not (is_run and (@size > game.ranks.size or @times > 1))
 }
@@ -35,9 +39,12 @@ fn Need.can_be_met(self, game: Game) -> Bool {
 fn needs_of(game: Game, combination: Combination) -> List<Need> {
   proved require game.combinations.has(combination)
   claim every need in result { need.fits(game) }
+  claim decides(result, game, combination)
 
   needs = combination.parts.map(part => Need.of(part, combination.parts))
-  if needs.all(need => need.can_be_met(game)) { Set.of(needs).keys() } else { [] }
+  kept = if needs.all(need => need.can_be_met(game)) { Set.of(needs).keys() } else { [] }
+  proof needs_decide(game, combination, needs, kept)
+  kept
 }
 
 spec fn are_in_order(needs: [Need]) -> Bool {
@@ -517,6 +524,13 @@ pub type Counter {
   claim @hand_size == @game.hand_size, @wrap == @game.wrap
   claim every search in @searches { search.is_part_of(@needs, @game) }
   claim every place in 0..@needs.size { is_searched(@searches, place) }
+  claim @needs_by_combination.size == @game.combinations.size
+  claim every places in @needs_by_combination {
+    every place in places { 0 <= place < @needs.size }
+  }
+  claim every at, places in @needs_by_combination {
+    decides(needs_at(places, @needs), @game, @game.combinations[at])
+  }
 
 fn needs_of_shape(needs: [Need], shape: Shape) -> List<Need> {
   claim are_in_order(result)
@@ -550,6 +564,8 @@ fn plan_searches(game: ProofOnly<Game>, wanted: [Need]) -> (List<Search>, List<N
 }
 
 fn places_of(needs: [Need], all: [Need]) -> List<Int> {
+  claim needs_at(result, all) == needs, every place in result { 0 <= place < all.size }
+
   needs.map(need => all.find(need) else panic("every need is searched for"))
 }
 
@@ -612,29 +628,107 @@ inline fn Counter.find_runs_in(
   }
 }
 
-pub simd fn Counter.inspect(self, sorted: Sorted, edit work: Workspace) {
-  for search in @searches {
-    edit met = work.met[search.first..search.first + search.needs.size]
-    links = if search.shape is :set | :run { sorted.ranks } else { sorted.cards }
-    if search.shape is :run | :suited_run {
-      @find_runs_in(links, search.needs, edit work.reached, edit work.spare, edit met)
-    } else {
-      together = if search.shape == :flush { links.in_suit } else { links.is_same }
-      find_groups(together, @hand_size, search.needs, edit work.reached, edit work.spare, edit met)
+// A hand, and the bit that stands for it.
+pub spec data Deal { word: Word, bit: Int, hand: List<Card> }
+
+pub spec fn Deal.is_in(self, game: Game, sorted: Sorted) -> Bool {
+  0 <= @bit < 64 and game.can_deal(@hand) and sorted.shows(game, @word, @bit, @hand)
+}
+
+// This bit's hand is counted toward the combination.
+pub spec fn Counter.credits(self, work: Workspace, combination: Int, word: Word, bit: Int) -> Bool {
+  opaque
+
+  @needs_by_combination.get(combination) is some(places)
+    and places.size > 0
+    and every place in places { work.met.get(place) is some(met) and has_bit(met[word], bit) }
+}
+
+inline fn Counter.search(
+  self,
+  sorted: Sorted,
+  search: Search,
+  edit reached: Planes,
+  edit spare: Planes,
+  edit met: [Plane],
+) {
+  proved require search.is_part_of(@needs, @game), met.size == search.needs.size
+  claim every at, need in search.needs { marks_need(met[at], @game, sorted, need) }
+
+  links = if search.shape is :set | :run { sorted.ranks } else { sorted.cards }
+  if search.shape is :run | :suited_run {
+    @find_runs_in(links, search.needs, edit reached, edit spare, edit met)
+    prove every at, need in search.needs { marks_need(met[at], @game, sorted, need) } by {
+      runs_meet_need(met[at], @game, sorted, need)
+    }
+  } else {
+    together = if search.shape == :flush { links.in_suit } else { links.is_same }
+    find_groups(together, @hand_size, search.needs, edit reached, edit spare, edit met)
+    prove every at, need in search.needs { marks_need(met[at], @game, sorted, need) } by {
+      groups_meet_need(met[at], @game, sorted, need)
     }
   }
 }
 
+pub simd fn Counter.inspect(self, sorted: Sorted, edit work: Workspace) {
+  require work.met.size == @needs.size
+
+  // Each hand of the block is counted toward just the combinations that it holds.
+  claim every at, combination in @game.combinations {
+    every deal: Deal {
+      if deal.is_in(@game, sorted) {
+        @credits(work, at, deal.word, deal.bit) == rules.holds(@game, deal.hand, combination)
+      }
+    }
+  } by {
+    verdict_is_right(self, sorted, work, at, deal)
+  }
+
+  for done, search in @searches {
+    invariant work.met.size == @needs.size
+    invariant every place, need in @needs {
+      if is_searched(@searches[..done], place) { marks_need(work.met[place], @game, sorted, need) }
+    }
+
+    edit met = work.met[search.first..search.first + search.needs.size]
+    @search(sorted, search, edit work.reached, edit work.spare, edit met)
+  }
+}
+
 pub fn Counter.is_possible(self, combination: Int) -> Bool {
+  // A combination is only skipped if no hand from the deck holds it.
+  claim every hand: Hand {
+    if @game.can_deal(hand.cards)
+        and rules.holds(@game, hand.cards, @game.combinations[combination]) {
+      result
+    }
+  }
+
   not @needs_by_combination[combination].is_empty()
 }
 
 // Returns those of these hands that hold a combination, in the block that was last inspected.
 pub inline fn Counter.holders(self, work: Workspace, combination: Int, among: Plane) -> Plane {
   require @is_possible(combination)
+  claim every word in 0..words {
+    every bit in 0..64 {
+      has_bit(result[word], bit)
+        == (has_bit(among[word], bit) and @credits(work, combination, word, bit))
+    }
+  }
 
   var holders = among
-  for need in @needs_by_combination[combination] {
+  places = @needs_by_combination[combination]
+  for done, need in places {
+    invariant every word in 0..words {
+      every bit in 0..64 {
+        has_bit(holders[word], bit)
+          == (has_bit(among[word], bit) and every at in 0..done {
+            work.met.get(places[at]) is some(met) and has_bit(met[word], bit)
+          })
+      }
+    }
+
     for word in 0..words { holders[word] &= work.met[need][word] }
   }
 

@@ -35,7 +35,7 @@ pub data Part { shape: Shape, size: HandSize }
 
 // A hand holds a combination if it holds every part. Parts of one shape need different ranks, suits
 // or cards, and parts of different shapes may share cards.
-pub data Combination { name: Text, parts: List<Part> }
+pub data Combination { name: Text, parts: List<Part> } where parts.size > 0
 
 pub data Game {
   ranks: Names,

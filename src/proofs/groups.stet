@@ -138,7 +138,7 @@ spec fn group_links(sorted: Sorted, shape: Shape) -> Planes {
   }
 }
 
-pub proof fn groups_are_found(
+proof fn groups_are_found(
   game: Game,
   sorted: Sorted,
   word: Word,
