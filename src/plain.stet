@@ -5,7 +5,7 @@ part proofs/plain
 import ./game { Card, Combination, Game, Part, Shape, max_hand_size }
 import ./lists
 import ./rules { keys_for }
-import ./tally { Tally }
+import ./tally { Sightings, Tally }
 
 // Cards with the same key are in the same group.
 fn group_key(shape: Shape, card: Card) -> Int {
@@ -130,9 +130,44 @@ pub fn holds(game: Game, hand: [Card], combination: Combination) -> Bool {
   Shape.all.all(shape => holds_shape(game, hand, combination.parts, shape))
 }
 
+// Whether `now` is `before` with one more hand, which becomes the example if it's the first holder.
+spec fn adds_hand(now: Sightings, before: Sightings, hand: [Card], is_held: Bool) -> Bool {
+  now.count == before.count + Int(is_held)
+    and if is_held and before.example is none {
+      now.example is some(example) and is_permutation(example, hand)
+    } else {
+      now.example == before.example
+    }
+}
+
 pub fn add_hand(game: Game, hand: [Card], edit tally: Tally) {
+  require tally.sightings.size == game.combinations.size
+  proved require game.can_deal(hand)
+
+  // The hand counts toward just the combinations that it holds, and is an example of no others.
+  claim tally.sightings.size == game.combinations.size
+  claim every at, combination in game.combinations {
+    adds_hand(
+      tally.sightings[at],
+      (old tally.sightings)[at],
+      hand,
+      rules.holds(game, hand, combination),
+    )
+  }
+
+  spec before = tally.sightings
   var has_scored = false
   for at, combination in game.combinations {
+    invariant tally.sightings.size == before.size
+    invariant every other, seen in tally.sightings {
+      adds_hand(
+        seen,
+        before[other],
+        hand,
+        other < at and rules.holds(game, hand, game.combinations[other]),
+      )
+    }
+
     if not holds(game, hand, combination) { continue }
     has_scored = true
     edit seen = tally.sightings[at]
