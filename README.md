@@ -119,11 +119,20 @@ core. Ten million of the largest hand from the largest deck, with 100 combinatio
 ## What's proved, and what's tested
 
 Proved, for every input:
-- The deck has just the copies of each card that your description's lines give it, once their names
-  and numbers have been read.
+- The deck has just the copies of each card that your description gives it. That starts from the
+  names and numbers that were read from its lines.
 - Neither dealer ever gives a hand more copies of a card than that deck has, with any seed. That
-  covers the examples too.
-- The network of each size sorts any hand, in bytes and in 16 bits.
+  covers each block that's dealt for counting, the hands of `--plain`, and the examples.
+- The vector code and the plain version (src/plain.stet) agree on which combinations a hand holds.
+  Each is proved to match src/rules.stet, which says what holding one means. On both paths:
+  - the network sorts every hand;
+  - the bits that are kept are true of the hand that was dealt;
+  - counting from those bits finds just the combinations that the hand holds, with any `wrap`;
+  - a combination is skipped as impossible only if no hand holds it.
+
+  For the vector code, this stops at the verdict on each hand of a block.
+- `--plain` counts a hand toward just the combinations that it holds, and makes it an example of no
+  others.
 - The code that's unrolled for AVX-512, to pick and sort hands of each size, gives the same answers
   as the loops that other processors run.
 - Given the counts, each combination that turned up is ranked once, each other one is listed once as
@@ -133,15 +142,24 @@ Proved, for every input:
   mark leave out none that's too close.
 - Reading a description can't overflow or index out of range in the reader's own code.
 
-Checked on every run: each example that's dealt again holds its combination, according to the plain
-version. If one didn't, handrank would stop without a report.
+Apart from that last one, the proofs are about answers, and don't rule out a crash. Their longer
+arguments are in src/proofs/, and `stet doc FILE --code` prints a module without its proofs.
+
+Checked as it's built or run:
+- The build tries each network on every input of zeros and ones, and stops if one isn't sorted. The
+  proof of sorting starts from that.
+- Each example that's dealt again is checked to hold its combination. If it didn't, handrank would
+  stop without a report.
 
 Only tested:
-- The two dealers give a seed the same hands, so that an example is the hand that was counted.
-- The reports are the same with AVX-512 and without it. No older or other processor is tried.
-- The vector tallies equal those of the plain version (src/plain.stet), on random games, and in the
-  built program on ten million deals and at every hand size, on both paths.
-- A seed gives the report that it did in the first version.
+- Adding the verdicts up, so that each deal counts once and the first holder is found. The vector
+  tallies equal the plain version's on random games, and in the built program on ten million deals
+  and at every hand size, on both paths. Runs of up to 100 million deals count that many hands.
+- The two dealers give a seed the same hands, and an example is the very hand that was counted.
+- A seed gives the report that it did in the first version. That, and the built program's
+  comparisons with the plain version, are tried with this machine's instructions and again without
+  AVX-512. Nothing tries another kind of processor.
 - The deals are fair. They match poker's known odds, and those of an uneven deck whose every hand
   was counted separately.
-- The odds, their ranges, reading a line, the error messages and the printing of the report.
+- Reading the lines of a description, the error messages, the odds, their ranges, and the printing
+  of the report, including which of an example's cards go in parentheses.
