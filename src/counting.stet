@@ -88,7 +88,6 @@ inline fn sweep_groups<more>(
 
   var found = [u64(0); words]
   for at in 0..width {
-    invariant every done in 0..at { marks_starts(reached[done], links, size + more, done) }
     invariant every left in at..width { reached[left] == (old reached)[left] }
     invariant marks_started(found, links, size + more, at, 1)
 
@@ -105,7 +104,6 @@ inline fn sweep_groups<more>(
       for word in 0..words { starts[word] &= links[at + size + card][word] }
     }
 
-    prove marks_starts(starts, links, size + more, at)
     for word in 0..words { found[word] |= starts[word] }
     store(edit reached[at], starts)
   }
@@ -141,8 +139,7 @@ inline fn sweep_times(
 
   var found = [u64(0); words]
   for at in 0..width {
-    invariant Groups { links, size, times: times + 1 }.are_counted(reached, first, at)
-    invariant every left in at..width { reached[left] == (old reached)[left] }
+    // `found` has the hands where one more group has started before this card.
     invariant marks_started(found, links, size, first + at, times + 1)
 
     spec before = found
@@ -190,7 +187,6 @@ inline fn sweep_runs(
   for at in 0..width {
     invariant track.marks_reached(running, size, first + at - 1),
       track.marks_found(found, size, first + at)
-    invariant every done in 0..at { track.marks_reached(reached[done], size, first + done) }
     invariant every left in at..width { reached[left] == (old reached)[left] }
 
     spec before = found
@@ -431,7 +427,6 @@ inline fn find_seconds(links: Links, hand_size: HandSize, edit seconds: Planes) 
   var wraps = [u64(0); words]
   for at in reverse 0..hand_size {
     invariant marks(wraps, :wraps_on, links, hand_size, at)
-    invariant every done in at..hand_size { marks(seconds[done], :second, links, hand_size, done) }
 
     var gains = [u64(0); words]
     for word in 0..words {
@@ -482,8 +477,6 @@ inline fn find_wrapped_gains(
   var in_lowest = copy opens[0]
   for at in 1..hand_size {
     invariant marks(in_lowest, :in_lowest, links, hand_size, at - 1)
-    invariant every done in 0..at { marks(gains[done], :wrapped_gain, links, hand_size, done) }
-    invariant every left in at..hand_size { marks(gains[left], :high_step, links, hand_size, left) }
 
     spec before = in_lowest
     var steps = [u64(0); words]
@@ -550,8 +543,6 @@ fn plan_searches(game: ProofOnly<Game>, wanted: [Need]) -> (List<Search>, List<N
 
   var searches = List<Search>(), all = List<Need>()
   for at, shape in Shape.all {
-    invariant every search in searches { search.is_part_of(all, game) }
-    invariant every place in 0..all.size { is_searched(searches, place) }
     invariant every need in wanted { Int(need.shape) >= at or all.has(need) }
 
     needs = needs_of_shape(wanted, shape)
@@ -685,7 +676,6 @@ pub simd fn Counter.inspect(self, sorted: Sorted, edit work: Workspace) {
   }
 
   for done, search in @searches {
-    invariant work.met.size == @needs.size
     invariant every place, need in @needs {
       if is_searched(@searches[..done], place) { marks_need(work.met[place], @game, sorted, need) }
     }

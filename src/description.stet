@@ -175,9 +175,7 @@ spec fn Cards.described_copies(self, card: Card) -> Int {
 fn Cards.copies(self, card: Card) -> Copies {
   claim result == @copies_after(@exceptions.size, card)
 
-  for at, exception in reverse @exceptions {
-    invariant @copies_after(at, card) == @copies_after(@exceptions.size, card)
-
+  for exception in reverse @exceptions {
     if exception.covers(card) { return exception.copies }
   }
 
@@ -196,10 +194,6 @@ fn Cards.build_deck(self) -> List<Card> {
 
   var deck = List<Card>()
   for rank in 0..@ranks.size {
-    invariant every other: Card {
-      deck.count_of(other) == (if other.rank < rank { @described_copies(other) } else { 0 })
-    }
-
     for suit in 0..@suits.size {
       invariant every other: Card {
         is_done = other.rank < rank or (other.rank == rank and other.suit < suit)

@@ -210,8 +210,6 @@ inline fn draw_round(
     unfair &= ~(u32(15) << (4 * stretch))
     var left = biased.load_le64(8 * stretch)
     while left != 0 {
-      invariant are_below(row, bound)
-
       word = u16.wrap(left | (left >> 16) | (left >> 32) | (left >> 48)).trailing_zeros()
       quarter = ((left >> word) & 0x0001_0001_0001_0001).trailing_zeros() / 16
       noise = scramble(b)[stretch]
@@ -230,8 +228,6 @@ pub simd fn Generators.draw(edit self, rounds: [Round], edit rows: [Draws]) {
 
   var a = @a, b = @b, next_b = @next_b, d = @d
   for at, round in rounds {
-    invariant every done in 0..at { are_below(rows[done], rounds[done].bound) }
-
     draw_round(round, edit rows[at], edit a, edit b, edit next_b, edit d)
   }
 

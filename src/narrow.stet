@@ -45,11 +45,7 @@ fn cut_into_pages(keys: [u8]) -> List<Bytes> {
   claim every at in 0..keys.size { result[at / 64][at % 64] == keys[at] }
 
   var pages = List.filled(keys.size.ceil_div(64), [u8(0); 64])
-  for at, key in keys {
-    invariant every done in 0..at { pages[done / 64][done % 64] == keys[done] }
-
-    pages[at / 64][at % 64] = key
-  }
+  for at, key in keys { pages[at / 64][at % 64] = key }
 
   pages
 }
@@ -159,8 +155,6 @@ inline fn look_up(pages: [Bytes], size: HandSize, positions: Hands, edit keys: H
 
   first_page = pages[0]
   for at in 0..size {
-    invariant every done in 0..at { are_found(pages, 1, positions[done], keys[done]) }
-
     position = positions[at]
     var row = [u8(0); 64]
     for k in 0..64 { row[k] = first_page[position[k] & 63] }
@@ -173,7 +167,6 @@ inline fn look_up(pages: [Bytes], size: HandSize, positions: Hands, edit keys: H
     (page, start) = (pages[number], u8(64 * number))
     for at in 0..size {
       invariant every done in 0..at { are_found(pages, number + 1, positions[done], keys[done]) }
-      invariant every left in at..size { are_found(pages, number, positions[left], keys[left]) }
 
       position = positions[at]
       var row = keys[at]
@@ -191,9 +184,6 @@ inline fn link_equals(size: HandSize, keys: Hands, word: Word, edit is_same: Pla
   claim differ_only_in(is_same, old is_same, word, 1, size)
 
   for at in 1..size {
-    invariant every done in 1..at { marks_steps(is_same[done][word], keys, done, 0, 0) }
-    invariant differ_only_in(is_same, old is_same, word, 1, size)
-
     (key, previous) = (keys[at], keys[at - 1])
     is_same[at][word] = masks.bitmask_x64(k => key[k] == previous[k])
   }
@@ -203,9 +193,6 @@ inline fn link_steps(size: HandSize, keys: Hands, word: Word, top_rank: u8, edit
   claim are_steps_marked(links, word, keys, size, top_rank), links.differ_only_in(old links, word)
 
   for at in 1..size {
-    invariant are_steps_marked(links, word, keys, at, top_rank),
-      links.differ_only_in(old links, word)
-
     (key, previous) = (keys[at], keys[at - 1])
     var step = [u8(0); 64]
     for k in 0..64 { step[k] = key[k] -% previous[k] }
@@ -226,12 +213,6 @@ inline fn link_steps_and_wraps(
 
   var first = keys[0]  // of the suit so far
   for at in 1..size {
-    invariant are_steps_marked(links, word, keys, at, top_rank),
-      links.differ_only_in(old links, word)
-    invariant every done in 1..at {
-      marks_wraps(links.can_wrap[done][word], keys, done, top_rank)
-    }
-
     invariant every k in 0..64 { first[k] == first_in_suit(keys, at - 1, k, top_rank) }
 
     (key, previous) = (keys[at], keys[at - 1])
@@ -269,7 +250,6 @@ inline fn Deck.link_ranks(self, size: HandSize, keys: Hands, word: Word, edit li
   for at in 1..size {
     invariant every done in 1..at { marks_steps(links.is_same[done][word], keys, done, 0, 0) }
     invariant every done in 1..at { marks_steps(links.is_next[done][word], keys, done, 1, 1) }
-    invariant links.differ_only_in(old links, word)
 
     (rank, previous) = (keys[at], keys[at - 1])
     links.is_same[at][word] = masks.bitmask_x64(k => rank[k] == previous[k])
@@ -316,7 +296,6 @@ inline fn Deck.sort_and_pick(
 
   next = (word + 1) % vectors  // After the last, what's picked goes unused.
   for round in 0..size {
-    invariant are_picked(@game, drawn, next, round, positions)
     invariant every k in 0..64 {
       byte_lane(keys, size, k) == network.after_stages(size, round, byte_lane(dealt, size, k))
     }
@@ -412,13 +391,10 @@ inline fn Deck.sort_hands(self, size: HandSize, drawn: Drawn, level: Level, edit
   claim @has_dealt(level + 1, sorted)
 
   var positions = [[u8(0); 64]; max_hand_size], keys = [[u8(0); 64]; max_hand_size]
-  for round in 0..size {
-    invariant are_picked(@game, drawn, 0, round, positions)
-
-    pick(edit positions, round, drawn[round][0], @newest[round])
-  }
+  for round in 0..size { pick(edit positions, round, drawn[round][0], @newest[round]) }
 
   for word in level * vectors..(level + 1) * vectors {
+    // This word's positions are already picked, and the words before it show hands from the deck.
     invariant are_picked(@game, drawn, word % vectors, size, positions)
     invariant @can_fill(sorted), sorted.is_dealt(@game, word, stretches)
 

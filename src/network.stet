@@ -74,8 +74,6 @@ fn try_stage(edit wires: Trials, stage: Stage) {
   claim wires[..] == bits_after_stage(stage, 0, old wires)
 
   for at in 0..longest_stage {
-    invariant bits_after_stage(stage, at, wires) == bits_after_stage(stage, 0, old wires)
-
     Comparator { low, high } = stage[at]
     if low == high { break }
     (wires[low], wires[high]) = (wires[low] & wires[high], wires[low] | wires[high])

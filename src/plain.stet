@@ -88,12 +88,6 @@ fn longest_run(game: Game, hand: [Card], shape: Shape) -> Int {
     longest = max(longest, run_length(game, hand, shape, card))
   }
 
-  prove every size in 1..=max_hand_size {
-    (longest >= size) == rules.has_run(keys_for(shape, hand), game.ranks.size, game.wrap, size)
-  } by {
-    some_card_starts_a_run(game, hand, shape, size)
-  }
-
   longest
 }
 
@@ -113,7 +107,6 @@ fn holds_shape(game: Game, hand: [Card], all_parts: [Part], shape: Shape) -> Boo
   claim result == has_parts(game, hand, all_parts, shape)
 
   parts = all_parts.filter(part => part.shape == shape).sorted_by(part => -part.size)
-  prove every part in all_parts { part.shape != shape or parts.has(part) }
   if parts.is_empty() { return true }
 
   // The largest part gets the largest group, the next part gets the next group, and so on.
@@ -126,7 +119,6 @@ pub fn holds(game: Game, hand: [Card], combination: Combination) -> Bool {
   require hand.all(card => card.rank < game.ranks.size)
   claim result == rules.holds(game, hand, combination)
 
-  proof shapes_are_independent(game, hand, combination)
   Shape.all.all(shape => holds_shape(game, hand, combination.parts, shape))
 }
 
@@ -159,14 +151,6 @@ pub fn add_hand(game: Game, hand: [Card], edit tally: Tally) {
   var has_scored = false
   for at, combination in game.combinations {
     invariant tally.sightings.size == before.size
-    invariant every other, seen in tally.sightings {
-      adds_hand(
-        seen,
-        before[other],
-        hand,
-        other < at and rules.holds(game, hand, game.combinations[other]),
-      )
-    }
 
     if not holds(game, hand, combination) { continue }
     has_scored = true

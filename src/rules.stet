@@ -80,11 +80,6 @@ pub proof fn dealt_cards_are_listed(game: Game, hand: [Card]) {
   claim hand.size == game.hand_size,
     are_listed(game, hand),
     every card in hand { game.deck.has(card) }
-
-  prove every card in hand { game.deck.has(card) } by {
-    count_of_positive(hand, card)
-    count_of_positive(game.deck, card)
-  }
 }
 
 proof fn groups_without(keys: [Int], at: Int, size: Int) {
@@ -93,12 +88,7 @@ proof fn groups_without(keys: [Int], at: Int, size: Int) {
   claim groups(keys, size) == groups(keys.without(at), size) + Int(keys.count_of(keys[at]) == size)
 
   front = keys[..keys.size - 1]
-  if at < front.size {
-    groups_without(front, at, size)
-    prove keys.without(at)[..front.size - 1] == front.without(at)
-  } else {
-    prove keys.without(at) == front
-  }
+  if at < front.size { groups_without(front, at, size) }
 }
 
 pub proof fn groups_ignore_order(keys: [Int], others: [Int], size: Int) {
@@ -106,8 +96,6 @@ pub proof fn groups_ignore_order(keys: [Int], others: [Int], size: Int) {
   decreases keys.size
   claim groups(keys, size) == groups(others, size)
 
-  permutation_size(keys, others)
-  permutation_has_same_items(keys, others)
   if keys.last() is some(last) and others.find(last) is some(at) {
     groups_without(others, at, size)
     groups_ignore_order(keys[..keys.size - 1], others.without(at), size)
@@ -123,12 +111,6 @@ pub proof fn first_group(keys: [Int], end: Int, size: Int) {
 
   if keys.last() is some(last) {
     first_group(keys[..keys.size - 1], min(end, keys.size - 1), size)
-    if end == keys.size {
-      prove keys.count_of(last) == end
-    } else {
-      prove keys[..end].count_of(last) == 0
-      prove keys.count_of(last) == keys[end..].count_of(last)
-      prove keys[..keys.size - 1][end..] == keys[end..][..keys.size - end - 1]
-    }
+    if end < keys.size { prove keys[..end].count_of(last) == 0 }
   }
 }

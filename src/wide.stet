@@ -89,10 +89,6 @@ inline fn drop_suits(keys: Rows, size: HandSize, edit ranks: Rows) {
   }
 
   for at in 0..size {
-    invariant every done in 0..at {
-      every lane in 0..lanes { ranks[done][lane] == keys[done][lane] % 256 }
-    }
-
     var row = [u16(0); lanes]
     for lane in 0..lanes { row[lane] = keys[at][lane] & rank_bits }
     ranks[at] = row
@@ -147,21 +143,11 @@ pub fn Dealer.deal_block(edit self, deck: Deck, edit sorted: Sorted) {
   spec game = deck.cards.game
   spec width = @generators.size
   for level in 0..block.depth {
-    invariant sorted.ranks.start_empty(), sorted.cards.start_empty(), @generators.size == width
-    invariant sorted.is_dealt(game, level * stretches, width)
-
     for stretch, edit rng in @generators {
-      invariant sorted.ranks.start_empty(), sorted.cards.start_empty()
-      invariant sorted.is_dealt(game, level * stretches + stretch, width)
-
       word = level * stretches + stretch
       deck.cards.deal(edit rng, edit @keys)
-      spec (dealt, before) = (@keys, sorted)
+      spec before = sorted
       deck.sort(edit @keys, edit @ranks, word, edit sorted)
-      prove every lane in 0..lanes { sorted.shows_a_deal(game, word, lane) } by {
-        hand = block.Hand { cards: cards_in(dealt, deck.hand_size, lane) }
-        block.this_is_the_deal(sorted, game, word, lane, hand)
-      }
 
       proof block.one_more_word(sorted, before, game, word, width)
     }

@@ -1,11 +1,6 @@
 // A block is filled a word at a time. These say what that leaves alone.
 part of block
 
-pub proof fn this_is_the_deal(sorted: Sorted, game: Game, word: Word, bit: Int, hand: Hand) {
-  require game.can_deal(hand.cards), sorted.shows(game, word, bit, hand.cards)
-  claim sorted.shows_a_deal(game, word, bit)
-}
-
 // Only this word has changed, and only for the cards in `from..to`.
 pub spec fn differ_only_in(planes: Planes, before: Planes, word: Word, from: Int, to: Int) -> Bool {
   every at in 0..max_hand_size {

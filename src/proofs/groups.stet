@@ -50,12 +50,6 @@ proof fn groups_are_apart(links: Planes, word: Word, bit: Int, size: Int, at: In
   claim if starts_group(links, word, bit, size, at) {
     started(links, word, bit, size, at) == started(links, word, bit, size, at - size + 1)
   }
-
-  if starts_group(links, word, bit, size, at) {
-    prove every end in at - size + 1..at + 1 {
-      started(links, word, bit, size, end) == started(links, word, bit, size, at - size + 1)
-    }
-  }
 }
 
 proof fn groups_take_room(links: Planes, word: Word, bit: Int, size: Int, end: Int, times: Int) {
@@ -64,7 +58,6 @@ proof fn groups_take_room(links: Planes, word: Word, bit: Int, size: Int, end: I
   claim started(links, word, bit, size, end) <= times
 
   if end > 0 {
-    groups_are_apart(links, word, bit, size, end - 1)
     groups_take_room(links, word, bit, size, end - 1, times)
     groups_take_room(links, word, bit, size, end - size, times - 1)
   }
@@ -119,8 +112,6 @@ proof fn starts_are_groups(links: Planes, word: Word, bit: Int, size: Int, keys:
     last_group(keys, last)
     start = keys.size - keys.count_of(last)
     prove 0 <= start < keys.size, not has_bit(links[start][word], bit)
-    prove every at in start + 1..keys.size { has_bit(links[at][word], bit) }
-    prove starts_group(links, word, bit, size, keys.size - size) == (keys.count_of(last) == size)
   }
 }
 
@@ -164,10 +155,7 @@ proof fn groups_are_found(
     ascending(keys_for(need.shape, hand))
   }
 
-  if need.shape == :flush {
-    permutation_map(ascending(cards), cards, key => key / 256)
-    prove cards.map(key => key / 256) == keys_for(:flush, hand)
-  }
+  if need.shape == :flush { prove cards.map(key => key / 256) == keys_for(:flush, hand) }
 
   starts_are_groups(group_links(sorted, need.shape), word, bit, need.size, keys)
   rules.groups_ignore_order(keys, keys_for(need.shape, hand), need.size)

@@ -118,12 +118,7 @@ proof fn keys_are_the_hand(
 
   hand_is_from_deck(deck.game, drawn, vector, lane)
   hand = hand_of(deck.game, drawn, vector, lane)
-  prove byte_lane(positions, deck.hand_size, lane)
-    == positions_of(deck.game, drawn, vector, lane, deck.hand_size)
   prove every at in 0..deck.hand_size { deck.game.deck.get(positions[at][lane]) == hand[at] }
-  prove every at in 0..deck.hand_size {
-    keys[at][lane] == deck.keys_of(deck.game.deck)[positions[at][lane]]
-  }
 }
 
 spec fn are_paged(keys: [Int], pages: [Bytes]) -> Bool {

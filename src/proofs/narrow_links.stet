@@ -104,20 +104,13 @@ spec fn widened(key: Int, rank_bits: u8) -> Int {
   256 * (key / (rank_bits + 1)) + key % (rank_bits + 1)
 }
 
-proof fn mask_is_remainder(key: u8, rank_bits: u8) {
-  require is_mask(rank_bits)
-  claim (key & rank_bits) == rank_of(key, rank_bits)
-}
-
 proof fn masking_leaves_ranks(keys: Hands, ranks: Hands, size: HandSize, k: Int, rank_bits: u8) {
   require is_mask(rank_bits),
     0 <= k < 64,
     every at in 0..size { ranks[at][k] == (keys[at][k] & rank_bits) }
   claim byte_lane(ranks, size, k) == ranks_of(byte_lane(keys, size, k), rank_bits)
 
-  prove every at in 0..size { ranks[at][k] == rank_of(keys[at][k], rank_bits) } by {
-    mask_is_remainder(keys[at][k], rank_bits)
-  }
+  prove every at in 0..size { ranks[at][k] == rank_of(keys[at][k], rank_bits) }
 }
 
 // Keys of one suit are as far apart as their ranks, and those of two suits are further than any
@@ -138,14 +131,6 @@ proof fn keys_are_spaced(deck: Deck, low: Int, high: Int) {
   claim deck.are_spaced(low, high)
 }
 
-proof fn key_comes_apart(card: Card, rank_bits: u8) {
-  require is_mask(rank_bits), card.rank <= rank_bits
-
-  spec key = Int(card.suit) * (rank_bits + 1) + Int(card.rank)
-  claim rank_of(key, rank_bits) == card.rank, widened(key, rank_bits) == 256 * card.suit + card.rank
-  claim rank_of(card.rank, rank_bits) == card.rank, widened(card.rank, rank_bits) == card.rank
-}
-
 spec fn Deck.wide_keys(self, hand: [Card]) -> [Int] {
   keys_for(if @needs_suits { :suited_set } else { :set }, hand)
 }
@@ -163,15 +148,10 @@ proof fn keys_come_apart(deck: Deck, hand: [Card]) {
   prove every at in 0..hand.size {
     rank_of(keys[at], deck.rank_bits) == hand[at].rank
       and widened(keys[at], deck.rank_bits) == deck.wide_keys(hand)[at]
-  } by {
-    key_comes_apart(hand[at], deck.rank_bits)
   }
 
   prove ranks_of(keys, deck.rank_bits) == keys_for(:set, hand)
   prove keys.map(key => widened(key, deck.rank_bits)) == deck.wide_keys(hand)
-  permutation_map(bytes, keys, key => rank_of(key, deck.rank_bits))
-  permutation_map(bytes, keys, key => widened(key, deck.rank_bits))
-  permutation_all(bytes, keys, key => rank_of(key, deck.rank_bits) <= deck.top_rank)
 }
 
 proof fn widening_keeps_order(deck: Deck, keys: Hands, k: Int, hand: [Card]) {
@@ -190,7 +170,6 @@ proof fn widening_keeps_order(deck: Deck, keys: Hands, k: Int, hand: [Card]) {
 
   keys_come_apart(deck, hand)
   bytes = ascending(deck.keys_of(hand))
-  prove every at in 0..deck.hand_size { bytes[at] == keys[at][k] }
   prove every at in 0..deck.hand_size {
     every earlier in 0..at { deck.are_spaced(bytes[earlier], bytes[at]) }
   } by {
@@ -205,10 +184,6 @@ proof fn no_equal_keys(deck: Deck, hand: [Card]) {
   claim ascending(deck.keys_of(hand)).all_distinct(key => key)
 
   rules.dealt_cards_are_listed(deck.game, hand)
-  prove deck.game.deck.all_distinct(card => card)
-  prove every card in hand { deck.game.deck.count_of(card) <= 1 }
-  prove every card in hand { hand.count_of(card) <= 1 }
-  prove hand.all_distinct(card => card)
   prove deck.keys_of(hand).all_distinct(key => key)
 }
 
@@ -246,10 +221,6 @@ proof fn rank_order_is_shown(deck: Deck, ranks: Hands, word: Word, k: Int, links
   require 0 <= k < 64, lists.is_ascending(byte_lane(ranks, deck.hand_size, k))
   require deck.can_link_ranks(links), deck.are_ranks_linked(ranks, word, links)
   claim links.show(deck.game, word, k, byte_lane(ranks, deck.hand_size, k))
-
-  prove every at in 0..deck.hand_size {
-    block.suit_start(byte_lane(ranks, deck.hand_size, k), at) == 0
-  }
 }
 
 proof fn both_orders_are_shown(
@@ -301,9 +272,6 @@ proof fn word_is_dealt(game: Game, drawn: Drawn, word: Word, sorted: Sorted, bef
 
   prove every k in 0..64 { sorted.shows_a_deal(game, word, k) } by {
     hand_is_from_deck(game, drawn, word % vectors, k)
-    block.this_is_the_deal(sorted, game, word, k, block.Hand {
-      cards: hand_of(game, drawn, word % vectors, k),
-    })
   }
 
   block.one_more_word(sorted, before, game, word, stretches)

@@ -41,7 +41,6 @@ proof fn runs_ignore_order(keys: [Int], others: [Int], ranks: Int, wrap: Wrap, s
   claim if rules.has_run(keys, ranks, wrap, size) { rules.has_run(others, ranks, wrap, size) }
 
   permutation_has_same_items(keys, others)
-  prove every key in keys { others.has(key) }
 }
 
 proof fn run_meets_need(plane: Plane, game: Game, sorted: Sorted, need: Need, deal: Deal) {
@@ -54,12 +53,9 @@ proof fn run_meets_need(plane: Plane, game: Game, sorted: Sorted, need: Need, de
 
   rules.dealt_cards_are_listed(game, deal.hand)
   keys = keys_for(need.shape, deal.hand)
-  permutation_all(ascending(keys), keys, key => 0 <= key and key % 256 < game.ranks.size)
   line = Line { game, links, word: deal.word, bit: deal.bit, keys: ascending(keys) }
-  prove line.is_valid()
   line_is_marked(plane, line, need.size)
   runs_ignore_order(keys, ascending(keys), game.ranks.size, game.wrap, need.size)
-  runs_ignore_order(ascending(keys), keys, game.ranks.size, game.wrap, need.size)
 }
 
 proof fn line_is_marked(plane: Plane, line: Line, size: Int) {
@@ -113,7 +109,6 @@ proof fn met_needs_are_possible(game: Game, hand: [Card], need: Need) {
   require game.can_deal(hand), 1 <= need.times, need.is_met(game, hand)
   claim need.is_in_reach(game)
 
-  rules.dealt_cards_are_listed(game, hand)
   keys = keys_for(need.shape, hand)
   if need.shape is :run | :suited_run {
     prove every key in keys {
@@ -160,13 +155,11 @@ proof fn needs_decide(game: Game, combination: Combination, needs: [Need], kept:
 
   claim decides(kept, game, combination)
 
-  prove every need in needs { need.times >= 1 }
   prove every hand: Hand {
     if game.can_deal(hand.cards) {
       rules.holds(game, hand.cards, combination) == meets_all(game, hand.cards, kept)
     }
   } by {
-    prove rules.holds(game, hand.cards, combination) == meets_all(game, hand.cards, needs)
     prove every need in needs {
       if need.is_met(game, hand.cards) { need.is_in_reach(game) }
     } by {
@@ -198,7 +191,4 @@ proof fn verdict_is_right(counter: Counter, sorted: Sorted, work: Workspace, at:
   places = counter.needs_by_combination[at]
   needs = needs_at(places, counter.needs)
   this_hand_is_decided(needs, game, game.combinations[at], Hand { cards: deal.hand })
-  prove every number, place in places {
-    has_bit(work.met[place][deal.word], deal.bit) == needs[number].is_met(game, deal.hand)
-  }
 }

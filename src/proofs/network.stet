@@ -159,10 +159,6 @@ proof fn neighbors_are_in_order(stages: Stages, size: HandSize, keys: [Int], at:
   }
 
   stages_keep_marks(stages, size, wires, bit, keys, threshold)
-  prove passes_group(stages, size, number >> 6)
-  sorted = bits_after(stages, size, wires)
-  prove has_bit(sorted[at - 1], bit), (sorted[at - 1] & ~sorted[at]) == 0
-  prove has_bit(sorted[at], bit)
 }
 
 proof fn sorts_these(stages: Stages, size: HandSize, keys: [Int]) {

@@ -33,7 +33,6 @@ proof fn sorting_finds_groups(hand: [Card], sorted: [Card], shape: Shape, size: 
     == rules.groups(keys_for(shape, hand), size)
 
   chunks_are_groups(sorted, shape, size)
-  permutation_map(sorted, hand, card => group_key(shape, card))
   prove hand.map(card => group_key(shape, card)) == keys_for(shape, hand)
   rules.groups_ignore_order(sorted.map(card => group_key(shape, card)), keys_for(shape, hand), size)
 }
@@ -45,18 +44,6 @@ spec fn suit_for(shape: Shape, card: Card) -> Int {
 spec fn starts_run(game: Game, hand: [Card], shape: Shape, first: Card, size: Int) -> Bool {
   keys = keys_for(shape, hand)
   rules.has_run_from(keys, game.ranks.size, game.wrap, suit_for(shape, first), first.rank, size)
-}
-
-proof fn some_card_starts_a_run(game: Game, hand: [Card], shape: Shape, size: Int) {
-  require shape is :run | :suited_run
-  claim rules.has_run(keys_for(shape, hand), game.ranks.size, game.wrap, size)
-    == any at in 0..hand.size { starts_run(game, hand, shape, hand[at], size) }
-
-  keys = keys_for(shape, hand)
-  prove keys.size == hand.size
-  prove every at in 0..hand.size {
-    keys[at] / 256 == suit_for(shape, hand[at]) and keys[at] % 256 == hand[at].rank
-  }
 }
 
 spec fn are_sizes_held(game: Game, hand: [Card], shape: Shape, sizes: [Int]) -> Bool {
@@ -72,13 +59,6 @@ spec fn has_parts(game: Game, hand: [Card], parts: [Part], shape: Shape) -> Bool
     part.shape != shape
       or rules.times_held(game, hand, shape, part.size) >= rules.rivals(parts, part)
   }
-}
-
-proof fn shapes_are_independent(game: Game, hand: [Card], combination: Combination) {
-  claim rules.holds(game, hand, combination)
-    == every shape in Shape.all { has_parts(game, hand, combination.parts, shape) }
-
-  prove every part in combination.parts { Shape.all[Int(part.shape)] == part.shape }
 }
 
 proof fn large_ones_come_first(sizes: [Int], size: Int) {
@@ -107,10 +87,6 @@ proof fn matching_in_order(wanted: [Int], sizes: [Int]) {
     large_ones_come_first(sizes, wanted[at])
     large_ones_come_first(wanted, wanted[at])
   }
-
-  prove if suffices and wanted.size > 0 {
-    sizes.size >= wanted.size and sizes[wanted.size - 1] >= wanted[wanted.size - 1]
-  }
 }
 
 proof fn largest_first_is_best(
@@ -128,10 +104,5 @@ proof fn largest_first_is_best(
 
   wanted = parts.map(part => Int(part.size))
   matching_in_order(wanted, sizes)
-  prove every part in all_parts { part.shape != shape or parts.has(part) }
-  prove every part in parts { part.shape == shape and all_parts.has(part) }
   prove every part in parts { at_least(wanted, part.size) == rules.rivals(all_parts, part) }
-  prove every part in parts {
-    at_least(sizes, part.size) == rules.times_held(game, hand, shape, part.size)
-  }
 }

@@ -200,28 +200,12 @@ spec fn Line.has_both_ends(self, suit: Int) -> Bool {
   @keys.has(256 * suit) and @keys.has(256 * suit + @game.ranks.size - 1)
 }
 
-proof fn wrap_is_marked(line: Line, at: Int) {
-  require line.can_wrap(), 0 <= at < line.keys.size
-
-  spec wraps =
-    line.keys[at] % 256 == line.game.ranks.size - 1 and line.has_both_ends(line.keys[at] / 256)
-  claim if has_bit(line.links.can_wrap[at][line.word], line.bit) {
-    wraps
-  } else {
-    not wraps or block.in_suit_at(line.keys, at + 1)
-  }
-
-  start = block.suit_start(line.keys, at)
-  prove line.keys.has(256 * (line.keys[at] / 256)) == (line.keys[start] % 256 == 0)
-}
-
 proof fn suit_wraps(line: Line, at: Int) {
   require line.can_wrap(), 0 <= at < line.keys.size
   decreases line.keys.size - at
   claim wraps_later(line.links, line.word, line.bit, line.game.hand_size, at)
     == line.has_both_ends(line.keys[at] / 256)
 
-  wrap_is_marked(line, at)
   if at + 1 < line.keys.size { suit_wraps(line, at + 1) }
 }
 
@@ -241,7 +225,6 @@ proof fn highest_run(line: Line, at: Int) {
     == (line.has_both_ends(key / 256)
       and has_ranks(line.keys, key / 256, key % 256, line.game.ranks.size))
 
-  wrap_is_marked(line, at)
   neighbors(line.keys, at)
   if at + 1 < line.keys.size { highest_run(line, at + 1) }
 }
@@ -282,19 +265,12 @@ proof fn straight_run(line: Line, track: Track, size: Int, at: Int) {
   decreases at
   claim track.reaches(line.word, line.bit, size, at) == line.ends_run(line.keys[at], size)
 
-  key = line.keys[at]
   neighbors(line.keys, at)
-  prove has_bit(track.keeps[at][line.word], line.bit) == block.is_same_at(line.keys, at)
-  prove has_bit(track.gains[at][line.word], line.bit) == block.is_next_at(line.keys, at)
   if at > 0 { straight_run(line, track, size, at - 1) }
   if size > 2 {
     if at > 0 { straight_run(line, track, size - 1, at - 1) }
-    prove line.ends_run(key, size)
-      == (key % 256 > 0 and line.keys.has(key - 1) and line.ends_run(key - 1, size - 1))
   } else {
     if line.game.wrap == :ace { suit_wraps(line, at) }
-    prove has_bit(track.seconds[at][line.word], line.bit)
-      == (line.ends_run(key, 2) and not block.is_same_at(line.keys, at))
   }
 }
 
@@ -302,8 +278,6 @@ proof fn run_starts_here(line: Line, suit: Int, start: Int, size: Int) {
   require 0 <= start < line.game.ranks.size, 0 <= suit, 1 <= size
   require rules.has_run_from(line.keys, line.game.ranks.size, line.game.wrap, suit, start, size)
   claim line.has_run(size)
-
-  prove line.keys.has(256 * suit + start)
 }
 
 spec fn Line.has_run(self, size: Int) -> Bool {
@@ -382,6 +356,8 @@ proof fn gain_is_marked(line: Line, at: Int) {
     prove has_ranks(line.keys, suit, rank, ranks) == (high <= rank)
     prove has_ranks(line.keys, suit, 0, previous + 1) == (previous < low)
     prove if rank > previous + 1 { low <= previous + 1 and high >= rank }
+
+    // A card gains a rank if it rises from one in the lowest run or the highest.
     prove gains
       == (line.has_both_ends(suit) and rank > previous and (previous < low or high <= previous))
   }
@@ -410,6 +386,8 @@ proof fn found_runs_are_real(line: Line, size: Int, at: Int) {
   claim if line.shows_run(key, size) { line.has_run(size) }
 
   (suit, ranks) = (key / 256, line.game.ranks.size)
+
+  // A run starts at the top rank if the ace is low, and with the highest run if it goes around.
   if line.ends_run(key, size) {
     run_starts_here(
       line,
@@ -450,7 +428,6 @@ proof fn real_runs_are_found(line: Line, suit: Int, start: Int, size: Int) {
 
   key = 256 * suit + last
   prove key / 256 == suit, key % 256 == last, line.keys.has(key)
-  prove line.shows_run(key, size)
 }
 
 proof fn searches_find_runs(line: Line, straight: Track, wrapped: Track, size: Int) {
@@ -466,13 +443,9 @@ proof fn searches_find_runs(line: Line, straight: Track, wrapped: Track, size: I
       or straight.finds(line.word, line.bit, size, line.keys.size)
       or (goes_around and wrapped.finds(line.word, line.bit, size, line.keys.size)))
 
-  if size == 1 {
-    run_starts_here(line, line.keys[0] / 256, line.keys[0] % 256, 1)
-    return
-  }
+  if size == 1 { return }
 
   finds_any(straight, line.word, line.bit, size, line.keys.size)
-  finds_any(wrapped, line.word, line.bit, size, line.keys.size)
   prove every at in 0..line.keys.size {
     line.shows_run(line.keys[at], size)
       == (straight.reaches(line.word, line.bit, size, at)
