@@ -90,6 +90,13 @@ test "says what's wrong with an added line" {
     == "5: \"set 2 set 2\" isn't a part: join set N, run N, flush N, suited set N, suited run N with +"
 }
 
+test "a range that a word processor has retyped is pointed out" {
+  expect complaint(small.replace("1..3", "2–10 J Q K A")) == "2: write the range 2–10 as 2..10"
+  expect complaint(small.replace("1..3", "2 - 10 J Q K A")) == "2: write the range 2 - 10 as 2..10"
+  expect complaint(small.replace("1..3", "2…10 J Q K A"))
+    == "2: write a range with two dots, such as 1..9"
+}
+
 test "damaged text is read or refused" (position: u8, removed: u8, inserted: Text) {
   text = small + "copies of card 1 a: 2\nwrap: ace\nBig = suited run 2 + set 2"
   from = position % text.size
