@@ -97,6 +97,48 @@ test "a range that a word processor has retyped is pointed out" {
     == "2: write a range with two dots, such as 1..9"
 }
 
+fn chars_with(property: Str) -> List<Char> {
+  ranges = unicode.property_ranges(property) else panic("Unicode has that property")
+  var chars = List<Char>()
+  for range in ranges.chunks(2) {
+    for code in range[0]..=range[1] {
+      chars.push(Char.of(u32(code)) else panic("it's a character"))
+    }
+  }
+
+  chars
+}
+
+test "no dash between two numbers makes a name" (first: u8, last: u8, is_doubled: Bool) {
+  for dash in chars_with("Dash") {
+    for space in ["", " "] {
+      range = "{first}{space}{"{dash}".repeat(1 + Int(is_doubled))}{space}{last}"
+      advice = "write the range {range} as {first}..{last}"
+      expect complaint(small.replace("a b", range)) == "1: {advice}"
+      expect complaint(small.replace("1..3", "A {range} K")) == "2: {advice}"
+    }
+  }
+}
+
+test "no ellipsis or comma is taken as part of a name" {
+  (before, after) = each(("2", "10"), ("2 ", " 10"), ("2 3", " 10"), ("J ", " A"))
+  for dots in ["…", "‥", "⋯", "．．"] {
+    expect complaint(small.replace("1..3", "{before}{dots}{after}"))
+      == "2: write a range with two dots, such as 1..9"
+  }
+
+  for comma in [",", "，", "﹐", "、", "､", "،"] {
+    expect complaint(small.replace("1..3", "{before}{comma}{after}"))
+      == "2: separate the names by spaces, without commas"
+  }
+}
+
+test "other names may have a dash or a dot in them" {
+  names =
+    each("-2 -1 0", "0 -1 -2", "1- 1 1+ 2- 2", "1 + - 2", "9 - x", "1.5 1/2 6|6", "Jack–o 2-a")
+  expect parse(small.replace("1..3", names)).ranks.join(" ") == names
+}
+
 test "damaged text is read or refused" (position: u8, removed: u8, inserted: Text) {
   text = small + "copies of card 1 a: 2\nwrap: ace\nBig = suited run 2 + set 2"
   from = position % text.size
