@@ -22,8 +22,9 @@ README.md gives those choices.
 - A combination that can't fit in the hand or the deck isn't a mistake. It never turns up.
 - Settings may come in any order. A setting, a combination's name, a rank or a suit can't be given
   twice, but `copies of` lines may overlap.
-- A rank or a suit can't have a space, a comma or `..` in it, start with `#`, or look like `1-9`. A
-  combination's name can't have `:` or `=` in it, or start with `#`.
+- A rank or a suit can't have a space, a comma or `..` in it, start with `#`, or look like `1-9`.
+  That goes for any kind of dash, for `…` and `，`, and for `1 - 9` as three names. A combination's
+  name can't have `:` or `=` in it, or start with `#`.
 - A rank with no copies keeps its place in the order, so no run gets past it.
 - A card is written as `7♠` if every suit is one symbol, and otherwise as `7-Moons`.
 - Odds have three significant digits, and the ends of a range are rounded outward.

@@ -76,21 +76,42 @@ fn wrong_name_count(entry: Entry) -> Mistake {
   entry.mistake("there have to be from 1 to {max_names} {entry.key}")
 }
 
+fn is_dash(c: Char) -> Bool { unicode.category(c) == :dash_punctuation or c is '−' | '⁓' }
+
+// Returns none unless the text is like "1-9" or "1 - 9", with any kind of dash.
+fn dashed_range_advice(text: Str) -> Text? {
+  plain = unicode.nfkc(text)
+  (from, rest) = unicode.split_prefix_where(plain, c => not is_dash(c))
+  (_, to) = unicode.split_prefix_where(rest, is_dash)
+  first = try from.trim().parse_digits(10)
+  last = try to.trim().parse_digits(10)
+  "write the range {text} as {first}..{last}"
+}
+
 // Some words could be names, but were almost surely meant as something else. Taking them as names
-// would give the odds for the wrong deck.
-fn likely_slip(word: Str) -> Text? {
-  if word.has(',') { return "separate the names by spaces, without commas" }
+// would give the odds for the wrong deck. This looks at how a list of words starts.
+fn likely_slip(words: [Str]) -> Text? {
+  word = try words.first()
+  plain = unicode.nfkc(word)  // This spells out an ellipsis, and narrows a wide comma.
+  if plain.char_list().any(c => c is ',' | '、' | '،') {
+    return "separate the names by spaces, without commas"
+  }
+
   if word.starts_with("#") { return "a comment needs a line of its own" }
-  (from, to) = word.cut('-')
-  first = try from.parse_digits(10)
-  last = try (try to).parse_digits(10)
-  "write the range {word} as {first}..{last}"
+  if word.contains("..") { return none }  // `expand` checks it as a range.
+  if plain.contains("..") or plain.contains("⋯") {
+    return "write a range with two dots, such as 1..9"
+  }
+
+  if words.size < 3 { return dashed_range_advice(word) }
+  dashed_range_advice(word) else dashed_range_advice(words[..3].join(" "))
 }
 
 fn read_names(entry: Entry) -> Names {
   var names = Set<Text>()
-  for word in entry.value.words() {
-    if likely_slip(word) is some(advice) { fail entry.mistake(advice) }
+  words = entry.value.words().list()
+  for at, word in words {
+    if likely_slip(words[at..]) is some(advice) { fail entry.mistake(advice) }
 
     for name in expand(entry, word) {
       if names.has(name) { fail entry.mistake("\"{name}\" is listed twice") }
