@@ -139,6 +139,12 @@ test "other names may have a dash or a dot in them" {
   expect parse(small.replace("1..3", names)).ranks.join(" ") == names
 }
 
+test "a character that can't be seen isn't a suit, and doesn't spoil a comment" {
+  expect parse(small.replace("a b", "a b \u{200b}")).suits == ["a", "b"]
+  expect parse(small + "\u{a0}# Run = run 2").combinations.size == 1
+  expect complaint(small + "\u{feff}Pair = set 3") == "5: \"Pair\" is already given on line 4"
+}
+
 test "damaged text is read or refused" (position: u8, removed: u8, inserted: Text) {
   text = small + "copies of card 1 a: 2\nwrap: ace\nBig = suited run 2 + set 2"
   from = position % text.size
