@@ -1,3 +1,5 @@
+import random
+
 const small = "suits: a b\nranks: 1..3\nhand: 2\nPair = set 2\n"
 
 fn cards(text: Str) -> Text {
@@ -143,6 +145,60 @@ test "a character that can't be seen isn't a suit, and doesn't spoil a comment" 
   expect parse(small.replace("a b", "a b \u{200b}")).suits == ["a", "b"]
   expect parse(small + "\u{a0}# Run = run 2").combinations.size == 1
   expect complaint(small + "\u{feff}Pair = set 3") == "5: \"Pair\" is already given on line 4"
+}
+
+const accented = """
+  # hand: 3
+  suits: Épées b
+  ranks: 1..3 K
+
+  copies of card K Épées: 2
+  hand: 2
+  wrap: ace
+  Pair = set 2
+  # Run = run 2
+  Mêlée = suited run 2 + set 2
+
+  """
+
+const widthless = ['\u{ad}', '\u{200b}', '\u{2060}', '\u{2063}', '\u{3164}', '\u{feff}']
+const spaces = [' ', '\t', '\u{a0}', '\u{2003}', '\u{202f}', '\u{3000}']
+
+// Returns text that looks the same, apart from the size of its gaps.
+fn disguised(text: Str, seed: Int) -> Text {
+  var rng = random.new(seed), retyped = ""
+  for c in text.chars {
+    if rng.below(8) == 0 { retyped.push_char(widthless[rng.below(widthless.size)]) }
+    retyped.add(if rng.below(2) == 0 { unicode.nfd("{c}") } else { "{c}" })
+    if c is ' ' | '\n' {
+      retyped.push_char(spaces[rng.below(spaces.size)])
+
+      // With nothing to join or vary, these can't be seen either.
+      retyped.add(["", "", "\u{200d} ", "\u{fe0f} "][rng.below(4)])
+    }
+  }
+
+  retyped
+}
+
+test "descriptions that look the same give the same game" (seed: Int) {
+  expect parse(disguised(accented, seed)) == parse(accented)
+}
+
+test "descriptions that look the same have the same mistake" (seed: Int) {
+  for wrong in Wrong.all {
+    expect complaint(disguised(small.replace(wrong.old_text, wrong.new_text), seed))
+      == wrong.complaint
+  }
+
+  expect complaint(disguised(accented + "Mêlée = run 3", seed))
+    == "11: \"Mêlée\" is already given on line 10"
+}
+
+test "a name keeps the invisible characters that shape its symbols" {
+  england = "🏴\u{e0067}\u{e0062}\u{e0065}\u{e006e}\u{e0067}\u{e007f}"
+  suits = "♥ ♥\u{fe0f} 🧙\u{200d}♀\u{fe0f} 🏴 {england} تک\u{200c}خال"
+  expect parse(small.replace("a b", suits)).suits.join(" ") == suits
 }
 
 test "damaged text is read or refused" (position: u8, removed: u8, inserted: Text) {
