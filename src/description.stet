@@ -25,7 +25,31 @@ type Entries {
 const setting_names: List<Text> = ["suits", "ranks", "copies", "hand", "wrap"]
 const separators = ascii_set(":=")
 
-fn single_spaced(text: Str) -> Text { unicode.words(text).join(" ") }
+// Joiners, variation selectors and tags can't be seen, but they change how an emoji or a letter
+// beside them is drawn.
+fn is_shaping(c: Char) -> Bool {
+  unicode.category(c) == :nonspacing_mark
+    or c is '\u{180e}' | '\u{200c}' | '\u{200d}' | '\u{e0020}'..='\u{e007f}'
+}
+
+// Leaves out the characters that make no difference to how a word looks.
+fn visible_word(word: Str) -> Text {
+  (_, rest) = unicode.split_prefix_where(word, unicode.is_default_ignorable)
+  can_be_shaped = rest.char_list().any(c => c > '~' and not unicode.is_default_ignorable(c))
+  var visible = ""
+  for c in rest.chars {
+    if not unicode.is_default_ignorable(c) or (can_be_shaped and is_shaping(c)) {
+      visible.push_char(c)
+    }
+  }
+
+  unicode.nfc(visible)
+}
+
+// Returns the words that a designer sees in a line, with one space between them.
+fn as_seen(line: Str) -> Text {
+  unicode.words(line).map(visible_word).filter(word => not word.is_empty()).join(" ")
+}
 
 fn add_once(edit entries: Map<Text, Entry>, entry: Entry) {
   if entries.get(entry.key) is some(earlier) {
@@ -35,8 +59,10 @@ fn add_once(edit entries: Map<Text, Entry>, entry: Entry) {
   entries[entry.key] = entry
 }
 
-fn Entries.add(edit self, line: Int, text: Str) {
-  if text.char_list().any(c => c != '\t' and c.is_unsafe_to_print()) {
+fn Entries.add(edit self, line: Int, typed: Str) {
+  text = as_seen(typed)
+  if text.is_empty() or text.starts_with("#") { return }
+  if typed.char_list().any(c => c != '\t' and c.is_unsafe_to_print()) {
     fail Mistake { line, message: "the line has a control character in it" }
   }
 
@@ -44,7 +70,7 @@ fn Entries.add(edit self, line: Int, text: Str) {
     else fail Mistake { line, message: "expected \"setting: value\" or \"Name = combination\"" }
 
   (key, value) = if text[at] == '=' { text.cut('=') } else { text.cut(':') }
-  entry = Entry { line, key: single_spaced(key), value: single_spaced(value else "") }
+  entry = Entry { line, key: key.trim(), value: (value else "").trim() }
   if text[at] == '=' {
     add_once(edit @combinations, entry)
   } else if setting_names.has(entry.key) {
@@ -262,10 +288,7 @@ fn read_combination(entry: Entry) -> Combination {
 
 fn read_entries(text: Str) -> Entries {
   var entries = Entries {}
-  for index, line in text.lines() {
-    if not line.is_blank() and not line.trim().starts_with("#") { entries.add(index + 1, line) }
-  }
-
+  for index, line in text.lines() { entries.add(index + 1, line) }
   entries
 }
 
