@@ -201,6 +201,11 @@ test "a name keeps the invisible characters that shape its symbols" {
   expect parse(small.replace("a b", suits)).suits.join(" ") == suits
 }
 
+test "a comment doesn't swallow a setting that's shown on the next line" {
+  expect complaint(small + "# Two decks\u{2028}copies: 2")
+    == "5: the line has an unusual line break in it: retype that as a plain one"
+}
+
 test "damaged text is read or refused" (position: u8, removed: u8, inserted: Text) {
   text = small + "copies of card 1 a: 2\nwrap: ace\nBig = suited run 2 + set 2"
   from = position % text.size
