@@ -206,6 +206,20 @@ test "a comment doesn't swallow a setting that's shown on the next line" {
     == "5: the line has an unusual line break in it: retype that as a plain one"
 }
 
+// These are all of Unicode's mandatory line breaks, other than LF and CR LF.
+test "an unusual line break is pointed out after any kind of line" {
+  line_break = each("\r", "\u{b}", "\u{c}", "\u{85}", "\u{2028}", "\u{2029}")
+  lines = accented.lines().filter(line => not line.is_empty())
+  for count in 1..=lines.size {
+    expect complaint("{lines[..count].join("\n")}{line_break}copies: 2")
+      == "{count}: the line has an unusual line break in it: retype that as a plain one"
+  }
+}
+
+test "a line break that hides nothing is harmless" {
+  expect parse("# A comment\r\r\n\u{c}\n\u{c}# A new page\u{2028} \n" + small) == parse(small)
+}
+
 test "damaged text is read or refused" (position: u8, removed: u8, inserted: Text) {
   text = small + "copies of card 1 a: 2\nwrap: ace\nBig = suited run 2 + set 2"
   from = position % text.size
