@@ -51,6 +51,11 @@ fn as_seen(line: Str) -> Text {
   unicode.words(line).map(visible_word).filter(word => not word.is_empty()).join(" ")
 }
 
+// An editor may show any of these as the end of a line, though only LF ends one here.
+fn is_line_break(c: Char) -> Bool {
+  c is '\u{b}' | '\u{c}' | '\r' | '\u{85}' | '\u{2028}' | '\u{2029}'
+}
+
 fn add_once(edit entries: Map<Text, Entry>, entry: Entry) {
   if entries.get(entry.key) is some(earlier) {
     fail entry.mistake("\"{entry.key}\" is already given on line {earlier.line}")
@@ -60,6 +65,11 @@ fn add_once(edit entries: Map<Text, Entry>, entry: Entry) {
 }
 
 fn Entries.add(edit self, line: Int, typed: Str) {
+  if unicode.trim(typed).char_list().any(is_line_break) {
+    message = "the line has an unusual line break in it: retype that as a plain one"
+    fail Mistake { line, message }
+  }
+
   text = as_seen(typed)
   if text.is_empty() or text.starts_with("#") { return }
   if typed.char_list().any(c => c != '\t' and c.is_unsafe_to_print()) {
