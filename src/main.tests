@@ -47,6 +47,12 @@ test "the seed in a report repeats it, with the plain version too" with scenario
   })
 }
 
+test "without a seed, each run has a new one" with scenarios {
+  with_tool(() => {
+    expect run_command("whole -n 1").stdout != run_command("whole -n 1").stdout
+  })
+}
+
 test "each failure has its message and exit code" with scenarios {
   with_tool(() => {
     expect run_command("-", input: whole_deck + "hand: 2") == CommandResult {

@@ -54,6 +54,22 @@ test "marks what's too close, and sets apart what never turned up" {
     """
 }
 
+test "the two most common combinations can be too close" {
+  sightings = [
+    seen(700, "1a 4a 4c"),
+    seen(650, "2b 3a 4a"),
+    Sightings {},
+    Sightings {},
+    Sightings {},
+  ]
+  text = write(description.parse(small), Tally { deals: 10_000, scoreless: 8650, sightings }, 5)
+  expect text.words().filter(word => word is "#1" | "#2") == ["#2", "#1"]
+}
+
+test "the heading names the rank that may be low" {
+  expect heading(description.parse(small + "\nwrap: ace"), 1, 5).contains("\n9 is high or low")
+}
+
 test "names the other places in a span" {
   expect rivals_text(2, Span { first: 2, last: 2 }) == ""
   expect rivals_text(2, Span { first: 0, last: 3 }) == "#1-2, #4"
@@ -81,7 +97,7 @@ test "each combination is in the report once" (seed: Int, extra_deals: u8) {
   }
 }
 
-test "an example is the whole hand, and its first cards make the combination" (seed: Int) {
+test "an example is the whole hand, and its first cards just make the combination" (seed: Int) {
   game = samples.random_game(seed)
   for at, sightings in simulation.simulate_deals(game, 20, seed).sightings {
     hand = sightings.example else continue
@@ -94,5 +110,9 @@ test "an example is the whole hand, and its first cards make the combination" (s
     })
 
     expect plain.holds(game, needed, game.combinations[at])
+    for left_out in 0..needed.size {
+      fewer = (copy needed[..left_out]) + needed[left_out + 1..]
+      expect not plain.holds(game, fewer, game.combinations[at])
+    }
   }
 }
