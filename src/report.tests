@@ -70,6 +70,12 @@ test "the heading names the rank that may be low" {
   expect heading(description.parse(small + "\nwrap: ace"), 1, 5).contains("\n9 is high or low")
 }
 
+test "an example from numbered suits shows its ranks" {
+  game = description.parse("suits: 1..3\nranks: 1..13\nhand: 3\nTriple = set 3")
+  elevens = [0, 1, 2].map(suit => Card { rank: 10, suit: u8(suit) })
+  expect example_text(game, elevens, game.combinations[0]) == "11-1 11-2 11-3"
+}
+
 test "names the other places in a span" {
   expect rivals_text(2, Span { first: 2, last: 2 }) == ""
   expect rivals_text(2, Span { first: 0, last: 3 }) == "#1-2, #4"
