@@ -140,6 +140,23 @@ test "no ellipsis or comma is taken as part of a name" {
   }
 }
 
+fn numbers_in(text: Str, numerals: Set<Char>) -> List<Text> {
+  unicode
+    .split_where(text, c => not numerals.has(c))
+    .filter(run => not run.is_empty())
+    .map(run => "{run}")
+}
+
+test "a card shows the numbers in its rank and its suit, and no others" (rank: u8) {
+  numerals = chars_with("Number")
+  (game, known) = (parse(small), Set.of(numerals))
+  for suit in numerals + ['a', '♠'] {
+    renamed = Game { ..game, ranks: ["{rank}", "Q", "K"], suits: ["♥", "{suit}"] }
+    expect numbers_in(renamed.card_name(Card { rank: 0, suit: 1 }), known)
+      == numbers_in("{rank} {suit}", known)
+  }
+}
+
 test "other names may have a dash or a dot in them" {
   names =
     each("-2 -1 0", "0 -1 -2", "1- 1 1+ 2- 2", "1 + - 2", "9 - x", "1.5 1/2 6|6", "Jack–o 2-a")
