@@ -30,5 +30,6 @@ README.md gives those choices.
 - Control characters and marks of text direction are refused, except in a comment or a blank line.
 - A line ends with LF or CR LF. Any other line break inside one is refused, even in a comment.
 - A rank with no copies keeps its place in the order, so no run gets past it.
-- A card is written as `7♠` if every suit is one symbol, and otherwise as `7-Moons`.
+- A card is written as `7♠` if every suit is one symbol or letter, and otherwise as `7-Moons` or
+  `7-2`.
 - Odds have three significant digits, and the ends of a range are rounded outward.

@@ -71,8 +71,17 @@ pub spec fn Game.needs_suit_order(self) -> Bool {
   }
 }
 
-// Writes a card as "7♠" if every suit is a single symbol, and otherwise as "7-Moons".
+fn is_numeral(c: Char) -> Bool {
+  unicode.category(c) is :decimal_number | :letter_number | :other_number
+}
+
+// A numeral won't do, since it would be read as part of the rank.
+fn is_one_symbol(suit: Str) -> Bool {
+  unicode.grapheme_count(suit) == 1 and not suit.char_list().any(is_numeral)
+}
+
+// Writes a card as "7♠" if every suit is a single symbol, and otherwise as "7-Moons" or "7-2".
 pub fn Game.card_name(self, card: Card) -> Text {
-  separator = if @suits.all(suit => unicode.grapheme_count(suit) == 1) { "" } else { "-" }
+  separator = if @suits.all(suit => is_one_symbol(suit)) { "" } else { "-" }
   "{@ranks[card.rank]}{separator}{@suits[card.suit]}"
 }

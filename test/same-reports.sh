@@ -1,6 +1,7 @@
 #!/bin/sh
 # A seed repeats its report in later versions too. These checksums are from the first version, which
-# dealt one stretch at a time from std's generator. They change only if a report's wording does.
+# dealt one stretch at a time from std's generator. They change only if a report's wording does, as
+# the shoe's has.
 set -eu
 
 decks=$(dirname "$0")/../decks
@@ -24,6 +25,6 @@ check "$decks/sweep/five.deck" 100000001 1 '2232718761 1789'
 check "$decks/sweep/seven.deck" 100000001 1 '4016394586 2458'
 check "$decks/sweep/six.deck" 100000001 1 '1556898663 2547'
 check "$decks/sweep/fourteen.deck" 100000001 1 '3741774678 4033'
-check shoe 5000000 2 '2500870820 2256'
+check shoe 5000000 2 '3580867765 2556'
 check square 5000000 -3 '2382160687 1827'
 check vast 5000000 9223372036854775807 '964446340 1766'
