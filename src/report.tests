@@ -91,6 +91,11 @@ test "odds have three digits, rounded as asked" {
   expect three_digits(64_974.0, :down) == "64,900"
 }
 
+test "odds that round up to ten or a hundred still have three digits" {
+  expect three_digits(9.996, :nearest) == "10.0"
+  expect three_digits(99.91, :up) == "100"
+}
+
 test "each combination is in the report once" (seed: Int, extra_deals: u8) {
   game = samples.random_game(seed)
   tally = simulation.simulate_deals(game, 1 + Int(extra_deals), seed)
