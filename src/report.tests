@@ -96,6 +96,22 @@ test "odds that round up to ten or a hundred still have three digits" {
   expect three_digits(99.91, :up) == "100"
 }
 
+test "any odds are rounded to three digits, and show no more" {
+  power = each(0..=12)
+  unit = F64(10.0).powi(power - 2)
+  for digits in 100..=999 {
+    for (extra, nearest) in [(0.3, digits), (0.7, digits + 1)] {
+      cases: List<(Rounding, Int)> = [(:down, digits), (:nearest, nearest), (:up, digits + 1)]
+      for (rounding, expected) in cases {
+        text = three_digits((F64(digits) + extra) * unit, rounding)
+        shown = text.replace(",", "").to_float() else panic("it's a number")
+        expect (shown / unit - F64(expected)).abs() < 1e-9
+        if text.has('.') { expect text.replace(".", "").size == 3 }
+      }
+    }
+  }
+}
+
 test "each combination is in the report once" (seed: Int, extra_deals: u8) {
   game = samples.random_game(seed)
   tally = simulation.simulate_deals(game, 1 + Int(extra_deals), seed)
