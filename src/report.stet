@@ -21,7 +21,11 @@ fn three_digits(number: F64, rounding: Rounding) -> Text {
     :up => scaled.ceil()
   }
 
-  if places > 0 { return (digits / unit).to_fixed(places) }
+  // Rounding up to 10 or 100 puts one more of the digits before the point.
+  if places > 0 {
+    return (digits / unit).to_fixed(places - Int(digits >= 1000.0))
+  }
+
   ((digits * unit).to_int() else panic("no run is long enough to show such odds")).with_commas()
 }
 
