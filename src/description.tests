@@ -104,6 +104,12 @@ test "a range that a word processor has retyped is pointed out" {
     == "2: write a range with two dots, such as 1..9"
 }
 
+test "a count in place of the names is pointed out" {
+  expect complaint(small.replace("a b", "7")) == "1: list the suits by name, or number them as 1..7"
+  expect complaint(small.replace("1..3", "9"))
+    == "2: list the ranks by name, or number them as 1..9"
+}
+
 fn chars_with(property: Str) -> List<Char> {
   ranges = unicode.property_ranges(property) else panic("Unicode has that property")
   var chars = List<Char>()
