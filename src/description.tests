@@ -110,6 +110,24 @@ test "a count in place of the names is pointed out" {
     == "2: list the ranks by name, or number them as 1..9"
 }
 
+test "a list of one number never gives another count of names" {
+  for count in 0..=300 {
+    for (what, names) in [("suits", "a b"), ("ranks", "1..3")] {
+      game = parse(small.replace(names, "{count}")) catch mistake {
+        expect count != 1 and mistake.message.contains(what)
+        continue
+      }
+
+      expect (if what == "suits" { game.suits } else { game.ranks }).size == count
+    }
+  }
+}
+
+test "a number can still be the only name, or one of two" {
+  expect parse(small.replace("a b", "7..7")).suits == ["7"]
+  expect parse(small.replace("a b", "7 9")).suits == ["7", "9"]
+}
+
 fn chars_with(property: Str) -> List<Char> {
   ranges = unicode.property_ranges(property) else panic("Unicode has that property")
   var chars = List<Char>()
