@@ -144,6 +144,14 @@ fn likely_slip(words: [Str]) -> Text? {
 }
 
 fn read_names(entry: Entry) -> Names {
+  // "suits: 7" almost surely means seven suits, and not one that's named 7.
+  if entry.value.parse_digits(10) is some(count) {
+    if count == 0 { fail wrong_name_count(entry) }
+    if count > 1 {
+      fail entry.mistake("list the {entry.key} by name, or number them as 1..{count}")
+    }
+  }
+
   var names = Set<Text>()
   words = entry.value.words().list()
   for at, word in words {
