@@ -104,6 +104,12 @@ test "a range that a word processor has retyped is pointed out" {
     == "2: write a range with two dots, such as 1..9"
 }
 
+test "a range that's written with a tilde or a word is pointed out" {
+  range = each("2～10", "2 to 10")
+  expect complaint(small.replace("1..3", "{range} J Q K A"))
+    == "2: write the range {range} as 2..10"
+}
+
 test "a count in place of the names is pointed out" {
   expect complaint(small.replace("a b", "7")) == "1: list the suits by name, or number them as 1..7"
   expect complaint(small.replace("1..3", "9"))
