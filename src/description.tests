@@ -146,8 +146,8 @@ fn chars_with(property: Str) -> List<Char> {
   chars
 }
 
-test "no dash between two numbers makes a name" (first: u8, last: u8, is_doubled: Bool) {
-  for dash in chars_with("Dash") {
+test "no dash or tilde between two numbers makes a name" (first: u8, last: u8, is_doubled: Bool) {
+  for dash in chars_with("Dash") + ['~', '～', '∼'] {
     for space in ["", " "] {
       range = "{first}{space}{"{dash}".repeat(1 + Int(is_doubled))}{space}{last}"
       advice = "write the range {range} as {first}..{last}"
@@ -155,6 +155,12 @@ test "no dash between two numbers makes a name" (first: u8, last: u8, is_doubled
       expect complaint(small.replace("1..3", "A {range} K")) == "2: {advice}"
     }
   }
+}
+
+test "no word for a range between two numbers makes a name" (first: u8, last: u8) {
+  range = "{first} {each("to", "To", "TO", "through", "thru")} {last}"
+  expect complaint(small.replace("1..3", "A {range} K"))
+    == "2: write the range {range} as {first}..{last}"
 }
 
 test "no ellipsis or comma is taken as part of a name" {
@@ -188,8 +194,17 @@ test "a card shows the numbers in its rank and its suit, and no others" (rank: u
 }
 
 test "other names may have a dash or a dot in them" {
-  names =
-    each("-2 -1 0", "0 -1 -2", "1- 1 1+ 2- 2", "1 + - 2", "9 - x", "1.5 1/2 6|6", "Jack–o 2-a")
+  names = each(
+    "-2 -1 0",
+    "0 -1 -2",
+    "1- 1 1+ 2- 2",
+    "1 + - 2",
+    "9 - x",
+    "1.5 1/2 6|6",
+    "Jack–o 2-a",
+    "1 ~ + 2",
+    "to fro 1",
+  )
   expect parse(small.replace("1..3", names)).ranks.join(" ") == names
 }
 
