@@ -23,8 +23,8 @@ README.md gives those choices.
 - Settings may come in any order. A setting, a combination's name, a rank or a suit can't be given
   twice, but `copies of` lines may overlap.
 - A rank or a suit can't have a space, a comma or `..` in it, start with `#`, or look like `1-9`.
-  That goes for any kind of dash, for `…` and `，`, and for `1 - 9` as three names. A combination's
-  name can't have `:` or `=` in it, or start with `#`.
+  That goes for any kind of dash or tilde, for `…` and `，`, and for `1 - 9` or `1 to 9` as three
+  names. A combination's name can't have `:` or `=` in it, or start with `#`.
 - `suits: 7` is refused, since it looks like a count. One suit that's named 7 is `7..7`. So too for
   ranks.
 - A line is read as it looks. Any kind of space is a space, an accent may be typed either way, and

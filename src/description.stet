@@ -112,15 +112,22 @@ fn wrong_name_count(entry: Entry) -> Mistake {
   entry.mistake("there have to be from 1 to {max_names} {entry.key}")
 }
 
-fn is_dash(c: Char) -> Bool { unicode.category(c) == :dash_punctuation or c is '−' | '⁓' }
+fn is_dash_or_tilde(c: Char) -> Bool {
+  unicode.category(c) == :dash_punctuation or c is '−' | '~' | '∼' | '⁓'
+}
 
-// Returns none unless the text is like "1-9" or "1 - 9", with any kind of dash.
-fn dashed_range_advice(text: Str) -> Text? {
+fn is_range_mark(mark: Str) -> Bool {
+  mark.lower_ascii() is "to" | "through" | "thru" or mark.char_list().all(is_dash_or_tilde)
+}
+
+// Returns none unless the text is like "1-9", "1 ~ 9" or "1 to 9".
+fn range_advice(text: Str) -> Text? {
   plain = unicode.nfkc(text)
-  (from, rest) = unicode.split_prefix_where(plain, c => not is_dash(c))
-  (_, to) = unicode.split_prefix_where(rest, is_dash)
-  first = try from.trim().parse_digits(10)
-  last = try to.trim().parse_digits(10)
+  (from, rest) = unicode.split_prefix_where(plain, c => c.is_digit())
+  (between, to) = unicode.split_prefix_where(rest, c => not c.is_digit())
+  first = try from.parse_digits(10)
+  last = try to.parse_digits(10)
+  if between.is_blank() or not is_range_mark(between.trim()) { return none }
   "write the range {text} as {first}..{last}"
 }
 
@@ -139,8 +146,8 @@ fn likely_slip(words: [Str]) -> Text? {
     return "write a range with two dots, such as 1..9"
   }
 
-  if words.size < 3 { return dashed_range_advice(word) }
-  dashed_range_advice(word) else dashed_range_advice(words[..3].join(" "))
+  if words.size < 3 { return range_advice(word) }
+  range_advice(word) else range_advice(words[..3].join(" "))
 }
 
 fn read_names(entry: Entry) -> Names {
