@@ -228,6 +228,10 @@ const accented = """
 
   """
 
+test "a setting on the line of the suits isn't more suits" {
+  expect complaint(small.replace("a b", "a b copies: 2")) == "1: a setting needs a line of its own"
+}
+
 const widthless = ['\u{ad}', '\u{200b}', '\u{2060}', '\u{2063}', '\u{3164}', '\u{feff}']
 const spaces = [' ', '\t', '\u{a0}', '\u{2003}', '\u{202f}', '\u{3000}']
 
