@@ -193,7 +193,7 @@ test "a card shows the numbers in its rank and its suit, and no others" (rank: u
   }
 }
 
-test "other names may have a dash or a dot in them" {
+test "other names may have punctuation in them" {
   names = each(
     "-2 -1 0",
     "0 -1 -2",
@@ -203,6 +203,7 @@ test "other names may have a dash or a dot in them" {
     "1.5 1/2 6|6",
     "Jack–o 2-a",
     "1 ~ + 2",
+    "1:00 2:00 < = > hand copies set",
     "to fro 1",
   )
   expect parse(small.replace("1..3", names)).ranks.join(" ") == names
@@ -230,6 +231,34 @@ const accented = """
 
 test "a setting on the line of the suits isn't more suits" {
   expect complaint(small.replace("a b", "a b copies: 2")) == "1: a setting needs a line of its own"
+}
+
+test "two lines that are run together are pointed out" {
+  lines: List<Text> = [
+    "suits: a b",
+    "ranks: J Q K",
+    "copies: 2",
+    "copies of card K a: 3",
+    "copies of rank Q: 1",
+    "hand: 4",
+    "wrap: ace",
+    "Pair = set 2",
+    "Long run = suited run 3",
+  ]
+
+  expect complaint(lines.join("\n")) == "accepted"
+  (first, second) = (each(lines), each(lines))
+  if first == second { return }
+  others = lines.filter(line => line != first and line != second).join("\n")
+  for gap in [" ", "; "] {
+    for added in [
+      second,
+      second.replace(": ", ":").replace(" = ", "="),
+      second.replace(": ", " : "),
+    ] {
+      expect complaint("{first}{gap}{added}\n{others}") != "accepted"
+    }
+  }
 }
 
 const widthless = ['\u{ad}', '\u{200b}', '\u{2060}', '\u{2063}', '\u{3164}', '\u{feff}']
