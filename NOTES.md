@@ -27,6 +27,7 @@ README.md gives those choices.
   names. A combination's name can't have `:` or `=` in it, or start with `#`.
 - `suits: 7` is refused, since it looks like a count. One suit that's named 7 is `7..7`. So too for
   ranks.
+- A list of suits or ranks can't run on into a setting or a combination, such as `copies: 2`.
 - A line is read as it looks. Any kind of space is a space, an accent may be typed either way, and
   invisible characters are left out, but a word that isn't ASCII keeps its joiners and selectors.
 - Control characters and marks of text direction are refused, except in a comment or a blank line.

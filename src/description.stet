@@ -23,6 +23,7 @@ type Entries {
 }
 
 const setting_names: List<Text> = ["suits", "ranks", "copies", "hand", "wrap"]
+const exception_start = "copies of "
 const separators = ascii_set(":=")
 
 // Joiners, variation selectors and tags can't be seen, but they change how an emoji or a letter
@@ -85,7 +86,7 @@ fn Entries.add(edit self, line: Int, typed: Str) {
     add_once(edit @combinations, entry)
   } else if setting_names.has(entry.key) {
     add_once(edit @settings, entry)
-  } else if entry.key.starts_with("copies of ") {
+  } else if entry.key.starts_with(exception_start) {
     @exceptions.push(entry)
   } else {
     fail entry.mistake("\"{entry.key}\" isn't a setting: try {setting_names.join(", ")}")
@@ -131,6 +132,19 @@ fn range_advice(text: Str) -> Text? {
   "write the range {text} as {first}..{last}"
 }
 
+// Returns none unless the words start as a setting does, or have the "=" of a combination.
+fn joined_line_advice(words: [Str]) -> Text? {
+  text = words.first_items(4).join(" ")
+  (key, value) = text.cut(':')
+  if text.starts_with(exception_start) or (value is not none and setting_names.has(key.trim())) {
+    return "a setting needs a line of its own"
+  }
+
+  parts = try text.cut('=').1
+  if not Shape.all.any(shape => parts.trim().starts_with("{shape.words} ")) { return none }
+  "a combination needs a line of its own"
+}
+
 // Some words could be names, but were almost surely meant as something else. Taking them as names
 // would give the odds for the wrong deck. This looks at how a list of words starts.
 fn likely_slip(words: [Str]) -> Text? {
@@ -141,6 +155,7 @@ fn likely_slip(words: [Str]) -> Text? {
   }
 
   if word.starts_with("#") { return "a comment needs a line of its own" }
+  if joined_line_advice(words) is some(advice) { return advice }
   if word.contains("..") { return none }  // `expand` checks it as a range.
   if plain.contains("..") or plain.contains("⋯") {
     return "write a range with two dots, such as 1..9"

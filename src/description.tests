@@ -203,7 +203,7 @@ test "other names may have punctuation in them" {
     "1.5 1/2 6|6",
     "Jack–o 2-a",
     "1 ~ + 2",
-    "1:00 2:00 < = > hand copies set",
+    "1:00 2:00 < > = runes hand copies set",
     "to fro 1",
   )
   expect parse(small.replace("1..3", names)).ranks.join(" ") == names
