@@ -48,6 +48,10 @@ test "the last \"copies of\" line that covers a card decides" {
   expect cards(small + "copies of card 3 b: 2\ncopies of suit b: 0") == "1a 2a 3a"
 }
 
+test "a suit that's named = can have its own copies" {
+  expect cards(small.replace("a b", "+ =") + "copies of suit =: 0") == "1+ 2+ 3+"
+}
+
 test "accepts the largest deck and hand" {
   game = parse("suits: 1..255\nranks: 1..255\ncopies of rank 9: 3\nhand: 20\nAll = run 20")
   expect game.deck.size == max_deck_size
