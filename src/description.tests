@@ -52,6 +52,19 @@ test "a suit that's named = can have its own copies" {
   expect cards(small.replace("a b", "+ =") + "copies of suit =: 0") == "1+ 2+ 3+"
 }
 
+test "any name that can be listed can be given its own copies" {
+  mark = Char(u8(each(33..=126)))
+  name = each("{mark}", "x{mark}", "{mark}x", "1{mark}00")
+  text = "suits: {name} other\nranks: {name} other\nhand: 1\nPair = set 2\n"
+  if complaint(text) != "accepted" { return }
+
+  expect parse(text + "copies of rank {name}: 0").deck.map(card => card.rank) == [1, 1]
+  expect parse(text + "copies of suit {name}: 0").deck.map(card => card.suit) == [1, 1]
+  expect parse(text + "copies of card {name} {name}: 3").deck.size == 6
+}
+
+expect parse(small + "copies of a card = suited set 2").combinations[1].name == "copies of a card"
+
 test "accepts the largest deck and hand" {
   game = parse("suits: 1..255\nranks: 1..255\ncopies of rank 9: 3\nhand: 20\nAll = run 20")
   expect game.deck.size == max_deck_size
