@@ -13,6 +13,10 @@ type Copies = Int where 0 <= it <= max_deck_size
 // A line such as "hand: 5" or "Pair = set 2".
 type Entry { line: Int, key: Text, value: Text }
 
+fn Entry.new(line: Int, key: Str, value: Str) -> Entry {
+  Entry { line, key: key.trim(), value: value.trim() }
+}
+
 fn Entry.mistake(self, take message: Text) -> Mistake { Mistake { line: @line, message } }
 
 // The description's lines by kind. They're read afterward, so that they can come in any order.
@@ -24,7 +28,6 @@ type Entries {
 
 const setting_names: List<Text> = ["suits", "ranks", "copies", "hand", "wrap"]
 const exception_start = "copies of "
-const separators = ascii_set(":=")
 
 // Joiners, variation selectors and tags can't be seen, but they change how an emoji or a letter
 // beside them is drawn.
@@ -77,19 +80,20 @@ fn Entries.add(edit self, line: Int, typed: Str) {
     fail Mistake { line, message: "the line has a control character in it" }
   }
 
-  at = text.bytes.find_in(separators)
-    else fail Mistake { line, message: "expected \"setting: value\" or \"Name = combination\"" }
+  // A "copies of" line is cut at its last colon, since a rank or a suit may have ":" or "=" in it.
+  if text.starts_with(exception_start) and text.cut_last(':') is (cards, some(copies)) {
+    @exceptions.push(Entry.new(line, cards, copies))
+  } else if text.cut('=') is (name, some(parts)) and not name.has(':') {
+    add_once(edit @combinations, Entry.new(line, name, parts))
+  } else if text.cut(':') is (key, some(value)) {
+    entry = Entry.new(line, key, value)
+    if not setting_names.has(entry.key) {
+      fail entry.mistake("\"{entry.key}\" isn't a setting: try {setting_names.join(", ")}")
+    }
 
-  (key, value) = if text[at] == '=' { text.cut('=') } else { text.cut(':') }
-  entry = Entry { line, key: key.trim(), value: (value else "").trim() }
-  if text[at] == '=' {
-    add_once(edit @combinations, entry)
-  } else if setting_names.has(entry.key) {
     add_once(edit @settings, entry)
-  } else if entry.key.starts_with(exception_start) {
-    @exceptions.push(entry)
   } else {
-    fail entry.mistake("\"{entry.key}\" isn't a setting: try {setting_names.join(", ")}")
+    fail Mistake { line, message: "expected \"setting: value\" or \"Name = combination\"" }
   }
 }
 
