@@ -132,7 +132,7 @@ Proved, for every input:
 
   For the vector code, this stops at the verdict on each hand of a block.
 - `--plain` counts a hand toward just the combinations that it holds, and makes it an example of no
-  others.
+  others. With that option the vector version isn't called, and without it the plain tally isn't.
 - The code that's unrolled for AVX-512, to pick and sort hands of each size, gives the same answers
   as the loops that other processors run.
 - Given the counts, each combination that turned up is ranked once, each other one is listed once as

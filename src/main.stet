@@ -22,6 +22,15 @@ fn complain(exit_code: u8, message: Str) -> u8 {
 }
 
 fn main() -> u8 {
+  // --plain decides which version counts. Their reports are the same, so no test could tell.
+  claim before simulation.simulate_plainly(_, _, _) {
+    cli.read<Options> returned Options { plain: true, .. }
+  }
+
+  claim before simulation.simulate_deals(_, _, _) {
+    cli.read<Options> returned Options { plain: false, .. }
+  }
+
   options = cli.read<Options>("handrank") catch e { return cli.report(e) }
   bytes = io.reader_or_stdin(options.deck.path()).read_all() catch e { return complain(2, "{e}") }
   text = bytes.utf8() else return complain(1, "the description isn't UTF-8 text")

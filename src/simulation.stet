@@ -162,6 +162,9 @@ fn count_deals(game: Game, deals: Deals, seed: Int) -> Totals {
 }
 
 pub fn simulate_deals(game: Game, deals: Deals, seed: Int) -> Tally {
+  // No combination is left out of the tally.
+  claim result.sightings.size == game.combinations.size
+
   // An example is a hand from the deck, and holds the combination that it stands beside.
   // - The second half is checked on every call.
   claim every at, seen in result.sightings {
