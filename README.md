@@ -52,7 +52,7 @@ for a wrong option or a file that can't be read, and 3 if the report couldn't be
     Full house = set 3 + set 2
     Current = suited run 4
 
-- `suits` and `ranks` list up to 255 names each, the lowest rank first.
+- `suits` and `ranks` list up to 255 names each, the lowest rank first. `1..10` is ten names.
 - `copies` is 1 if it's left out. `copies of` lines make exceptions, and the last one that covers a
   card decides. A deck has up to 65,535 cards. There are no wild cards.
 - `hand` is from 1 to 20 cards. Each hand is dealt from the whole deck.
@@ -70,8 +70,9 @@ A combination is a name, `=`, and parts that are joined by `+`.
 | `suited run N` | of consecutive ranks and one suit |
 
 Parts of the same kind need different ranks, suits or cards, so four of a kind isn't
-`set 2 + set 2`. Parts of different kinds may share cards, so a straight flush is a
-`run 5 + flush 5`. A combination can have one `run` and one `suited run` at most.
+`set 2 + set 2`. Parts of different kinds may share cards, but they don't have to. So a straight
+flush is `suited run 5`: in a hand of seven, `run 5 + flush 5` is about six times as common. A
+combination can have one `run` and one `suited run` at most.
 
 **A hand counts toward every combination that it holds.** A full house also counts as a pair, so
 no count depends on the ranking, or on what else you've listed.
