@@ -1,10 +1,10 @@
 # Notes
 
 ## Open questions
-1. Should a rank or a suit be limited to letters, digits and single symbols? Today nearly any word is
-   a name, and only the slips that are listed below are refused. So `2-A`, `J-K`, `2 -10`, `♠♥♦♣` and
-   `// four` are read as names, and only the heading's counts show it. A stricter rule would catch
-   those, but would refuse names such as `-1`, `Jack-o` and `6|6`.
+1. Should a rank or a suit be limited to letters, digits and single symbols? Today nearly any word
+   is a name, and only the slips that are listed below are refused. So `2-A`, `J-K`, `2 -10`, `♠♥♦♣`
+   and `// four` are read as names, and only the heading's counts show it. A stricter rule would
+   catch those, but would refuse names such as `-1`, `Jack-o` and `6|6`.
 2. Should "too close" use how much two combinations really overlap? Today it assumes the least
    overlap, so 1,000 hands and 1,100 are marked even if every one of the first is among the second.
    Counting each pair's shared hands would order them, at a cost in speed.

@@ -133,7 +133,7 @@ Proved, for every input:
 
   For the vector code, this stops at the verdict on each hand of a block.
 - `--plain` counts a hand toward just the combinations that it holds, and makes it an example of no
-  others. With that option the vector version isn't called, and without it the plain tally isn't.
+  others. That option never runs the vector tally, and a run without it never runs the plain one.
 - The code that's unrolled for AVX-512, to pick and sort hands of each size, gives the same answers
   as the loops that other processors run.
 - Given the counts, each combination that turned up is ranked once, each other one is listed once as
@@ -157,9 +157,9 @@ Only tested:
   tallies equal the plain version's on random games, and in the built program on ten million deals
   and at every hand size, on both paths. Runs of up to 100 million deals count that many hands.
 - The two dealers give a seed the same hands, and an example is the very hand that was counted.
-- A seed gives the report that it did in the first version. That, and the built program's
-  comparisons with the plain version, are tried with this machine's instructions and again without
-  AVX-512. Nothing tries another kind of processor.
+- A seed gives the counts and examples that it did in the first version. That, and the built
+  program's comparisons with the plain version, are tried with this machine's instructions and again
+  without AVX-512. Nothing tries another kind of processor.
 - The deals are fair. They match poker's known odds, and those of an uneven deck whose every hand
   was counted separately.
 - Reading the lines of a description, the error messages, the odds, their ranges, and the printing
