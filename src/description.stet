@@ -4,6 +4,7 @@ must only panic explicitly
 import unicode
 import ./game { Card, Combination, Game, HandSize, Names, Part, Shape, Wrap }
 import ./game { max_deck_size, max_hand_size, max_names }
+import ./naming { Name }
 
 // `line` counts from 1, and is none if the mistake isn't in any one line.
 pub data Mistake { line: Int?, message: Text }
@@ -178,7 +179,7 @@ fn read_names(entry: Entry) -> Names {
     }
   }
 
-  var names = Set<Text>()
+  var names = Set<Name>()
   words = entry.value.words().list()
   for at, word in words {
     if likely_slip(words[at..]) is some(advice) { fail entry.mistake(advice) }

@@ -1,4 +1,5 @@
 import random
+import ./characters { chars_with }
 
 const small = "suits: a b\nranks: 1..3\nhand: 2\nPair = set 2\n"
 
@@ -151,18 +152,6 @@ test "a number can still be the only name, or one of two" {
   expect parse(small.replace("a b", "7 9")).suits == ["7", "9"]
 }
 
-fn chars_with(property: Str) -> List<Char> {
-  ranges = unicode.property_ranges(property) else panic("Unicode has that property")
-  var chars = List<Char>()
-  for range in ranges.chunks(2) {
-    for code in range[0]..=range[1] {
-      chars.push(Char.of(u32(code)) else panic("it's a character"))
-    }
-  }
-
-  chars
-}
-
 test "no dash or tilde between two numbers makes a name" (first: u8, last: u8, is_doubled: Bool) {
   for dash in chars_with("Dash") + ['~', '～', '∼'] {
     for space in ["", " "] {
@@ -224,6 +213,72 @@ test "other names may have punctuation in them" {
     "to fro 1",
   )
   expect parse(small.replace("1..3", names)).ranks.join(" ") == names
+}
+
+fn is_refused(text: Str, line: Int, name: Str) -> Bool {
+  complaint(text).starts_with("{line}: \"{name}\" can't be a name: ")
+}
+
+test "no punctuation or symbol runs names together, and no punctuation is a name" {
+  symbols = Set.of(chars_with("S"))
+  for mark in chars_with("P") + chars_with("S") {
+    if mark is '_' | '＿' { continue }
+    var slips: List<Text> = ["J{mark}A", "J{mark}", "{mark}A", "♠{mark}", "{mark}{mark}{mark}"]
+    if not symbols.has(mark) { slips.push("{mark}") }
+    for slip in slips {
+      expect complaint(small.replace("a b", "a {slip} b")).starts_with("1: ")
+      expect complaint(small.replace("1..3", "1..3 {slip}")).starts_with("2: ")
+    }
+  }
+}
+
+table Word  | text: Str | is_allowed: Bool {
+  word      | "Épées"   | true
+  numeral   | "Ⅻ"       | true
+  symbol    | "$"       | true
+  emoji     | "👍🏽"      | true
+  signed    | "-1"      | true
+  hyphened  | "Jack-o"  | false
+  sharp     | "C#"      | false
+  domino    | "6|6"     | false
+  time      | "1:00"    | false
+  symbols   | "♠♥"      | false
+  ampersand | "&"       | false
+  tilde     | "~"       | false
+}
+
+test "lists are read as they're written, or else their first wrong name is pointed out" (
+  upper: List<Word>,
+  lower: List<Word>,
+  has_ranks_first: Bool,
+) {
+  // A wrong name may be repeated, as a mark between the names would be.
+  lists = [upper, lower].map(drawn => {
+    var words = List<Word>()
+    for word in drawn.first_items(5) {
+      if not word.is_allowed or not words.has(word) { words.push(word) }
+    }
+
+    words
+  })
+
+  lines = lists.map(words => "x" + words.map(word => " {word.text}").join(""))
+  (first, second) = if has_ranks_first { ("ranks", "suits") } else { ("suits", "ranks") }
+  text = "{first}: {lines[0]}\n{second}: {lines[1]}\nhand: 1\nPair = set 2"
+  for index, words in lists {
+    wrong = words.first_where(word => not word.is_allowed) else continue
+    expect is_refused(text, index + 1, wrong.text)
+    return
+  }
+
+  game = parse(text)
+  for index, names in (if has_ranks_first {
+    [game.ranks, game.suits]
+  } else {
+    [game.suits, game.ranks]
+  }) {
+    expect names.join(" ") == lines[index]
+  }
 }
 
 test "a character that can't be seen isn't a suit, and doesn't spoil a comment" {

@@ -1,6 +1,7 @@
 // What a designer describes: a deck, a hand size and the combinations that score.
 import unicode
 import ./lists
+import ./naming { Name, is_numeral }
 
 // The vector code keeps a card in 16 bits, with a byte each for its suit and its rank, and keeps a
 // card's position in the deck in 16 bits too.
@@ -11,7 +12,7 @@ pub const max_deck_size = 65_535
 pub const max_hand_size = 20
 
 pub type HandSize = Int where 1 <= it <= max_hand_size
-pub type Names = List<Text> where 1 <= it.size <= max_names
+pub type Names = List<Name> where 1 <= it.size <= max_names
 
 // A card's rank and suit are positions in the game's lists of names. Rank 0 is the lowest.
 pub data Card { rank: u8, suit: u8 }
@@ -69,10 +70,6 @@ pub spec fn Game.needs_suit_order(self) -> Bool {
   any combination in @combinations {
     any part in combination.parts { part.shape is :flush | :suited_set | :suited_run }
   }
-}
-
-fn is_numeral(c: Char) -> Bool {
-  unicode.category(c) is :decimal_number | :letter_number | :other_number
 }
 
 // A numeral won't do, since it would be read as part of the rank.
