@@ -1,14 +1,5 @@
 # Notes
 
-## Open questions
-1. Should a rank or a suit be limited to letters, digits and single symbols? Today nearly any word
-   is a name, and only the slips that are listed below are refused. So `2-A`, `J-K`, `2 -10`, `♠♥♦♣`
-   and `// four` are read as names, and only the heading's counts show it. A stricter rule would
-   catch those, but would refuse names such as `-1`, `Jack-o` and `6|6`.
-2. Should "too close" use how much two combinations really overlap? Today it assumes the least
-   overlap, so 1,000 hands and 1,100 are marked even if every one of the first is among the second.
-   Counting each pair's shared hands would order them, at a cost in speed.
-
 SPEC.md leaves the deck description, the hand size, wrapping and overlaps to the builder, and
 README.md gives those choices.
 
@@ -22,6 +13,8 @@ README.md gives those choices.
    marked, and one that never turned up is named and isn't ranked.
 6. Every example is a hand that was dealt, and it holds the combination that it stands beside.
 7. A mistake in my description is pointed out, and never guessed at.
+8. Every rank and suit in a deck that's dealt is named by a word, one symbol or emoji, or a signed
+   number.
 
 ## Other rules
 - A seed's deals depend only on the deck and the hand size. More deals extend the same sequence, and
@@ -30,9 +23,14 @@ README.md gives those choices.
 - A combination that can't fit in the hand or the deck isn't a mistake. It never turns up.
 - Settings may come in any order. A setting, a combination's name, a rank or a suit can't be given
   twice, but `copies of` lines may overlap.
-- A rank or a suit can't have a space, a comma or `..` in it, start with `#`, or look like `1-9`.
-  That goes for any kind of dash or tilde, for `…` and `，`, and for `1 - 9` or `1 to 9` as three
-  names. A combination's name can't have `:` or `=` in it, or start with `#`.
+- A wrong name's message gives its line, the name and the rule. It's the first wrong name in the
+  description, but any other mistake in the list of suits or of ranks is pointed out before it.
+- A comma, a comment, an ellipsis, or a range such as `1-9`, `1 ~ 9` or `1 to 9` in a list has its
+  own advice, however it's typed. So the symbol `⋯` and the emoji `#️⃣` can't be names.
+- A word can't start with an accent. A signed number's digits may be of any script.
+- A punctuation mark is a name only in its emoji form, as `‼️` and `*️⃣` are. Emoji with a joiner
+  between them count as one, whether or not a font draws them as one.
+- A combination's name can't have `:` or `=` in it, or start with `#`.
 - `suits: 7` is refused, since it looks like a count. One suit that's named 7 is `7..7`. So too for
   ranks.
 - A list of suits or ranks can't run on into a setting or a combination, such as `copies: 2`.

@@ -59,7 +59,21 @@ for a wrong option or a file that can't be read, and 3 if the report couldn't be
 - `wrap` is `no` if it's left out. With `ace`, the top rank may also start a run, as in A 2 3. With
   `around`, a run may go through it, as in K A 2. A run uses each rank once at most.
 
-A combination is a name, `=`, and parts that are joined by `+`.
+The name of a rank or a suit is one of these. Anything else, such as `J-A`, `C#` or `♠♥♦♣`, is
+pointed out as a mistake.
+
+- **A word** of letters, numerals and underscores, in any script, with their accents and joiners:
+  `Queen`, `10`, `Épées`, `萬`, `Red_Dragon`.
+- **One symbol or one emoji,** however many characters draw it: `♠`, `☾`, `$`, `=`, `🇫🇷`, `👍🏽`. A
+  symbol is what Unicode classes as one, other than a dash or a tilde. Punctuation such as `&`, `/`
+  and `*` isn't a symbol.
+- **A signed number,** which is a plain `+` or `-` and then digits: `-1`, `+2`.
+
+Some slips can't be told from names: `SHDC` is one suit, `J to A` is three ranks, and `2 -10` is
+two. **So check the counts of cards, suits and ranks in the report's heading.**
+
+A combination is a name, which may have spaces and punctuation, then `=`, and parts that are joined
+by `+`.
 
 | Part | At least N cards |
 |-|-|
@@ -83,6 +97,7 @@ no count depends on the ranking, or on what else you've listed.
   continuity correction). About one range in twenty misses the true odds.
 - **Too close to** names the rows whose counts aren't more than three standard deviations from this
   one's. The column only appears when it's needed. Try `out/handrank decks/tides.deck --seed 1`.
+  It errs toward marking, and may mark two combinations even where one always comes with the other.
 - A combination that **never turned up** is listed apart, and isn't ranked. Dealing can't tell
   whether it's impossible or just very rare.
 - An **example** is the first hand that held the combination. Its other cards are in parentheses.
@@ -122,6 +137,8 @@ core. Ten million of the largest hand from the largest deck, with 100 combinatio
 Proved, for every input:
 - The deck has just the copies of each card that your description gives it. That starts from the
   names and numbers that were read from its lines.
+- Every rank and suit of that deck has passed the test of a name (src/naming.stet). That the test
+  allows just the three kinds of name is only tested.
 - Neither dealer ever gives a hand more copies of a card than that deck has, with any seed. That
   covers each block that's dealt for counting, the hands of `--plain`, and the examples.
 - The vector code and the plain version (src/plain.stet) agree on which combinations a hand holds.
@@ -162,5 +179,7 @@ Only tested:
   without AVX-512. Nothing tries another kind of processor.
 - The deals are fair. They match poker's known odds, and those of an uneven deck whose every hand
   was counted separately.
+- The test of a name allows the three kinds and nothing else. It's tried on each character by itself,
+  on each emoji character with each skin tone, and on samples of longer names.
 - Reading the lines of a description, the error messages, the odds, their ranges, and the printing
   of the report, including which of an example's cards go in parentheses.

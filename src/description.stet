@@ -4,7 +4,7 @@ must only panic explicitly
 import unicode
 import ./game { Card, Combination, Game, HandSize, Names, Part, Shape, Wrap }
 import ./game { max_deck_size, max_hand_size, max_names }
-import ./naming { Name }
+import ./naming { Name, is_dash_or_tilde, is_name }
 
 // `line` counts from 1, and is none if the mistake isn't in any one line.
 pub data Mistake { line: Int?, message: Text }
@@ -81,7 +81,7 @@ fn Entries.add(edit self, line: Int, typed: Str) {
     fail Mistake { line, message: "the line has a control character in it" }
   }
 
-  // A "copies of" line is cut at its last colon, since a rank or a suit may have ":" or "=" in it.
+  // A "copies of" line is looked for first, since a rank or a suit may be named "=".
   if text.starts_with(exception_start) and text.cut_last(':') is (cards, some(copies)) {
     @exceptions.push(Entry.new(line, cards, copies))
   } else if text.cut('=') is (name, some(parts)) and not name.has(':') {
@@ -118,10 +118,6 @@ fn wrong_name_count(entry: Entry) -> Mistake {
   entry.mistake("there have to be from 1 to {max_names} {entry.key}")
 }
 
-fn is_dash_or_tilde(c: Char) -> Bool {
-  unicode.category(c) == :dash_punctuation or c is '−' | '~' | '∼' | '⁓'
-}
-
 fn is_range_mark(mark: Str) -> Bool {
   mark.lower_ascii() is "to" | "through" | "thru" or mark.char_list().all(is_dash_or_tilde)
 }
@@ -150,8 +146,8 @@ fn joined_line_advice(words: [Str]) -> Text? {
   "a combination needs a line of its own"
 }
 
-// Some words could be names, but were almost surely meant as something else. Taking them as names
-// would give the odds for the wrong deck. This looks at how a list of words starts.
+// Returns advice for a common slip at the start of the words. Some of these, such as "1 to 9",
+// would otherwise pass for names, and give the odds for the wrong deck.
 fn likely_slip(words: [Str]) -> Text? {
   word = try words.first()
   plain = unicode.nfkc(word)  // This spells out an ellipsis, and narrows a wide comma.
@@ -170,7 +166,10 @@ fn likely_slip(words: [Str]) -> Text? {
   range_advice(word) else range_advice(words[..3].join(" "))
 }
 
-fn read_names(entry: Entry) -> Names {
+// A list of suits or ranks, with its ranges written out. Its words may not all be names.
+type Words = List<Text> where 1 <= it.size <= max_names
+
+fn read_list(entry: Entry) -> Words {
   // "suits: 7" almost surely means seven suits, and not one that's named 7.
   if entry.value.parse_digits(10) is some(count) {
     if count == 0 { fail wrong_name_count(entry) }
@@ -179,19 +178,44 @@ fn read_names(entry: Entry) -> Names {
     }
   }
 
-  var names = Set<Name>()
+  var names = Set<Text>()
   words = entry.value.words().list()
   for at, word in words {
     if likely_slip(words[at..]) is some(advice) { fail entry.mistake(advice) }
 
     for name in expand(entry, word) {
-      if names.has(name) { fail entry.mistake("\"{name}\" is listed twice") }
+      // In "a / b / c", the mistake is that "/" isn't a name.
+      if names.has(name) and is_name(name) { fail entry.mistake("\"{name}\" is listed twice") }
       if names.size == max_names { fail wrong_name_count(entry) }
       names.add(name)
     }
   }
 
-  Names.of(names.keys()) else fail wrong_name_count(entry)
+  Words.of(names.keys()) else fail wrong_name_count(entry)
+}
+
+const name_rule = "use a word of letters, numerals and underscores, one symbol or emoji"
+  + " (not punctuation, a dash or a tilde), or a signed number"
+
+fn read_names(entry: Entry, words: Words) -> Names {
+  words.map(word => {
+    Name.of(word) else fail entry.mistake("\"{word}\" can't be a name: {name_rule}")
+  })
+}
+
+// Both lists are read before any name is tested, so that a slip keeps its own advice. Then the
+// first wrong name in the description is the one that's pointed out.
+fn read_suits_and_ranks(entries: Entries) -> (Names, Names) {
+  suit_entry = entries.required("suits")
+  suit_words = read_list(suit_entry)
+  rank_entry = entries.required("ranks")
+  rank_words = read_list(rank_entry)
+  if rank_entry.line < suit_entry.line {
+    ranks = read_names(rank_entry, rank_words)
+    return (read_names(suit_entry, suit_words), ranks)
+  }
+
+  (read_names(suit_entry, suit_words), read_names(rank_entry, rank_words))
 }
 
 fn read_copies(entry: Entry) -> Copies {
@@ -241,8 +265,7 @@ fn read_exception(entry: Entry, ranks: Names, suits: Names) -> Exception {
 type Cards { ranks: Names, suits: Names, usual: Copies, exceptions: List<Exception> }
 
 fn read_cards(entries: Entries) -> Cards {
-  suits = read_names(entries.required("suits"))
-  ranks = read_names(entries.required("ranks"))
+  (suits, ranks) = read_suits_and_ranks(entries)
   usual: Copies = if entries.settings.get("copies") is some(line) { read_copies(line) } else { 1 }
   exceptions = entries.exceptions.map(entry => read_exception(entry, ranks, suits))
   Cards { ranks, suits, usual, exceptions }

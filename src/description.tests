@@ -19,10 +19,10 @@ fn complaint(text: Str) -> Text {
 test "reads every setting, in any order" {
   game = parse(
     "\u{feff}# A comment\r\n\r\n Full  house=set 3+ set 2\r\nwrap:ace\nhand :\t5\n"
-      + "ranks: 9..10 C#\nsuits: Moons =\ncopies: 2\nTwins = suited  set 2"
+      + "ranks: 9..10 $\nsuits: Moons =\ncopies: 2\nTwins = suited  set 2"
   )
 
-  expect game.ranks == ["9", "10", "C#"]
+  expect game.ranks == ["9", "10", "$"]
   expect game.suits == ["Moons", "="]
   expect (game.deck.size, game.hand_size, game.wrap) == (12, 5, Wrap.ace)
   expect game.card_name(game.deck[0]) == "9-Moons"
@@ -199,24 +199,45 @@ test "a card shows the numbers in its rank and its suit, and no others" (rank: u
   }
 }
 
-test "other names may have punctuation in them" {
-  names = each(
-    "-2 -1 0",
-    "0 -1 -2",
-    "1- 1 1+ 2- 2",
-    "1 + - 2",
-    "9 - x",
-    "1.5 1/2 6|6",
-    "Jack–o 2-a",
-    "1 ~ + 2",
-    "1:00 2:00 < > = runes hand copies set",
-    "to fro 1",
-  )
+test "names that only look like a range or a setting are read" {
+  names = each("-2 -1 0", "0 -1 -2", "1 + 2", "< > = runes hand copies set", "to fro 1")
   expect parse(small.replace("1..3", names)).ranks.join(" ") == names
 }
 
+expect parse(small.replace("a b", "SHDC")).suits == ["SHDC"]
+expect parse(small.replace("1..3", "2 -10 J to A")).ranks == ["2", "-10", "J", "to", "A"]
+
 fn is_refused(text: Str, line: Int, name: Str) -> Bool {
   complaint(text).starts_with("{line}: \"{name}\" can't be a name: ")
+}
+
+test "a wrong name that isn't a range or a setting is pointed out as a name" {
+  (names, wrong) = each(
+    ("1- 1 1+ 2- 2", "1-"),
+    ("1 + - 2", "-"),
+    ("9 - x", "-"),
+    ("1.5 1/2 6|6", "1.5"),
+    ("Jack–o 2-a", "Jack–o"),
+    ("1 ~ + 2", "~"),
+    ("1:00 2:00 < > = runes hand copies set", "1:00"),
+    ("J / Q / K", "/"),
+  )
+
+  expect is_refused(small.replace("1..3", names), 2, wrong)
+}
+
+test "a slip keeps its advice after a wrong name, on its line or the one before" {
+  slip = each("2-10", "2 - 10", "2…10", "2..K", "K, A", "# four", "hand: 2", "Jack's pair = set 2")
+  advice = complaint(small.replace("1..3", slip))
+  expect advice.starts_with("2: ") and not advice.contains("can't be a name")
+  expect complaint(small.replace("1..3", "J-A {slip}")) == advice
+  expect complaint(small.replace("1..3", slip).replace("a b", "a & b")) == advice
+}
+
+test "a wrong name is pointed out before the mistakes that follow from it" {
+  text = small.replace("a b", "♠♥♦♣")
+  expect is_refused(text.replace("hand: 2", "hand: 5"), 1, "♠♥♦♣")
+  expect is_refused(text + "copies of suit ♠: 2", 1, "♠♥♦♣")
 }
 
 test "no punctuation or symbol runs names together, and no punctuation is a name" {
