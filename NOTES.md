@@ -4,7 +4,7 @@ SPEC.md leaves the deck description, the hand size, wrapping and overlaps to the
 README.md gives those choices.
 
 ## Rules that must always hold
-1. No deal holds more copies of a card than my deck does.
+1. No deal holds more copies of a card, or more jokers, than my deck does.
 2. The deals are fair: every hand that my deck can make is as likely as it is at a real table.
 3. Given the same deals, the tallies equal those of a plain version that sorts and inspects each
    hand alone.
@@ -15,14 +15,18 @@ README.md gives those choices.
 7. A mistake in my description is pointed out, and never guessed at.
 8. Every rank and suit in a deck that's dealt is named by a word, one symbol or emoji, or a signed
    number.
+9. A hand with wild cards counts toward a combination exactly when swapping each of them for one
+   real card could give a hand that holds it.
+10. Adding a `wild` line leaves a seed's deals alone, and never lowers a combination's count.
 
 ## Other rules
 - A seed's deals depend only on the deck and the hand size. More deals extend the same sequence, and
   changing the combinations or `wrap` leaves it alone. So do the processor and a later version.
 - Equal counts are listed in the description's order, and are always marked as too close.
-- A combination that can't fit in the hand or the deck isn't a mistake. It never turns up.
+- A combination that can't fit in the hand or the deck isn't a mistake. It never turns up, and the
+  limit on mixes doesn't apply to it.
 - Settings may come in any order. A setting, a combination's name, a rank or a suit can't be given
-  twice, but `copies of` lines may overlap.
+  twice, but `copies of` and `wild` lines may be repeated and may overlap.
 - A wrong name's message gives its line, the name and the rule. It's the first wrong name in the
   description, but any other mistake in the list of suits or of ranks is pointed out before it.
 - A comma, a comment, an ellipsis, or a range such as `1-9`, `1 ~ 9` or `1 to 9` in a list has its
@@ -42,3 +46,7 @@ README.md gives those choices.
 - A card is written as `7♠` if every suit is one symbol or letter, and otherwise as `7-Moons` or
   `7-2`.
 - Odds have three significant digits, and the ends of a range are rounded outward.
+- Jokers that take the deck over its limit, or that are its only cards, are pointed out on the
+  `jokers` line.
+- In an example, a wild card counts as wild even if it could stand for itself. Where either of two
+  wild cards could go in the parentheses, the earlier one does, as with other cards.
