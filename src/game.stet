@@ -19,6 +19,9 @@ pub data Card { rank: u8, suit: u8 }
 
 Card is Ordered
 
+// No list of names is long enough to reach this rank or this suit, so a joker sorts last.
+pub const joker = Card { rank: 255, suit: 255 }
+
 // With `ace`, the top rank may also start a run, below the lowest. With `around`, the ranks form a
 // circle. Either way, a run uses each rank once at most.
 pub type Wrap = no | ace | around
@@ -31,6 +34,8 @@ pub table Shape | words: Str {
   suited_run    | "suited run"
 }
 
+pub fn Shape.is_run(self) -> Bool { self is :run | :suited_run }
+
 // Asks for at least `size` cards that make the shape.
 pub data Part { shape: Shape, size: HandSize }
 
@@ -41,13 +46,18 @@ pub data Combination { name: Text, parts: List<Part> } where parts.size > 0
 pub data Game {
   ranks: Names,
   suits: Names,
-  deck: List<Card>,  // It has an item for each copy of a card.
+  deck: List<Card>,         // It has an item for each copy of a card, and for each joker.
+  wild: Set<Card> = Set(),  // the cards that are wild, other than jokers
   hand_size: HandSize,
   wrap: Wrap,
   combinations: List<Combination>,
 }
   where hand_size <= deck.size <= max_deck_size
-    and deck.all(card => card.rank < ranks.size and card.suit < suits.size)
+    and deck.all(card => card == joker or (card.rank < ranks.size and card.suit < suits.size))
+
+pub fn Game.is_wild(self, card: Card) -> Bool { card == joker or @wild.has(card) }
+
+pub fn Game.has_wild_cards(self) -> Bool { @deck.any(card => @is_wild(card)) }
 
 // The hand has the right size, and no more copies of any card than the deck does.
 pub spec fn Game.can_deal(self, hand: [Card]) -> Bool {
@@ -79,6 +89,7 @@ fn is_one_symbol(suit: Str) -> Bool {
 
 // Writes a card as "7♠" if every suit is a single symbol, and otherwise as "7-Moons" or "7-2".
 pub fn Game.card_name(self, card: Card) -> Text {
+  if card == joker { return "Joker" }
   separator = if @suits.all(suit => is_one_symbol(suit)) { "" } else { "-" }
   "{@ranks[card.rank]}{separator}{@suits[card.suit]}"
 }

@@ -1,7 +1,7 @@
 // Random games, for the tests that compare the vector code with the plain version.
 import random
 import ./description
-import ./game { Combination, Game, Part, Shape, Wrap, max_hand_size }
+import ./game { Card, Combination, Game, Part, Shape, Wrap, joker, max_hand_size }
 
 fn pick<T: Copy>(edit rng: random.Rng, choices: [T]) -> T {
   rng.choice(choices) else panic("there's a choice")
@@ -55,4 +55,17 @@ pub fn with_repeated_parts(game: Game, seed: Int) -> Game {
   })
 
   Game { ..game, combinations }
+}
+
+// Returns the game with jokers, other wild cards or both. Some of its cards may be gone too, since
+// a wild card can't stand for those.
+pub fn with_wild_cards(game: Game, seed: Int) -> Game {
+  var rng = random.stream(seed, 2)
+  cards = Set.of(game.deck).keys()
+  gone = rng.sample(cards, pick(edit rng, [0, 1, cards.size / 2]) % cards.size)
+  real = game.deck.filter(card => not gone.has(card))
+  wild = rng.sample(real, pick(edit rng, [0, 0, 1, real.size / 4]))
+  jokers = max(pick(edit rng, [0, 1, 2, 4, real.size]), Int(wild.is_empty()))
+  deck = real + List.filled(max(jokers, game.hand_size - real.size), joker)
+  Game { ..game, deck, wild: Set.of(wild) }
 }

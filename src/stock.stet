@@ -1,0 +1,89 @@
+// The cards that a wild card may stand for, which are those that the deck has a copy of.
+import ./game { Card, Game, Shape, Wrap, joker }
+
+// How much of a card a shape looks at.
+pub type Aspect = rank | suit | card
+
+pub table aspect_of(shape: Shape) -> Aspect {
+  :set or :run               => :rank
+  :flush                     => :suit
+  :suited_set or :suited_run => :card
+}
+
+// A number for a rank, a suit or a card. If there's a rank in it, that's its low byte.
+pub type Key = u16
+
+pub fn Aspect.key(self, card: Card) -> Key {
+  match self {
+    :rank => u16(card.rank)
+    :suit => u16(card.suit)
+    :card => u16(card.suit) * 256 + u16(card.rank)
+  }
+}
+
+// The ranks, the suits or the cards that the deck has.
+pub type Supply {
+  pub readonly keys: List<Key>,
+  cards: List<Card?>,  // by key, one of the cards that have it
+}
+
+fn Supply.new(game: Game, aspect: Aspect) -> Supply {
+  var keys = List<Key>()
+  var cards = List<Card?>.filled(256 * (if aspect == :card { game.suits.size } else { 1 }), none)
+  for card in game.deck {
+    key = aspect.key(card)
+    if card == joker or cards[key] is not none { continue }
+    keys.push(key)
+    cards[key] = card
+  }
+
+  Supply { keys, cards }
+}
+
+pub fn Supply.card_with(self, key: Key) -> Card? { @cards[key] }
+
+pub type Stock { supplies: List<Supply>, ranks: Int, wrap: Wrap }
+
+pub fn Stock.new(game: Game) -> Stock {
+  Stock {
+    supplies: Aspect.all.map(aspect => Supply.new(game, aspect)),
+    ranks: game.ranks.size,
+    wrap: game.wrap,
+  }
+}
+
+pub fn Stock.of(self, aspect: Aspect) -> read Supply { @supplies[Int(aspect)] }
+
+pub fn Stock.has(self, card: Card) -> Bool {
+  @of(:card).card_with(Aspect.card.key(card)) is not none
+}
+
+// The key that's some ranks higher, or lower, in the same suit. It goes round past either end.
+pub fn Stock.step(self, key: Key, steps: Int) -> Key {
+  require -@ranks <= steps <= @ranks
+
+  rank = Int(key % 256) + steps
+  turn = if rank < 0 { @ranks } else if rank >= @ranks { -@ranks } else { 0 }
+  Key(Int(key) + steps + turn)
+}
+
+// Whether the game allows a run of this size from `start`, and the deck has every step of it.
+pub fn Stock.has_run(self, aspect: Aspect, start: Key, size: Int) -> Bool {
+  rank = Int(start % 256)
+  is_allowed = match @wrap {
+    :no => rank + size <= @ranks
+    :ace => rank + size <= @ranks or rank == @ranks - 1
+    :around => true
+  }
+
+  supply = @of(aspect)
+  is_allowed
+    and size <= @ranks
+    and every steps in 0..size { supply.card_with(@step(start, steps)) is not none }
+}
+
+// The keys that a part of this shape and size could have. A run's key is that of its first card.
+pub fn Stock.places(self, shape: Shape, size: Int) -> List<Key> {
+  aspect = aspect_of(shape)
+  @of(aspect).keys.filter(key => not shape.is_run() or @has_run(aspect, key, size))
+}
