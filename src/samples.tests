@@ -69,3 +69,26 @@ pub fn with_wild_cards(game: Game, seed: Int) -> Game {
   deck = real + List.filled(max(jokers, game.hand_size - real.size), joker)
   Game { ..game, deck, wild: Set.of(wild) }
 }
+
+// Returns a game with wild cards whose combinations mix many kinds of part. It has so few different
+// cards that every way to swap a hand's wild cards can be tried.
+pub fn tiny_wild_game(seed: Int) -> Game {
+  var rng = random.stream(seed, 3)
+  (ranks, suits) = pick(edit rng, [(6, 1), (5, 2), (4, 2), (4, 3), (3, 3), (2, 4)])
+  hand_size = rng.between(3, 6)
+  var text = "ranks: 1..{ranks}\nsuits: 1..{suits}\ncopies: 2\nhand: {hand_size}\n"
+  text += "wrap: {pick(edit rng, Wrap.all).name}\n"
+  for number in 0..6 {
+    var parts = List<Text>()
+    for shape in rng.sample(Shape.all, rng.between(1, 4)) {
+      times = if shape.is_run() { 1 } else { rng.between(1, 3) }
+      for _ in 0..times {
+        parts.push("{shape.words} {rng.between(1, hand_size / times)}")
+      }
+    }
+
+    text += "C{number} = {parts.join(" + ")}\n"
+  }
+
+  with_wild_cards(description.parse(text) catch mistake { panic("{mistake.message}") }, seed)
+}

@@ -1,5 +1,5 @@
 // The cards that a wild card may stand for, which are those that the deck has a copy of.
-import ./game { Card, Game, Shape, Wrap, joker }
+import ./game { Card, Game, Part, Shape, Wrap, joker, max_hand_size }
 
 // How much of a card a shape looks at.
 pub type Aspect = rank | suit | card
@@ -25,6 +25,7 @@ pub fn Aspect.key(self, card: Card) -> Key {
 pub type Supply {
   pub readonly keys: List<Key>,
   cards: List<Card?>,  // by key, one of the cards that have it
+  longest_run: Int = 0,
 }
 
 fn Supply.new(game: Game, aspect: Aspect) -> Supply {
@@ -45,11 +46,24 @@ pub fn Supply.card_with(self, key: Key) -> Card? { @cards[key] }
 pub type Stock { supplies: List<Supply>, ranks: Int, wrap: Wrap }
 
 pub fn Stock.new(game: Game) -> Stock {
-  Stock {
-    supplies: Aspect.all.map(aspect => Supply.new(game, aspect)),
-    ranks: game.ranks.size,
-    wrap: game.wrap,
+  supplies = Aspect.all.map(aspect => Supply.new(game, aspect))
+  var stock = Stock { supplies, ranks: game.ranks.size, wrap: game.wrap }
+  for aspect in [Aspect.rank, Aspect.card] {
+    longest = stock.find_longest_run(aspect)
+    stock.supplies[Int(aspect)].longest_run = longest
   }
+
+  stock
+}
+
+// It stops at the longest that a hand could hold.
+fn Stock.find_longest_run(self, aspect: Aspect) -> Int {
+  var longest = 0
+  for start in @of(aspect).keys {
+    while longest < max_hand_size and @has_run(aspect, start, longest + 1) { longest += 1 }
+  }
+
+  longest
 }
 
 pub fn Stock.of(self, aspect: Aspect) -> read Supply { @supplies[Int(aspect)] }
@@ -86,4 +100,19 @@ pub fn Stock.has_run(self, aspect: Aspect, start: Key, size: Int) -> Bool {
 pub fn Stock.places(self, shape: Shape, size: Int) -> List<Key> {
   aspect = aspect_of(shape)
   @of(aspect).keys.filter(key => not shape.is_run() or @has_run(aspect, key, size))
+}
+
+// Whether each kind of part, taken alone, fits in the deck and in a hand of this size.
+pub fn Stock.has_room_for(self, parts: [Part], hand_size: Int) -> Bool {
+  Shape.all.all(shape => {
+    supply = @of(aspect_of(shape))
+    cards = parts.sum(part => if part.shape == shape { Int(part.size) } else { 0 })
+    times = parts.count(part => part.shape == shape)
+    cards <= hand_size
+      and if shape.is_run() {
+        times <= 1 and cards <= supply.longest_run
+      } else {
+        times <= supply.keys.size
+      }
+  })
 }

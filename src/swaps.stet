@@ -1,0 +1,243 @@
+// Searches for the cards that a hand's wild cards should stand for, to make a combination.
+//
+// It tries places for the parts, and not cards for the wild cards, of which there are far more
+// ways. Suited parts go first, since they need particular cards. Runs and sets then ask only for
+// ranks, and flushes only for suits, and last those are paired up into cards that the deck has.
+import ./game { Card, Part, Shape, max_hand_size }
+import ./stock { Aspect, Key, Stock, aspect_of }
+
+table turn_of(shape: Shape) -> Int {
+  :suited_run => 0
+  :suited_set => 1
+  :run        => 2
+  :set        => 3
+  :flush      => 4
+}
+
+// `profile[n]` is how many groups have more than n cards.
+type Profile = [u8; max_hand_size]
+
+// The ranks, the suits or the cards that a hand has so far. The rest of `keys` is a joker's.
+type Held {
+  keys: [Key; max_hand_size] = [Key.max_value(); max_hand_size],
+  size: Int = 0,
+  profile: Profile = [0; max_hand_size],
+}
+
+fn Held.count(self, key: Key) -> Int {
+  var count: Key = 0
+  for held in @keys { count += Key(held == key) }
+  count
+}
+
+fn Held.add(edit self, key: Key) {
+  @profile[@count(key)] += 1
+  @keys[@size] = key
+  @size += 1
+}
+
+// Each key once, with the largest groups first.
+fn Held.groups(self) -> List<Key> {
+  var groups = List<Key>()
+  for key in @keys[..@size] { groups.push_unique(key) }
+  if @profile[1] > 0 { groups.sort_by(key => -@count(key)) }
+  groups
+}
+
+// The size that the hand has to grow to, at least, to have these groups.
+fn Held.size_with(self, wanted: Profile) -> Int {
+  var missing: u8 = 0
+  for n in 0..max_hand_size { missing += wanted[n].saturating_sub(@profile[n]) }
+  @size + missing
+}
+
+// A hand that's partly chosen, by aspect. Its real cards come first in each, and then the wild
+// cards that have been given a card, a rank or a suit.
+type Draft { held: [Held; 3] }
+
+fn Draft.of(self, aspect: Aspect) -> read Held { @held[Int(aspect)] }
+
+fn Draft.add_card(edit self, card: Card) {
+  for aspect in Aspect.all { @held[Int(aspect)].add(aspect.key(card)) }
+}
+
+type Search {
+  stock: read Stock,
+  parts: List<Part>,     // in the order that they're placed, with each shape's largest first
+  wanted: [Profile; 3],  // by aspect, the groups that they ask for
+  real_cards: Int,
+  hand_size: Int,
+}
+
+fn Search.add(self, edit draft: Draft, aspect: Aspect, key: Key) {
+  if aspect == :card {
+    draft.add_card(@stock.of(:card).card_with(key) else panic("parts are placed in the deck"))
+  } else {
+    draft.held[Int(aspect)].add(key)
+  }
+}
+
+// How many wild cards are still free to choose this aspect.
+fn Search.spare(self, draft: Draft, aspect: Aspect) -> Int { @hand_size - draft.of(aspect).size }
+
+// If this is false, no way to place the other parts can help.
+fn Search.has_hope(self, draft: Draft) -> Bool {
+  every aspect in 0..3 { draft.held[aspect].size_with(@wanted[aspect]) <= @hand_size }
+}
+
+// Places the parts from `at` on, which is the first of its shape.
+fn Search.place_shape(self, draft: Draft, at: Int) -> List<Card>? {
+  if not @has_hope(draft) { return none }
+  part = @parts.get(at) else return @pair_up(draft)
+  if part.shape.is_run() { return @place_run(draft, at) }
+
+  var taken = List<Int>()
+  @place_group(draft, at, draft.of(aspect_of(part.shape)).groups(), edit taken)
+}
+
+fn Search.try_run(self, draft: Draft, at: Int, start: Key, fewest_missing: Int) -> List<Card>? {
+  (aspect, size) = (aspect_of(@parts[at].shape), @parts[at].size)
+  (held, spare) = (draft.of(aspect), @spare(draft, aspect))
+  var missing = 0
+  for steps in 0..size {
+    missing += Int(held.count(@stock.step(start, steps)) == 0)
+    if missing > spare { return none }
+  }
+
+  if missing < fewest_missing or not @stock.has_run(aspect, start, size) { return none }
+  var next = draft
+  for steps in 0..size {
+    key = @stock.step(start, steps)
+    if held.count(key) == 0 { @add(edit next, aspect, key) }
+  }
+
+  @place_shape(next, at + 1)
+}
+
+// Tries the runs that use some of the hand, each from the first card that it uses, and then those
+// that are all wild.
+fn Search.place_run(self, draft: Draft, at: Int) -> List<Card>? {
+  (aspect, size) = (aspect_of(@parts[at].shape), @parts[at].size)
+  (held, spare) = (draft.of(aspect), @spare(draft, aspect))
+  for index, key in held.keys[..held.size] {
+    if held.keys[..index].has(key) { continue }
+    for below in 0..min(size, spare + 1) {
+      start = @stock.step(key, -below)
+      if below > 0 and held.count(start) > 0 { break }
+      if @try_run(draft, at, start, fewest_missing: 0) is some(cards) { return cards }
+    }
+  }
+
+  if size > spare { return none }
+  for start in @stock.of(aspect).keys {
+    if @try_run(draft, at, start, fewest_missing: size) is some(cards) { return cards }
+  }
+
+  none
+}
+
+// The choices are the hand's `groups`, and then the deck's other keys, so the first try is the one
+// that needs the fewest wild cards. `taken` has the choices of this shape's earlier parts.
+fn Search.place_group(
+  self,
+  draft: Draft,
+  at: Int,
+  groups: [Key],
+  edit taken: List<Int>,
+) -> List<Card>? {
+  part = @parts[at]
+  aspect = aspect_of(part.shape)
+  others = @stock.of(aspect).keys[..]
+
+  // Equal parts take their places in order, since it's no use to exchange them.
+  first = if taken.last() is some(last) and @parts[at - 1] == part { last + 1 } else { 0 }
+  for choice in first..groups.size + others.size {
+    key = groups.get(choice) else others[choice - groups.size]
+    if taken.has(choice) or (choice >= groups.size and groups.has(key)) { continue }
+    missing = max(part.size - draft.of(aspect).count(key), 0)
+    if missing > @spare(draft, aspect) { break }
+
+    var next = draft
+    for _ in 0..missing { @add(edit next, aspect, key) }
+    if @parts.get(at + 1)?.shape != part.shape {
+      if @place_shape(next, at + 1) is some(cards) { return cards }
+    } else if @has_hope(next) {
+      taken.push(choice)
+      if @place_group(next, at + 1, groups, edit taken) is some(cards) { return cards }
+      _ = taken.pop()
+    }
+  }
+
+  none
+}
+
+// A wild card that no suited part has claimed.
+type Blank { rank: Key?, suit: Key? = none }
+
+// Returns none if the deck has no card with that rank and that suit.
+fn Blank.card_in(self, stock: Stock) -> Card? {
+  match (@rank, @suit) {
+    (some(rank), some(suit)) => stock.of(:card).card_with(256 * suit + rank)
+    (some(rank), none) => stock.of(:rank).card_with(rank)
+    (none, some(suit)) => stock.of(:suit).card_with(suit)
+    (none, none) => stock.of(:rank).card_with(stock.of(:rank).keys[0])
+  }
+}
+
+// Gives the suit to a blank that can have it, and finds another for the suit that had that one.
+// This is Kuhn's method, which fails only if there's no way at all. `tried` has a bit for each
+// blank.
+fn give_suit(stock: Stock, suit: Key, edit blanks: [Blank], edit tried: u32) -> Bool {
+  for at in reverse 0..blanks.size {
+    (blank, bit) = (blanks[at], u32(1) << at)
+    if (tried & bit) != 0 or Blank { rank: blank.rank, suit }.card_in(stock) is none { continue }
+    tried |= bit
+    if blank.suit is some(other) and not give_suit(stock, other, edit blanks, edit tried) {
+      continue
+    }
+
+    blanks[at].suit = suit
+    return true
+  }
+
+  false
+}
+
+fn Search.pair_up(self, draft: Draft) -> List<Card>? {
+  (cards, ranks, suits) = (draft.of(:card), draft.of(:rank), draft.of(:suit))
+  var blanks = List.filled_by(@spare(draft, :card), at => {
+    Blank { rank: ranks.keys[cards.size..ranks.size].get(at) }
+  })
+
+  for suit in suits.keys[cards.size..suits.size] {
+    var tried: u32 = 0
+    if not give_suit(@stock, suit, edit blanks, edit tried) { return none }
+  }
+
+  claimed = List.filled_by(cards.size - @real_cards, at => {
+    Blank { rank: ranks.keys[@real_cards + at], suit: suits.keys[@real_cards + at] }
+  })
+
+  (claimed + blanks).map(blank => blank.card_in(@stock) else panic("the deck has each choice"))
+}
+
+// Returns a card for each of `wilds` wild cards, with which the `real` cards have all these parts.
+// Returns none if there's no such choice.
+pub fn find(stock: Stock, parts: [Part], real: [Card], wilds: Size) -> List<Card>? {
+  require real.size + wilds <= max_hand_size
+
+  hand_size = real.size + wilds
+  if not stock.has_room_for(parts, hand_size) { return none }
+
+  var wanted = [[u8(0); max_hand_size]; 3]
+  for part in parts {
+    if part.shape.is_run() { continue }
+    for n in 0..part.size { wanted[Int(aspect_of(part.shape))][n] += 1 }
+  }
+
+  var draft = Draft { held: [Held {}; 3] }
+  for card in real { draft.add_card(card) }
+
+  in_turn = parts.sorted_by(part => (turn_of(part.shape), -part.size))
+  Search { stock, parts: in_turn, wanted, real_cards: real.size, hand_size }.place_shape(draft, 0)
+}
