@@ -5,7 +5,7 @@ part proofs/block
 import ./batch { lanes }
 import ./game { Card, Game, max_hand_size }
 import ./lists { ascending }
-import ./rules { keys_for }
+import ./rules { Hand, keys_for }
 
 // Each stretch of deals has a generator of its own, so that stretches can be dealt side by side and
 // on any core. Changing this changes what a seed deals.
@@ -111,8 +111,6 @@ pub spec fn Sorted.shows(self, game: Game, word: Word, bit: Int, hand: [Card]) -
     and (not game.needs_suit_order()
       or @cards.show(game, word, bit, ascending(keys_for(:suited_set, hand))))
 }
-
-pub spec data Hand { cards: List<Card> }
 
 pub spec fn Sorted.shows_a_deal(self, game: Game, word: Word, bit: Int) -> Bool {
   opaque

@@ -1,10 +1,10 @@
 // Finds which hands of a block hold each combination, by sweeping along their sorted cards.
 part proofs/groups, proofs/needs, proofs/runs
 
-import ./block { Hand, Links, Plane, Planes, Sorted, Word, words }
+import ./block { Links, Plane, Planes, Sorted, Word, words }
 import ./game { Card, Combination, Game, HandSize, Part, Shape, Wrap, max_hand_size }
 import ./lists { ascending }
-import ./rules { has_ranks, keys_for }
+import ./rules { Hand, has_ranks, keys_for }
 
 // Asks for at least `times` groups of this shape that have at least `size` cards each. A full house
 // needs one set of three, and two sets of two, since the set of three is also one of those.

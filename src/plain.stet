@@ -1,10 +1,13 @@
 // The plain version, which sorts and inspects each hand alone. It defines what a hand holds, and
-// the vector code is checked against it, so the two must share none of their logic.
+// the vector code is checked against it, so the two must share none of their logic. The exception
+// is the search for what wild cards stand for, which the vector code needs for some mixes of parts.
 part proofs/plain
 
 import ./game { Card, Combination, Game, Part, Shape, max_hand_size }
 import ./lists
 import ./rules { keys_for }
+import ./stock { Stock }
+import ./swaps
 import ./tally { Sightings, Tally }
 
 // Cards with the same key are in the same group.
@@ -122,6 +125,39 @@ pub fn holds(game: Game, hand: [Card], combination: Combination) -> Bool {
   Shape.all.all(shape => holds_shape(game, hand, combination.parts, shape))
 }
 
+// Returns the hand with its wild cards swapped for these cards, in order.
+fn swapped(game: Game, hand: [Card], cards: [Card]) -> List<Card> {
+  var used = 0
+  hand.map(card => {
+    if not game.is_wild(card) { return card }
+    used += 1
+    cards[used - 1]
+  })
+}
+
+// Whether the hand's wild cards, if it has any, can be chosen so that it holds the combination.
+pub fn can_hold(game: Game, stock: Stock, hand: [Card], combination: Combination) -> Bool {
+  // No hand is credited with what it can't hold.
+  // - With wild cards, that's checked on every call.
+  claim if result { rules.can_hold(game, hand, combination) }
+
+  // Without them, none is missed either.
+  claim if not hand.any(card => game.is_wild(card)) {
+    result == rules.holds(game, hand, combination)
+  }
+
+  if not hand.any(card => game.is_wild(card)) { return holds(game, hand, combination) }
+
+  real = hand.filter(card => not game.is_wild(card))
+  cards = swaps.find(stock, combination.parts, real, hand.size - real.size) else return false
+  if not (cards.all(card => stock.has(card))
+      and holds(game, swapped(game, hand, cards), combination)) {
+    panic("the wild cards that were found don't make the combination")
+  }
+
+  true
+}
+
 // Whether `now` is `before` with one more hand, which becomes the example if it's the first holder.
 spec fn adds_hand(now: Sightings, before: Sightings, hand: [Card], is_held: Bool) -> Bool {
   now.count == before.count + Int(is_held)
@@ -132,18 +168,19 @@ spec fn adds_hand(now: Sightings, before: Sightings, hand: [Card], is_held: Bool
     }
 }
 
-pub fn add_hand(game: Game, hand: [Card], edit tally: Tally) {
+pub fn add_hand(game: Game, stock: Stock, hand: [Card], edit tally: Tally) {
   require tally.sightings.size == game.combinations.size
   proved require game.can_deal(hand)
 
-  // The hand counts toward just the combinations that it holds, and is an example of no others.
+  // The hand counts toward just the combinations that `can_hold` finds, and is an example of no
+  // others.
   claim tally.sightings.size == game.combinations.size
   claim every at, combination in game.combinations {
     adds_hand(
       tally.sightings[at],
       (old tally.sightings)[at],
       hand,
-      rules.holds(game, hand, combination),
+      can_hold(game, stock, hand, combination),
     )
   }
 
@@ -152,7 +189,7 @@ pub fn add_hand(game: Game, hand: [Card], edit tally: Tally) {
   for at, combination in game.combinations {
     invariant tally.sightings.size == before.size
 
-    if not holds(game, hand, combination) { continue }
+    if not can_hold(game, stock, hand, combination) { continue }
     has_scored = true
     edit seen = tally.sightings[at]
     seen.count += 1

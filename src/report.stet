@@ -1,9 +1,10 @@
 // Writes the ranking for a designer to read.
 import unicode
-import ./game { Card, Combination, Game }
+import ./game { Card, Combination, Game, joker }
 import ./plain
 import ./ranking { Span }
 import ./sampling
+import ./stock { Stock }
 import ./tally { Tally }
 
 type Rounding = down | nearest | up
@@ -52,15 +53,18 @@ fn cards_text(game: Game, cards: [Card]) -> Text {
 }
 
 // Shows the cards that make the combination, and then the rest of the hand in parentheses.
-fn example_text(game: Game, hand: [Card], combination: Combination) -> Text {
+fn example_text(game: Game, stock: Stock, hand: [Card], combination: Combination) -> Text {
   var needed = List<Card>(), spare = List<Card>()
-  for at, card in hand {
-    is_spare = plain.holds(game, (copy needed) + hand[at + 1..], combination)
+
+  // Wild cards are tried first, while all the others are still there to make up for them.
+  in_turn = hand.sorted_by(card => not game.is_wild(card))
+  for at, card in in_turn {
+    is_spare = plain.can_hold(game, stock, (copy needed) + in_turn[at + 1..], combination)
     if is_spare { spare.push(card) } else { needed.push(card) }
   }
 
-  rest = if spare.is_empty() { "" } else { " ({cards_text(game, spare)})" }
-  cards_text(game, needed) + rest
+  rest = if spare.is_empty() { "" } else { " ({cards_text(game, spare.sorted())})" }
+  cards_text(game, needed.sorted()) + rest
 }
 
 fn heading(game: Game, deals: Int, seed: Int) -> Text {
@@ -70,16 +74,22 @@ fn heading(game: Game, deals: Int, seed: Int) -> Text {
     :around => "Runs wrap around."
   }
 
-  deck = "{game.suits.size.with_noun("suit")}, {game.ranks.size.with_noun("rank")}"
+  var deck = "{game.suits.size.with_noun("suit")}, {game.ranks.size.with_noun("rank")}"
+  jokers = game.deck.count(card => card == joker)
+  if jokers > 0 { deck += ", {jokers.with_noun("joker")}" }
+
+  wilds = game.deck.count(card => game.is_wild(card))
+  wildness = if wilds == 0 { "" } else { "{wilds.with_noun("card is", "cards are")} wild.\n" }
   "Dealt {deals.with_noun("hand")} of {game.hand_size} from {game.deck.size.with_noun("card")}"
     + " ({deck}), with seed {seed}.\n"
-    + "{wrapping} A hand counts toward every combination that it holds.\n"
+    + "{wrapping} A hand counts toward every combination that it holds.\n{wildness}"
 }
 
 const closeness_column = 5
 
 fn ranking_table(game: Game, tally: Tally, rarest_first: [Int]) -> Text {
   counts = rarest_first.map(id => tally.sightings[id].count)
+  stock = Stock.new(game)
   var rows: List<List<Text>> = [
     ["#", "Combination", "Hands", "Odds", "95% range", "Too close to", "Example"],
   ]
@@ -94,7 +104,7 @@ fn ranking_table(game: Game, tally: Tally, rarest_first: [Int]) -> Text {
       "1 in {three_digits(F64(tally.deals) / F64(seen.count), :nearest)}",
       odds_range(seen.count, tally.deals),
       rivals_text(place, ranking.close_places(counts, tally.deals, place)),
-      example_text(game, example, game.combinations[id]),
+      example_text(game, stock, example, game.combinations[id]),
     ])
   }
 

@@ -73,7 +73,7 @@ test "the heading names the rank that may be low" {
 test "an example from numbered suits shows its ranks" {
   game = description.parse("suits: 1..3\nranks: 1..13\nhand: 3\nTriple = set 3")
   elevens = [0, 1, 2].map(suit => Card { rank: 10, suit: u8(suit) })
-  expect example_text(game, elevens, game.combinations[0]) == "11-1 11-2 11-3"
+  expect example_text(game, Stock.new(game), elevens, game.combinations[0]) == "11-1 11-2 11-3"
 }
 
 test "names the other places in a span" {
@@ -128,7 +128,7 @@ test "an example is the whole hand, and its first cards just make the combinatio
   game = samples.random_game(seed)
   for at, sightings in simulation.simulate_deals(game, 20, seed).sightings {
     hand = sightings.example else continue
-    text = example_text(game, hand, game.combinations[at])
+    text = example_text(game, Stock.new(game), hand, game.combinations[at])
     expect text.words().map(word => word.trim_chars(ascii_set("()"))).sorted().join(" ")
       == hand.map(card => game.card_name(card)).sorted().join(" ")
 
@@ -140,6 +140,46 @@ test "an example is the whole hand, and its first cards just make the combinatio
     for left_out in 0..needed.size {
       fewer = (copy needed[..left_out]) + needed[left_out + 1..]
       expect not plain.holds(game, fewer, game.combinations[at])
+    }
+  }
+}
+
+test "the heading counts the jokers, and then all the wild cards" {
+  (jokers, wild, deck, last_line) = each(
+    (1, 0, "28 cards (3 suits, 9 ranks, 1 joker)", "1 card is wild."),
+    (0, 3, "27 cards (3 suits, 9 ranks)", "3 cards are wild."),
+    (1000, 3, "1,027 cards (3 suits, 9 ranks, 1,000 jokers)", "1,003 cards are wild."),
+  )
+
+  usual = description.parse(small)
+  game = Game {
+    ..usual,
+    deck: usual.deck + List.filled(jokers, joker),
+    wild: Set.of(usual.deck[..wild]),
+  }
+
+  expect heading(game, 1, 5)
+    == "Dealt 1 hand of 3 from {deck}, with seed 5.\n"
+      + "Runs don't wrap. A hand counts toward every combination that it holds.\n{last_line}\n"
+}
+
+test "an example has as few wild cards as the hand allows, and no card to spare" (seed: Int) {
+  game = samples.tiny_wild_game(seed)
+  stock = Stock.new(game)
+  for at, sightings in simulation.simulate_plainly(game, 3, seed).sightings {
+    hand = sightings.example else continue
+    combination = game.combinations[at]
+    (outside, inside) = example_text(game, stock, hand, combination).trim_suffix(")").cut('(')
+    [needed, spare] = [outside, inside else ""].map(text => text.words().map(word => {
+      hand.first_where(card => game.card_name(card) == word) else panic("it's in the hand")
+    })) else panic("there are two")
+
+    expect needed.is_sorted() and spare.is_sorted() and (needed + spare).sorted() == hand
+    expect plain.can_hold(game, stock, needed, combination)
+    for left_out in 0..needed.size {
+      fewer = (copy needed[..left_out]) + needed[left_out + 1..]
+      help = spare.filter(card => game.is_wild(needed[left_out]) and not game.is_wild(card))
+      expect not plain.can_hold(game, stock, fewer + help, combination)
     }
   }
 }

@@ -1,6 +1,6 @@
 // What it means for a hand to hold a combination, as README.md says it, with no sorting. The plain
 // version and the vector code are each proved to agree with this, and neither runs any of it.
-import ./game { Card, Combination, Game, Part, Shape, Wrap }
+import ./game { Card, Combination, Game, Part, Shape, Wrap, joker }
 
 // A number for each card, which says as much about it as this shape looks at.
 pub spec fn keys_for(shape: Shape, hand: [Card]) -> [Int] {
@@ -68,6 +68,28 @@ pub spec fn holds(game: Game, hand: [Card], combination: Combination) -> Bool {
 
   every part in combination.parts {
     times_held(game, hand, part.shape, part.size) >= rivals(combination.parts, part)
+  }
+}
+
+pub spec data Hand { cards: List<Card> }
+
+// `swapped` is the hand with each wild card swapped for one real card that the deck has.
+pub spec fn is_swap(game: Game, hand: [Card], swapped: [Card]) -> Bool {
+  swapped.size == hand.size and every at in 0..hand.size {
+    if game.is_wild(hand[at]) {
+      swapped[at] != joker and game.deck.has(swapped[at])
+    } else {
+      swapped[at] == hand[at]
+    }
+  }
+}
+
+// The hand's wild cards, if it has any, can be chosen so that it holds the combination.
+pub spec fn can_hold(game: Game, hand: [Card], combination: Combination) -> Bool {
+  opaque
+
+  any swapped: Hand {
+    is_swap(game, hand, swapped.cards) and holds(game, swapped.cards, combination)
   }
 }
 

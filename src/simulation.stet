@@ -11,6 +11,7 @@ import ./game { Card, Combination, Game }
 import ./narrow
 import ./plain
 import ./rules
+import ./stock { Stock }
 import ./tally { Sightings, Tally }
 import ./totals { Register, Total, Totals }
 import ./wide
@@ -184,12 +185,12 @@ pub fn simulate_deals(game: Game, deals: Deals, seed: Int) -> Tally {
 
 // Gives the same deals to the plain version, one hand after another.
 pub fn simulate_plainly(game: Game, deals: Deals, seed: Int) -> Tally {
-  deck = dealer.Deck.new(game)
+  (deck, stock) = (dealer.Deck.new(game), Stock.new(game))
   var tally = Tally.new(game)
   for stretch in 0..deals.ceil_div(stretch_size) {
     deal_stretch(deck, deals, seed, stretch, (keys, size) => {
       for lane in 0..size {
-        plain.add_hand(game, batch.hand_in(keys, game.hand_size, lane), edit tally)
+        plain.add_hand(game, stock, batch.hand_in(keys, game.hand_size, lane), edit tally)
       }
     })
   }
