@@ -7,10 +7,11 @@ import ./batch { Rows, lanes }
 import ./block { Sorted, Word, stretch_size }
 import ./counting { Counter, Workspace }
 import ./dealer
-import ./game { Card, Combination, Game }
+import ./game { Card, Combination, Game, joker }
 import ./narrow
 import ./plain
 import ./rules
+import ./shortfalls
 import ./stock { Stock }
 import ./tally { Sightings, Tally }
 import ./totals { Register, Total, Totals }
@@ -50,12 +51,13 @@ fn hand_numbered(deck: dealer.Deck, seed: Int, number: Int) -> List<Card> {
 }
 
 spec fn is_example(game: Game, hand: [Card], combination: Combination) -> Bool {
-  game.can_deal(hand) and rules.holds(game, hand, combination)
+  game.can_deal(hand) and rules.can_hold(game, hand, combination)
 }
 
 fn sightings_of(
   game: Game,
   deck: dealer.Deck,
+  stock: Stock,
   seed: Int,
   combination: Combination,
   total: Total,
@@ -67,7 +69,7 @@ fn sightings_of(
   example = hand_numbered(deck, seed, number)
 
   // Nothing proves that this is the hand that was counted, which another dealer may have dealt.
-  if not plain.holds(game, example, combination) {
+  if not plain.can_hold(game, stock, example, combination) {
     panic("deal {number} was counted for a combination that it doesn't hold")
   }
 
@@ -162,6 +164,28 @@ fn count_deals(game: Game, deals: Deals, seed: Int) -> Totals {
   )
 }
 
+fn count_wild_deals(game: Game, deals: Deals, seed: Int) -> Totals {
+  counter = shortfalls.Counter.new(game)
+
+  // All wild cards count alike, so each is dealt as a joker, from its own place in the deck.
+  cards = game.deck.map(card => if game.is_wild(card) { joker } else { card })
+  deck = dealer.Deck.new(Game { ..game, deck: cards })
+  parallel.fold(
+    deals.ceil_div(stretch_size),
+    parallel_parts,
+    Totals.new(game.combinations.size),
+    (edit totals, stretch) => {
+      var work = shortfalls.Workspace.new(counter), start = stretch * stretch_size
+      deal_stretch(deck, deals, seed, stretch, (keys, size) => {
+        counter.inspect(keys, edit work)
+        totals.add_batch(work.holders, u64.max_value() >> (lanes - size), start)
+        start += size
+      })
+    },
+    (edit totals, take later) => totals.add(later),
+  )
+}
+
 pub fn simulate_deals(game: Game, deals: Deals, seed: Int) -> Tally {
   // No combination is left out of the tally.
   claim result.sightings.size == game.combinations.size
@@ -174,10 +198,15 @@ pub fn simulate_deals(game: Game, deals: Deals, seed: Int) -> Tally {
     }
   }
 
-  totals = count_deals(game, deals, seed)
-  deck = dealer.Deck.new(game)
+  totals = if game.has_wild_cards() {
+    count_wild_deals(game, deals, seed)
+  } else {
+    count_deals(game, deals, seed)
+  }
+
+  (deck, stock) = (dealer.Deck.new(game), Stock.new(game))
   sightings = List.filled_by(game.combinations.size, at => {
-    sightings_of(game, deck, seed, game.combinations[at], totals.combinations[at])
+    sightings_of(game, deck, stock, seed, game.combinations[at], totals.combinations[at])
   })
 
   Tally { deals, scoreless: deals - totals.scored, sightings }

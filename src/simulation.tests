@@ -113,3 +113,36 @@ test "each stretch and each seed has deals of its own" {
 
   expect first_rows.size == 4
 }
+
+test "with wild cards, the tallies equal the plain version's" (seed: Int, extra_deals: u8) {
+  set_time_limit(120s)
+  usual = samples.with_wild_cards(samples.random_game(seed), seed)
+  game = each(usual, samples.with_repeated_parts(usual, seed), samples.tiny_wild_game(seed))
+  deals = 1 + Int(extra_deals) % 80
+  expect simulate_deals(game, deals, seed) == simulate_plainly(game, deals, seed)
+}
+
+test "with wild cards, the tallies are equal at the edges of batches and stretches" {
+  usual = description.parse(small_deck)
+  game = Game { ..usual, deck: usual.deck + [joker], wild: Set.of([usual.deck[0]]) }
+  deals = each(1, lanes - 1, lanes, lanes + 1, stretch_size, 2 * stretch_size + 70)
+  expect simulate_deals(game, deals, 7) == simulate_plainly(game, deals, 7)
+}
+
+test "making another card wild leaves the first deal alone, and never lowers a count" (
+  seed: Int,
+  place: u8,
+) {
+  game = each(samples.random_game(seed), samples.tiny_wild_game(seed))
+  var wild = copy game.wild
+  wild.add(game.deck[Int(place) % game.deck.size])
+  (before, after) = (simulate_deals(game, 1, seed), simulate_deals(Game { ..game, wild }, 1, seed))
+  for at, seen in before.sightings {
+    if seen.count > 0 { expect after.sightings[at] == seen }
+  }
+
+  (fewer, more) =
+    (simulate_deals(game, 200, seed), simulate_deals(Game { ..game, wild }, 200, seed))
+  expect more.scoreless <= fewer.scoreless
+  for at, seen in fewer.sightings { expect more.sightings[at].count >= seen.count }
+}

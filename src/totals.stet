@@ -27,6 +27,20 @@ pub fn Totals.add(edit self, other: Totals) {
   }
 }
 
+// Adds the `dealt` lanes of a batch that comes after all those so far, and whose first hand is
+// number `start` of the deals. `holders` has the lanes that hold each combination.
+pub simd fn Totals.add_batch(edit self, holders: [u64], dealt: u64, start: Int) {
+  var scorers: u64 = 0
+  for at, edit total in @combinations {
+    hands = holders[at] & dealt
+    scorers |= hands
+    total.count += hands.count_ones()
+    if total.first is none and hands != 0 { total.first = start + masks.first_set_bit(hands) }
+  }
+
+  @scored += scorers.count_ones()
+}
+
 // A count in eight parts, which fill a vector. None can be more than the number of deals, so they
 // never really wrap.
 type Count = [u64; 8]
