@@ -3,7 +3,7 @@ must only panic explicitly
 
 import unicode
 import ./game { Card, Combination, Game, HandSize, Names, Part, Shape, Wrap }
-import ./game { max_deck_size, max_hand_size, max_names }
+import ./game { joker, max_deck_size, max_hand_size, max_names }
 import ./naming { Name, is_dash_or_tilde, is_name }
 
 // `line` counts from 1, and is none if the mistake isn't in any one line.
@@ -24,10 +24,11 @@ fn Entry.mistake(self, take message: Text) -> Mistake { Mistake { line: @line, m
 type Entries {
   settings: Map<Text, Entry> = Map(),
   exceptions: List<Entry> = [],  // the "copies of" lines
+  wild: List<Entry> = [],
   combinations: Map<Text, Entry> = Map(),
 }
 
-const setting_names: List<Text> = ["suits", "ranks", "copies", "hand", "wrap"]
+const setting_names: List<Text> = ["suits", "ranks", "copies", "hand", "wrap", "jokers", "wild"]
 const exception_start = "copies of "
 
 // Joiners, variation selectors and tags can't be seen, but they change how an emoji or a letter
@@ -92,7 +93,7 @@ fn Entries.add(edit self, line: Int, typed: Str) {
       fail entry.mistake("\"{entry.key}\" isn't a setting: try {setting_names.join(", ")}")
     }
 
-    add_once(edit @settings, entry)
+    if entry.key == "wild" { @wild.push(entry) } else { add_once(edit @settings, entry) }
   } else {
     fail Mistake { line, message: "expected \"setting: value\" or \"Name = combination\"" }
   }
@@ -232,10 +233,10 @@ fn read_wrap(entry: Entry) -> Wrap {
   Wrap.from_name(entry.value) else fail entry.mistake("wrap has to be no, ace or around")
 }
 
-// A "copies of" line. It covers every rank if `rank` is none, and likewise for `suit`.
-type Exception { rank: Int?, suit: Int?, copies: Copies }
+// The cards that a line is about. It covers every rank if `rank` is none, and likewise for `suit`.
+type Selection { rank: Int?, suit: Int? }
 
-fn Exception.covers(self, card: Card) -> Bool {
+fn Selection.covers(self, card: Card) -> Bool {
   (@rank is none or @rank == Int(card.rank)) and (@suit is none or @suit == Int(card.suit))
 }
 
@@ -243,22 +244,26 @@ fn position(entry: Entry, names: Names, name: Str, what: Str) -> Int {
   names.find_where(listed => listed == name) else fail entry.mistake("\"{name}\" isn't a {what}")
 }
 
-fn read_exception(entry: Entry, ranks: Names, suits: Names) -> Exception {
-  copies = read_copies(entry)
-  match entry.key.words().list() {
-    [_, _, "rank", rank] => {
-      Exception { rank: position(entry, ranks, rank, "rank"), suit: none, copies }
-    }
-    [_, _, "suit", suit] => {
-      Exception { rank: none, suit: position(entry, suits, suit, "suit"), copies }
-    }
-    [_, _, "card", rank, suit] => Exception {
+// Reads the words that come after `lead`, such as "rank 2".
+fn read_selection(entry: Entry, lead: Str, words: Str, ranks: Names, suits: Names) -> Selection {
+  match words.words().list() {
+    ["rank", rank] => Selection { rank: position(entry, ranks, rank, "rank"), suit: none }
+    ["suit", suit] => Selection { rank: none, suit: position(entry, suits, suit, "suit") }
+    ["card", rank, suit] => Selection {
       rank: position(entry, ranks, rank, "rank"),
       suit: position(entry, suits, suit, "suit"),
-      copies,
     }
-    else => fail entry.mistake("expected copies of \"rank R\", \"suit S\" or \"card R S\"")
+    else => fail entry.mistake("expected {lead}\"rank R\", \"suit S\" or \"card R S\"")
   }
+}
+
+// A "copies of" line.
+type Exception { cards: Selection, copies: Copies }
+
+fn read_exception(entry: Entry, ranks: Names, suits: Names) -> Exception {
+  copies = read_copies(entry)
+  words = entry.key.strip_prefix(exception_start) else ""
+  Exception { cards: read_selection(entry, exception_start, words, ranks, suits), copies }
 }
 
 // What a description says about its cards.
@@ -277,8 +282,8 @@ spec fn Cards.copies_after(self, lines: Int, card: Card) -> Int {
 
   if lines == 0 { return @usual }
   line = @exceptions[lines - 1]
-  if line.rank is some(rank) and rank != card.rank { return @copies_after(lines - 1, card) }
-  if line.suit is some(suit) and suit != card.suit { return @copies_after(lines - 1, card) }
+  if line.cards.rank is some(rank) and rank != card.rank { return @copies_after(lines - 1, card) }
+  if line.cards.suit is some(suit) and suit != card.suit { return @copies_after(lines - 1, card) }
   line.copies
 }
 
@@ -291,10 +296,14 @@ fn Cards.copies(self, card: Card) -> Copies {
   claim result == @copies_after(@exceptions.size, card)
 
   for exception in reverse @exceptions {
-    if exception.covers(card) { return exception.copies }
+    if exception.cards.covers(card) { return exception.copies }
   }
 
   @usual
+}
+
+fn too_many_cards(line: Int?) -> Mistake {
+  Mistake { line, message: "the deck has more than {max_deck_size.with_commas()} cards" }
 }
 
 fn Cards.build_deck(self) -> List<Card> {
@@ -317,16 +326,41 @@ fn Cards.build_deck(self) -> List<Card> {
 
       card = Card { rank: u8(rank), suit: u8(suit) }
       copies = @copies(card)
-      if deck.size + copies > max_deck_size {
-        message = "the deck has more than {max_deck_size.with_commas()} cards"
-        fail Mistake { line: none, message }
-      }
-
+      if deck.size + copies > max_deck_size { fail too_many_cards(line: none) }
       deck.grow_by(copies, card)
     }
   }
 
   deck
+}
+
+// Returns how many jokers join a deck that has some `others`.
+fn read_jokers(entries: Entries, others: Copies) -> Copies {
+  entry = entries.settings.get("jokers") else return 0
+  if entry.value.is_empty() or not entry.value.bytes.all(byte => byte.is_digit()) {
+    fail entry.mistake("the jokers have to be a whole number from 0 up")
+  }
+
+  jokers = entry.value.parse_digits(10) else fail too_many_cards(entry.line)
+  if jokers > max_deck_size - others { fail too_many_cards(entry.line) }
+  if jokers > 0 and others == 0 { fail entry.mistake("the deck has only jokers") }
+  jokers
+}
+
+// Returns the cards of `deck`, which has no jokers, that the "wild" lines cover.
+fn read_wild(entries: Entries, cards: Cards, deck: [Card]) -> Set<Card> {
+  var wild = Set<Card>()
+  for entry in entries.wild {
+    selection = read_selection(entry, "wild: ", entry.value, cards.ranks, cards.suits)
+    covered = deck.filter(card => selection.covers(card))
+    if covered.is_empty() {
+      fail entry.mistake("the deck has no copies of {entry.value}")
+    }
+
+    wild.extend(covered)
+  }
+
+  wild
 }
 
 fn read_part(entry: Entry, text: Str) -> Part {
@@ -365,13 +399,24 @@ pub fn parse(text: Str) -> Game {
   // - Reading the lines' names and numbers is only tested.
   claim if succeeds {
     every card: Card {
-      result.deck.count_of(card) == read_cards(read_entries(text)).described_copies(card)
+      card == joker
+        or result.deck.count_of(card) == read_cards(read_entries(text)).described_copies(card)
     }
+  }
+
+  // It has just the jokers that the description gives it, too.
+  claim if succeeds {
+    others = read_cards(read_entries(text)).build_deck()
+    result.deck == others + List.filled(read_jokers(read_entries(text), others.size), joker)
   }
 
   entries = read_entries(text)
   cards = read_cards(entries)
-  deck = cards.build_deck()
+  var deck = cards.build_deck()
+  jokers = read_jokers(entries, deck.size)
+  wild = read_wild(entries, cards, deck)
+  deck.grow_by(jokers, joker)
+
   hand = entries.required("hand")
   hand_size = read_size(hand, hand.value, "a hand")
   if hand_size > deck.size {
@@ -384,5 +429,5 @@ pub fn parse(text: Str) -> Game {
     fail Mistake { line: none, message: "there's no combination, such as \"Pair = set 2\"" }
   }
 
-  Game { ranks: cards.ranks, suits: cards.suits, deck, hand_size, wrap, combinations }
+  Game { ranks: cards.ranks, suits: cards.suits, deck, wild, hand_size, wrap, combinations }
 }

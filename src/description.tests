@@ -66,6 +66,53 @@ test "any name that can be listed can be given its own copies" {
 
 expect parse(small + "copies of a card = suited set 2").combinations[1].name == "copies of a card"
 
+test "jokers come after the other cards, and no \"copies\" line affects them" {
+  expect cards(small + "jokers: 2\ncopies: 0\ncopies of rank 3: 1") == "3a 3b Joker Joker"
+  expect parse(small + "jokers: 0") == parse(small)
+  expect parse(small.replace("hand: 2", "hand: 8") + "jokers: 2").hand_size == 8
+  expect parse(small + "jokers: 65529").deck.size == max_deck_size
+}
+
+fn wild_cards(text: Str) -> Text {
+  game = parse(text)
+  game.deck.filter(card => game.is_wild(card)).map(card => game.card_name(card)).join(" ")
+}
+
+test "\"wild\" lines make every copy of their cards wild, and may overlap" {
+  expect wild_cards(small) == ""
+  expect wild_cards(small + "wild: rank 2\ncopies of suit a: 2") == "2a 2a 2b"
+  expect wild_cards(small + "wild: suit b\ncopies of card 2 b: 0\njokers: 1") == "1b 3b Joker"
+  expect wild_cards(small + "wild: card 1 a\nwild: rank 1\nwild: card 1 a") == "1a 1b"
+  expect wild_cards(small.replace("a b", "+ =") + "wild: suit =") == "1= 2= 3="
+}
+
+test "says what's wrong with the jokers" {
+  for count in ["-1", "+2", "1.5", "two", "1 2", ""] {
+    expect complaint(small + "jokers: {count}")
+      == "5: the jokers have to be a whole number from 0 up"
+  }
+
+  for count in ["65530", "9223372036854775807", "99999999999999999999"] {
+    expect complaint(small + "jokers: {count}") == "5: the deck has more than 65,535 cards"
+  }
+
+  expect complaint(small + "jokers: 2\ncopies: 0") == "5: the deck has only jokers"
+  expect complaint(small + "jokers: 0\ncopies: 0") == "3: the deck has only 0 cards"
+  expect complaint(small + "jokers: 1\njokers: 1") == "6: \"jokers\" is already given on line 5"
+}
+
+test "says what's wrong with a \"wild\" line" {
+  for cards in ["", "2", "rank", "rank 1 2", "card 1", "jokers"] {
+    expect complaint(small + "wild: {cards}")
+      == "5: expected wild: \"rank R\", \"suit S\" or \"card R S\""
+  }
+
+  expect complaint(small + "wild: rank Joker\njokers: 1") == "5: \"Joker\" isn't a rank"
+  expect complaint(small + "wild: card 1 c") == "5: \"c\" isn't a suit"
+  expect complaint(small + "wild: rank 1\nwild: card 1 b\ncopies of suit b: 0")
+    == "6: the deck has no copies of card 1 b"
+}
+
 test "accepts the largest deck and hand" {
   game = parse("suits: 1..255\nranks: 1..255\ncopies of rank 9: 3\nhand: 20\nAll = run 20")
   expect game.deck.size == max_deck_size
@@ -75,7 +122,7 @@ table Wrong      | old_text: Str  | new_text: Str               | complaint: Str
   no_suits       | "suits: a b"   | ""                          | "there's no \"suits:\" line"
   no_combination | "Pair = set 2" | ""                          | "there's no combination, such as \"Pair = set 2\""
   no_separator   | "hand:"        | "hand"                      | "3: expected \"setting: value\" or \"Name = combination\""
-  misspelled     | "hand"         | "had"                       | "3: \"had\" isn't a setting: try suits, ranks, copies, hand, wrap"
+  misspelled     | "hand"         | "had"                       | "3: \"had\" isn't a setting: try suits, ranks, copies, hand, wrap, jokers, wild"
   set_twice      | "hand: 2"      | "hand: 2\nhand: 3"          | "4: \"hand\" is already given on line 3"
   named_twice    | "Pair"         | "Pair = run 2\nPair"        | "5: \"Pair\" is already given on line 4"
   control        | "Pair"         | "\u{1b}[2J"                 | "4: the line has a control character in it"
@@ -335,6 +382,8 @@ test "two lines that are run together are pointed out" {
     "copies of rank Q: 1",
     "hand: 4",
     "wrap: ace",
+    "jokers: 2",
+    "wild: rank J",
     "Pair = set 2",
     "Long run = suited run 3",
   ]
@@ -414,7 +463,8 @@ test "a line break that hides nothing is harmless" {
 }
 
 test "damaged text is read or refused" (position: u8, removed: u8, inserted: Text) {
-  text = small + "copies of card 1 a: 2\nwrap: ace\nBig = suited run 2 + set 2"
+  text = small
+    + "copies of card 1 a: 2\nwrap: ace\njokers: 2\nwild: card 1 a\nBig = suited run 2 + set 2"
   from = position % text.size
   to = min(from + removed % 8, text.size)
   expect not complaint("{text[..from]}{inserted}{text[to..]}").is_empty()

@@ -156,3 +156,199 @@ test "a symbol or an emoji is a name, however many characters draw it" with scen
     expect run_command("- --seed 1 -n 1000", input: input) == CommandResult { stdout }
   })
 }
+
+// Both versions give this report.
+fn expect_report(options: Str, input: Str, stdout: Str) {
+  with_tool(() => {
+    expect run_command("- {options}", input: input) == CommandResult { stdout }
+    expect run_command("- {options} --plain", input: input) == CommandResult { stdout }
+  })
+}
+
+test "four kings and a joker are five of a kind, but not two pair" with scenarios {
+  input = """
+    suits: ♠ ♥ ♦ ♣
+    ranks: K
+    jokers: 1
+    hand: 5
+    Five of a kind = set 5
+    Four of a kind = set 4
+    Two pair = set 2 + set 2
+    """
+
+  stdout = """
+    Dealt 1,000 hands of 5 from 5 cards (4 suits, 1 rank, 1 joker), with seed 1.
+    Runs don't wrap. A hand counts toward every combination that it holds.
+    1 card is wild.
+
+    Rarest first, so each should beat those below it:
+
+    #  Combination     Hands  Odds       95% range     Too close to  Example
+    1  Five of a kind  1,000  1 in 1.00  1.00 to 1.01  #2            K♠ K♥ K♦ K♣ Joker
+    2  Four of a kind  1,000  1 in 1.00  1.00 to 1.01  #1            K♠ K♥ K♦ K♣ (Joker)
+
+    Those marked too close may be in the wrong order, or equally likely. More deals may tell.
+
+    Never turned up, so not ranked. Each is impossible, or likely rarer than 1 in 334:
+      Two pair
+
+    0 hands held no combination.
+
+    """
+
+  expect_report("--seed 1 -n 1000", input, stdout)
+}
+
+test "a wild card can't fill in for a missing rank" with scenarios {
+  input = """
+    suits: ♠
+    ranks: 1..5
+    copies of rank 3: 0
+    jokers: 2
+    hand: 6
+    wrap: around
+    Run of five = run 5
+    Run of four = run 4
+    Six of a suit = flush 6
+    """
+
+  stdout = """
+    Dealt 1,000 hands of 6 from 6 cards (1 suit, 5 ranks, 2 jokers), with seed 1.
+    Runs wrap around. A hand counts toward every combination that it holds.
+    2 cards are wild.
+
+    Rarest first, so each should beat those below it:
+
+    #  Combination    Hands  Odds       95% range     Too close to  Example
+    1  Run of four    1,000  1 in 1.00  1.00 to 1.01  #2            1♠ 2♠ 4♠ 5♠ (Joker Joker)
+    2  Six of a suit  1,000  1 in 1.00  1.00 to 1.01  #1            1♠ 2♠ 4♠ 5♠ Joker Joker
+
+    Those marked too close may be in the wrong order, or equally likely. More deals may tell.
+
+    Never turned up, so not ranked. Each is impossible, or likely rarer than 1 in 334:
+      Run of five
+
+    0 hands held no combination.
+
+    """
+
+  expect_report("--seed 1 -n 1000", input, stdout)
+}
+
+test "a wild card can't stand for a card with no copies" with scenarios {
+  input = """
+    suits: ♠ ♥
+    ranks: 1..3
+    copies of suit ♥: 0
+    copies of card 2 ♥: 2
+    copies of card 2 ♠: 0
+    jokers: 1
+    hand: 5
+    Suited run = suited run 2
+    Triplets = suited set 3
+    Three pairs = set 2 + set 2 + set 2
+    """
+
+  stdout = """
+    Dealt 1,000 hands of 5 from 5 cards (2 suits, 3 ranks, 1 joker), with seed 1.
+    Runs don't wrap. A hand counts toward every combination that it holds.
+    1 card is wild.
+
+    Rarest first, so each should beat those below it:
+
+    #  Combination  Hands  Odds       95% range     Example
+    1  Triplets     1,000  1 in 1.00  1.00 to 1.01  2♥ 2♥ Joker (1♠ 3♠)
+
+    No two of these are too close to order.
+
+    Never turned up, so not ranked. Each is impossible, or likely rarer than 1 in 334:
+      Suited run
+      Three pairs
+
+    0 hands held no combination.
+
+    """
+
+  expect_report("--seed 1 -n 1000", input, stdout)
+}
+
+test "a wild card is one card for all the parts of a combination" with scenarios {
+  input = """
+    suits: ♠ ♥ ♦ ♣
+    ranks: 2..10 J Q K A
+    hand: 5
+    wrap: ace
+    wild: rank 2
+    Straight = run 5
+    Straight with a pair = run 5 + set 2
+    Three of a kind = set 3
+    """
+
+  stdout = """
+    Dealt 1 hand of 5 from 52 cards (4 suits, 13 ranks), with seed 38.
+    A is high or low in a run. A hand counts toward every combination that it holds.
+    4 cards are wild.
+
+    Rarest first, so each should beat those below it:
+
+    #  Combination  Hands  Odds       95% range     Example
+    1  Straight         1  1 in 1.00  1.00 to 18.4  2♦ 6♠ 7♥ 9♥ 10♠
+
+    No two of these are too close to order.
+
+    Never turned up, so not ranked. Each is impossible, or likely rarer than 1 in 1.05:
+      Straight with a pair
+      Three of a kind
+
+    0 hands held no combination.
+
+    """
+
+  expect_report("--seed 38 -n 1", input, stdout)
+}
+
+test "a wild card may give its rank to one part and its suit to another" with scenarios {
+  input = """
+    suits: ♠ ♥ ♦ ♣
+    ranks: 2..10 J Q K A
+    hand: 5
+    wild: card A ♣
+    wild: suit ♣
+    Straight in one suit = run 5 + flush 5
+    Full house = set 3 + set 2
+    """
+
+  stdout = """
+    Dealt 1 hand of 5 from 52 cards (4 suits, 13 ranks), with seed 363.
+    Runs don't wrap. A hand counts toward every combination that it holds.
+    13 cards are wild.
+
+    Rarest first, so each should beat those below it:
+
+    #  Combination           Hands  Odds       95% range     Example
+    1  Straight in one suit      1  1 in 1.00  1.00 to 18.4  7♦ 8♦ 9♦ J♦ A♣
+
+    No two of these are too close to order.
+
+    Never turned up, so not ranked. Each is impossible, or likely rarer than 1 in 1.05:
+      Full house
+
+    0 hands held no combination.
+
+    """
+
+  expect_report("--seed 363 -n 1", input, stdout)
+}
+
+test "a wrong \"wild\" line is pointed out, and nothing is dealt" with scenarios {
+  (lines, message) = each(
+    ("wild: rank 1", "\"1\" isn't a rank"),
+    ("wild: rank 2\ncopies of rank 2: 0", "the deck has no copies of rank 2"),
+  )
+
+  input = "suits: ♠ ♥ ♦ ♣\nranks: 2..10 J Q K A\nhand: 5\n{lines}\nPair = set 2\n"
+  with_tool(() => {
+    expect run_command("- --seed 1", input: input)
+      == CommandResult { exit_code: 1, stderr: "handrank: line 4: {message}\n" }
+  })
+}
