@@ -5,6 +5,8 @@ import unicode
 import ./game { Card, Combination, Game, HandSize, Names, Part, Shape, Wrap }
 import ./game { joker, max_deck_size, max_hand_size, max_names }
 import ./naming { Name, is_dash_or_tilde, is_name }
+import ./stock { Stock }
+import ./swaps
 
 // `line` counts from 1, and is none if the mistake isn't in any one line.
 pub data Mistake { line: Int?, message: Text }
@@ -388,6 +390,19 @@ fn read_combination(entry: Entry) -> Combination {
   Combination { name: entry.key, parts }
 }
 
+fn check_mixes(entries: Entries, game: Game) {
+  if not game.has_wild_cards() { return }
+  stock = Stock.new(game)
+  for combination in game.combinations {
+    if not swaps.is_too_hard(stock, combination.parts, game.hand_size) { continue }
+    entry = entries.combinations.get(combination.name) else panic("it was read from a line")
+    limit = swaps.max_ways.with_commas()
+    fail entry.mistake(
+      "with wild cards, a mix can have at most {limit} ways to place its parts: use fewer parts"
+    )
+  }
+}
+
 fn read_entries(text: Str) -> Entries {
   var entries = Entries {}
   for index, line in text.lines() { entries.add(index + 1, line) }
@@ -429,5 +444,7 @@ pub fn parse(text: Str) -> Game {
     fail Mistake { line: none, message: "there's no combination, such as \"Pair = set 2\"" }
   }
 
-  Game { ranks: cards.ranks, suits: cards.suits, deck, wild, hand_size, wrap, combinations }
+  game = Game { ranks: cards.ranks, suits: cards.suits, deck, wild, hand_size, wrap, combinations }
+  check_mixes(entries, game)
+  game
 }

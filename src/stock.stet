@@ -72,6 +72,11 @@ pub fn Stock.has(self, card: Card) -> Bool {
   @of(:card).card_with(Aspect.card.key(card)) is not none
 }
 
+// Whether each suit that the deck has comes in each rank that it has.
+pub fn Stock.has_every_pairing(self) -> Bool {
+  @of(:card).keys.size == @of(:rank).keys.size * @of(:suit).keys.size
+}
+
 // The key that's some ranks higher, or lower, in the same suit. It goes round past either end.
 pub fn Stock.step(self, key: Key, steps: Int) -> Key {
   require -@ranks <= steps <= @ranks

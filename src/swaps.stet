@@ -241,3 +241,23 @@ pub fn find(stock: Stock, parts: [Part], real: [Card], wilds: Size) -> List<Card
   in_turn = parts.sorted_by(part => (turn_of(part.shape), -part.size))
   Search { stock, parts: in_turn, wanted, real_cards: real.size, hand_size }.place_shape(draft, 0)
 }
+
+// With this many ways to try, the worst hands take some tenths of a second each.
+pub const max_ways = 1_000_000
+
+// Whether a search for these parts may have to try more than `max_ways` ways to place them.
+pub fn is_too_hard(stock: Stock, parts: [Part], hand_size: Int) -> Bool {
+  is_mix = parts.any(part => part.shape != parts[0].shape)
+  if not is_mix or not stock.has_room_for(parts, hand_size) { return false }
+
+  var ways = 1.0  // This can outgrow an Int, and is exact anywhere near the limit.
+  for at, part in parts {
+    // If any rank goes with any suit, the first try for a set or a flush never has to be undone.
+    if part.shape is :set | :flush and stock.has_every_pairing() { continue }
+    taken = parts[..at].count(earlier => earlier.shape == part.shape)
+    equals = parts[..=at].count(other => other == part)
+    ways = ways * F64(stock.places(part.shape, part.size).size - taken) / F64(equals)
+  }
+
+  ways > F64(max_ways)
+}
