@@ -185,11 +185,18 @@ pub fn add_hand(game: Game, stock: Stock, hand: [Card], edit tally: Tally) {
   }
 
   spec before = tally.sightings
+  has_wild_card = hand.any(card => game.is_wild(card))
   var has_scored = false
   for at, combination in game.combinations {
     invariant tally.sightings.size == before.size
 
-    if not can_hold(game, stock, hand, combination) { continue }
+    is_held = if has_wild_card {
+      can_hold(game, stock, hand, combination)
+    } else {
+      holds(game, hand, combination)
+    }
+
+    if not is_held { continue }
     has_scored = true
     edit seen = tally.sightings[at]
     seen.count += 1

@@ -30,10 +30,14 @@ fn Held.count(self, key: Key) -> Int {
   count
 }
 
-fn Held.add(edit self, key: Key) {
-  @profile[@count(key)] += 1
-  @keys[@size] = key
-  @size += 1
+fn Held.add(edit self, key: Key, copies: Int) {
+  had = @count(key)
+  for added in 0..copies {
+    @profile[had + added] += 1
+    @keys[@size + added] = key
+  }
+
+  @size += copies
 }
 
 // Each key once, with the largest groups first.
@@ -57,8 +61,8 @@ type Draft { held: [Held; 3] }
 
 fn Draft.of(self, aspect: Aspect) -> read Held { @held[Int(aspect)] }
 
-fn Draft.add_card(edit self, card: Card) {
-  for aspect in Aspect.all { @held[Int(aspect)].add(aspect.key(card)) }
+fn Draft.add_card(edit self, card: Card, copies: Int) {
+  for aspect in Aspect.all { @held[Int(aspect)].add(aspect.key(card), copies) }
 }
 
 type Search {
@@ -69,25 +73,32 @@ type Search {
   hand_size: Int,
 }
 
-fn Search.add(self, edit draft: Draft, aspect: Aspect, key: Key) {
+fn Search.add(self, edit draft: Draft, aspect: Aspect, key: Key, copies: Int) {
   if aspect == :card {
-    draft.add_card(@stock.of(:card).card_with(key) else panic("parts are placed in the deck"))
+    card = @stock.of(:card).card_with(key) else panic("parts are placed in the deck")
+    draft.add_card(card, copies)
   } else {
-    draft.held[Int(aspect)].add(key)
+    draft.held[Int(aspect)].add(key, copies)
   }
 }
 
 // How many wild cards are still free to choose this aspect.
 fn Search.spare(self, draft: Draft, aspect: Aspect) -> Int { @hand_size - draft.of(aspect).size }
 
-// If this is false, no way to place the other parts can help.
-fn Search.has_hope(self, draft: Draft) -> Bool {
-  every aspect in 0..3 { draft.held[aspect].size_with(@wanted[aspect]) <= @hand_size }
+// If this is false, no way to place the parts from `at` on can help.
+fn Search.has_hope(self, draft: Draft, at: Int) -> Bool {
+  for aspect, held in draft.held {
+    if held.size_with(@wanted[aspect]) > @hand_size { return false }
+  }
+
+  // Suited parts have many places to try, so first see that the rest could be made without them.
+  run = @parts.find_where(part => part.shape == :run) else return true
+  run <= at or @place_run(draft, run) is not none
 }
 
 // Places the parts from `at` on, which is the first of its shape.
 fn Search.place_shape(self, draft: Draft, at: Int) -> List<Card>? {
-  if not @has_hope(draft) { return none }
+  if not @has_hope(draft, at) { return none }
   part = @parts.get(at) else return @pair_up(draft)
   if part.shape.is_run() { return @place_run(draft, at) }
 
@@ -108,7 +119,7 @@ fn Search.try_run(self, draft: Draft, at: Int, start: Key, fewest_missing: Int) 
   var next = draft
   for steps in 0..size {
     key = @stock.step(start, steps)
-    if held.count(key) == 0 { @add(edit next, aspect, key) }
+    if held.count(key) == 0 { @add(edit next, aspect, key, 1) }
   }
 
   @place_shape(next, at + 1)
@@ -158,10 +169,10 @@ fn Search.place_group(
     if missing > @spare(draft, aspect) { break }
 
     var next = draft
-    for _ in 0..missing { @add(edit next, aspect, key) }
+    @add(edit next, aspect, key, missing)
     if @parts.get(at + 1)?.shape != part.shape {
       if @place_shape(next, at + 1) is some(cards) { return cards }
-    } else if @has_hope(next) {
+    } else if @has_hope(next, at + 1) {
       taken.push(choice)
       if @place_group(next, at + 1, groups, edit taken) is some(cards) { return cards }
       _ = taken.pop()
@@ -188,16 +199,19 @@ fn Blank.card_in(self, stock: Stock) -> Card? {
 // This is Kuhn's method, which fails only if there's no way at all. `tried` has a bit for each
 // blank.
 fn give_suit(stock: Stock, suit: Key, edit blanks: [Blank], edit tried: u32) -> Bool {
-  for at in reverse 0..blanks.size {
-    (blank, bit) = (blanks[at], u32(1) << at)
-    if (tried & bit) != 0 or Blank { rank: blank.rank, suit }.card_in(stock) is none { continue }
-    tried |= bit
-    if blank.suit is some(other) and not give_suit(stock, other, edit blanks, edit tried) {
-      continue
-    }
+  for may_move in [false, true] {
+    for at in 0..blanks.size {
+      (blank, bit) = (blanks[at], u32(1) << at)
+      if (blank.suit is not none) != may_move or (tried & bit) != 0 { continue }
+      if Blank { rank: blank.rank, suit }.card_in(stock) is none { continue }
+      tried |= bit
+      if blank.suit is some(other) and not give_suit(stock, other, edit blanks, edit tried) {
+        continue
+      }
 
-    blanks[at].suit = suit
-    return true
+      blanks[at].suit = suit
+      return true
+    }
   }
 
   false
@@ -236,13 +250,13 @@ pub fn find(stock: Stock, parts: [Part], real: [Card], wilds: Size) -> List<Card
   }
 
   var draft = Draft { held: [Held {}; 3] }
-  for card in real { draft.add_card(card) }
+  for card in real { draft.add_card(card, 1) }
 
   in_turn = parts.sorted_by(part => (turn_of(part.shape), -part.size))
   Search { stock, parts: in_turn, wanted, real_cards: real.size, hand_size }.place_shape(draft, 0)
 }
 
-// With this many ways to try, the worst hands take some tenths of a second each.
+// With this many ways to try, the worst hands take a second or two each.
 pub const max_ways = 1_000_000
 
 // Whether a search for these parts may have to try more than `max_ways` ways to place them.
