@@ -1,4 +1,5 @@
-// Finds which hands of a block hold each combination, by sweeping along their sorted cards.
+// Finds which hands of a block hold each combination, by sweeping along their sorted cards. It's
+// for games with no wild cards, and src/shortfalls.stet is for the others.
 part proofs/groups, proofs/needs, proofs/runs
 
 import ./block { Links, Plane, Planes, Sorted, Word, words }
@@ -16,7 +17,7 @@ spec fn Need.is_in_reach(self, game: Game) -> Bool {
 }
 
 spec fn Need.fits(self, game: Game) -> Bool {
-  1 <= @times and @is_in_reach(game) and is_sorted_for(game, @shape)
+  game.lacks_wild_cards() and 1 <= @times and @is_in_reach(game) and is_sorted_for(game, @shape)
 }
 
 fn Need.of(part: Part, parts: [Part]) -> Need {
@@ -37,7 +38,7 @@ fn Need.can_be_met(self, game: Game) -> Bool {
 
 // Returns no needs if no hand could hold the combination.
 fn needs_of(game: Game, combination: Combination) -> List<Need> {
-  proved require game.combinations.has(combination)
+  proved require game.lacks_wild_cards(), game.combinations.has(combination)
   claim every need in result { need.fits(game) }
   claim decides(result, game, combination)
 
@@ -561,6 +562,7 @@ fn places_of(needs: [Need], all: [Need]) -> List<Int> {
 }
 
 pub fn Counter.new(game: Game) -> Counter {
+  proved require game.lacks_wild_cards()
   claim identical(result.game, game)
 
   wanted = game.combinations.map(combination => needs_of(game, combination))

@@ -268,14 +268,27 @@ fn read_exception(entry: Entry, ranks: Names, suits: Names) -> Exception {
   Exception { cards: read_selection(entry, exception_start, words, ranks, suits), copies }
 }
 
+type WildLine { entry: Entry, cards: Selection }
+
+fn read_wild_line(entry: Entry, ranks: Names, suits: Names) -> WildLine {
+  WildLine { entry, cards: read_selection(entry, "wild: ", entry.value, ranks, suits) }
+}
+
 // What a description says about its cards.
-type Cards { ranks: Names, suits: Names, usual: Copies, exceptions: List<Exception> }
+type Cards {
+  ranks: Names,
+  suits: Names,
+  usual: Copies,
+  exceptions: List<Exception>,
+  wild: List<WildLine>,
+}
 
 fn read_cards(entries: Entries) -> Cards {
   (suits, ranks) = read_suits_and_ranks(entries)
   usual: Copies = if entries.settings.get("copies") is some(line) { read_copies(line) } else { 1 }
   exceptions = entries.exceptions.map(entry => read_exception(entry, ranks, suits))
-  Cards { ranks, suits, usual, exceptions }
+  wild = entries.wild.map(entry => read_wild_line(entry, ranks, suits))
+  Cards { ranks, suits, usual, exceptions, wild }
 }
 
 // Of the first `lines` exceptions, the last that covers a card decides how many copies it has.
@@ -349,14 +362,23 @@ fn read_jokers(entries: Entries, others: Copies) -> Copies {
   jokers
 }
 
-// Returns the cards of `deck`, which has no jokers, that the "wild" lines cover.
-fn read_wild(entries: Entries, cards: Cards, deck: [Card]) -> Set<Card> {
+// Returns the cards of `deck`, which has no jokers, that the lines cover.
+fn wild_cards_in(deck: [Card], lines: [WildLine]) -> Set<Card> {
+  claim if succeeds {
+    every card: Card {
+      result.has(card) == (deck.has(card) and lines.any(line => line.cards.covers(card)))
+    }
+  }
+
   var wild = Set<Card>()
-  for entry in entries.wild {
-    selection = read_selection(entry, "wild: ", entry.value, cards.ranks, cards.suits)
-    covered = deck.filter(card => selection.covers(card))
+  for at, line in lines {
+    invariant every card: Card {
+      wild.has(card) == (deck.has(card) and lines[..at].any(done => done.cards.covers(card)))
+    }
+
+    covered = deck.filter(card => line.cards.covers(card))
     if covered.is_empty() {
-      fail entry.mistake("the deck has no copies of {entry.value}")
+      fail line.entry.mistake("the deck has no copies of {line.entry.value}")
     }
 
     wild.extend(covered)
@@ -419,17 +441,27 @@ pub fn parse(text: Str) -> Game {
     }
   }
 
-  // It has just the jokers that the description gives it, too.
+  // It has just the jokers that the description gives it, too. No "wild" line moves or changes a
+  // card, so a seed's deals stay as they are.
   claim if succeeds {
     others = read_cards(read_entries(text)).build_deck()
     result.deck == others + List.filled(read_jokers(read_entries(text), others.size), joker)
+  }
+
+  // Its wild cards are its jokers, and the cards that a "wild" line covers.
+  claim if succeeds {
+    every card in result.deck {
+      result.is_wild(card)
+        == (card == joker
+          or read_cards(read_entries(text)).wild.any(line => line.cards.covers(card)))
+    }
   }
 
   entries = read_entries(text)
   cards = read_cards(entries)
   var deck = cards.build_deck()
   jokers = read_jokers(entries, deck.size)
-  wild = read_wild(entries, cards, deck)
+  wild = wild_cards_in(deck, cards.wild)
   deck.grow_by(jokers, joker)
 
   hand = entries.required("hand")

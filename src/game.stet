@@ -57,7 +57,17 @@ pub data Game {
 
 pub fn Game.is_wild(self, card: Card) -> Bool { card == joker or @wild.has(card) }
 
-pub fn Game.has_wild_cards(self) -> Bool { @deck.any(card => @is_wild(card)) }
+pub spec fn Game.lacks_wild_cards(self) -> Bool {
+  opaque
+
+  every card in @deck { not @is_wild(card) }
+}
+
+pub fn Game.has_wild_cards(self) -> Bool {
+  claim result == not @lacks_wild_cards()
+
+  @deck.any(card => @is_wild(card))
+}
 
 // The hand has the right size, and no more copies of any card than the deck does.
 pub spec fn Game.can_deal(self, hand: [Card]) -> Bool {

@@ -30,7 +30,7 @@ pub type Deck {
   has_equal_keys: Bool,
   wraps: Bool,
 }
-  claim @hand_size == @game.hand_size, @rounds.size == @hand_size
+  claim @game.lacks_wild_cards(), @hand_size == @game.hand_size, @rounds.size == @hand_size
   claim every round in 0..@hand_size { @newest[round] == @game.deck.size - @hand_size + round }
   claim every round in 0..@hand_size { @rounds[round].bound == @newest[round] + 1 }
   claim are_paged(byte_keys(@game.deck, if @needs_suits { @rank_bits + 1 } else { 0 }), @pages)
@@ -52,6 +52,7 @@ fn cut_into_pages(keys: [u8]) -> List<Bytes> {
 
 // Returns none if the deck's positions or its keys don't fit in a byte.
 pub fn Deck.of(game: Game) -> Deck? {
+  proved require game.lacks_wild_cards()
   claim if result is some(deck) { identical(deck.game, game) }
 
   shapes = game.combinations.flat_map(combination => combination.parts.map(part => part.shape))

@@ -126,35 +126,47 @@ pub fn holds(game: Game, hand: [Card], combination: Combination) -> Bool {
 }
 
 // Returns the hand with its wild cards swapped for these cards, in order.
-fn swapped(game: Game, hand: [Card], cards: [Card]) -> List<Card> {
-  var used = 0
-  hand.map(card => {
-    if not game.is_wild(card) { return card }
+fn swap_in(game: Game, stock: Stock, hand: [Card], cards: [Card]) -> List<Card> {
+  proved require stock.is_from(game)
+  claim rules.is_swap(game, hand, result)
+
+  var swapped = copy hand, used = 0
+  for at, card in hand {
+    if not game.is_wild(card) { continue }
+    if not stock.has(cards[used]) { panic("a wild card stands for one that the deck lacks") }
+    swapped[at] = cards[used]
     used += 1
-    cards[used - 1]
-  })
+  }
+
+  swapped
 }
 
 // Whether the hand's wild cards, if it has any, can be chosen so that it holds the combination.
 pub fn can_hold(game: Game, stock: Stock, hand: [Card], combination: Combination) -> Bool {
+  proved require stock.is_from(game)
+
   // No hand is credited with what it can't hold.
   // - With wild cards, that's checked on every call.
   claim if result { rules.can_hold(game, hand, combination) }
 
   // Without them, none is missed either.
   claim if not hand.any(card => game.is_wild(card)) {
-    result == rules.holds(game, hand, combination)
+    result == rules.can_hold(game, hand, combination)
   }
 
-  if not hand.any(card => game.is_wild(card)) { return holds(game, hand, combination) }
-
   real = hand.filter(card => not game.is_wild(card))
+  if real.size == hand.size {
+    proof rules.real_hand_is_its_only_swap(game, hand, combination)
+    return holds(game, hand, combination)
+  }
+
   cards = swaps.find(stock, combination.parts, real, hand.size - real.size) else return false
-  if not (cards.all(card => stock.has(card))
-      and holds(game, swapped(game, hand, cards), combination)) {
+  swapped = swap_in(game, stock, hand, cards)
+  if not holds(game, swapped, combination) {
     panic("the wild cards that were found don't make the combination")
   }
 
+  prove rules.is_swap(game, hand, rules.Hand { cards: swapped }.cards)
   true
 }
 
@@ -170,18 +182,26 @@ spec fn adds_hand(now: Sightings, before: Sightings, hand: [Card], is_held: Bool
 
 pub fn add_hand(game: Game, stock: Stock, hand: [Card], edit tally: Tally) {
   require tally.sightings.size == game.combinations.size
-  proved require game.can_deal(hand)
-
-  // The hand counts toward just the combinations that `can_hold` finds, and is an example of no
-  // others.
+  proved require game.can_deal(hand), stock.is_from(game)
   claim tally.sightings.size == game.combinations.size
+
+  // A hand with no wild card counts toward just the combinations that it holds, and is an example
+  // of no others.
   claim every at, combination in game.combinations {
-    adds_hand(
-      tally.sightings[at],
-      (old tally.sightings)[at],
-      hand,
-      can_hold(game, stock, hand, combination),
-    )
+    hand.any(card => game.is_wild(card))
+      or adds_hand(
+        tally.sightings[at],
+        (old tally.sightings)[at],
+        hand,
+        rules.holds(game, hand, combination),
+      )
+  }
+
+  // No hand counts toward a combination that it can't hold, or toward any twice.
+  claim every at, combination in game.combinations {
+    (now, before) = (tally.sightings[at], (old tally.sightings)[at])
+    adds_hand(now, before, hand, false)
+      or (adds_hand(now, before, hand, true) and rules.can_hold(game, hand, combination))
   }
 
   spec before = tally.sightings
@@ -197,6 +217,10 @@ pub fn add_hand(game: Game, stock: Stock, hand: [Card], edit tally: Tally) {
     }
 
     if not is_held { continue }
+    prove rules.can_hold(game, hand, combination) by {
+      if not has_wild_card { rules.real_hand_is_its_only_swap(game, hand, combination) }
+    }
+
     has_scored = true
     edit seen = tally.sightings[at]
     seen.count += 1

@@ -54,6 +54,8 @@ fn cards_text(game: Game, cards: [Card]) -> Text {
 
 // Shows the cards that make the combination, and then the rest of the hand in parentheses.
 fn example_text(game: Game, stock: Stock, hand: [Card], combination: Combination) -> Text {
+  proved require stock.is_from(game)
+
   var needed = List<Card>(), spare = List<Card>()
 
   // Wild cards are tried first, while all the others are still there to make up for them.

@@ -98,10 +98,42 @@ pub spec fn are_listed(game: Game, hand: [Card]) -> Bool {
 }
 
 pub proof fn dealt_cards_are_listed(game: Game, hand: [Card]) {
-  require game.can_deal(hand)
+  require game.can_deal(hand), game.lacks_wild_cards()
   claim hand.size == game.hand_size,
     are_listed(game, hand),
     every card in hand { game.deck.has(card) }
+}
+
+// So the code that knows nothing of wild cards is right for a hand that has none.
+pub proof fn real_hand_is_its_only_swap(game: Game, hand: [Card], combination: Combination) {
+  require every card in hand { not game.is_wild(card) }
+  claim can_hold(game, hand, combination) == holds(game, hand, combination)
+
+  prove is_swap(game, hand, Hand { cards: hand }.cards)
+  prove every swapped: Hand {
+    if is_swap(game, hand, swapped.cards) { swapped.cards == hand }
+  }
+}
+
+// Making more cards wild takes no combination away from any hand, so it lowers no count.
+pub proof fn more_wild_cards_never_hurt(
+  game: Game,
+  wilder: Game,
+  hand: [Card],
+  combination: Combination,
+) {
+  require identical(wilder, Game { ..game, wild: wilder.wild }), wilder.wild.has_all(game.wild)
+  require game.can_deal(hand)
+  claim wilder.can_deal(hand)
+  claim if can_hold(game, hand, combination) { can_hold(wilder, hand, combination) }
+
+  prove every swapped: Hand {
+    if is_swap(game, hand, swapped.cards) { is_swap(wilder, hand, swapped.cards) }
+  }
+
+  prove every swapped: Hand {
+    holds(game, swapped.cards, combination) == holds(wilder, swapped.cards, combination)
+  }
 }
 
 proof fn groups_without(keys: [Int], at: Int, size: Int) {

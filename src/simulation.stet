@@ -62,7 +62,7 @@ fn sightings_of(
   combination: Combination,
   total: Total,
 ) -> Sightings {
-  proved require identical(deck.game, game)
+  proved require identical(deck.game, game), stock.is_from(game)
   claim if result.example is some(hand) { is_example(game, hand, combination) }
 
   number = total.first else return Sightings { count: total.count }
@@ -109,6 +109,8 @@ inline fn count_bundle(
 type Deck = narrow(narrow.Deck) | wide(wide.Deck)
 
 fn count_deals(game: Game, deals: Deals, seed: Int) -> Totals {
+  proved require game.lacks_wild_cards()
+
   counter = Counter.new(game)
   deck: Deck = if narrow.Deck.of(game) is some(fits) {
     :narrow(fits)

@@ -29,6 +29,10 @@ pub type Supply {
 }
 
 fn Supply.new(game: Game, aspect: Aspect) -> Supply {
+  claim every found in result.cards {
+    if found is some(card) { card != joker and game.deck.has(card) }
+  }
+
   var keys = List<Key>()
   var cards = List<Card?>.filled(256 * (if aspect == :card { game.suits.size } else { 1 }), none)
   for card in game.deck {
@@ -45,7 +49,20 @@ pub fn Supply.card_with(self, key: Key) -> Card? { @cards[key] }
 
 pub type Stock { supplies: List<Supply>, ranks: Int, wrap: Wrap }
 
+// It has only real cards from the game's deck.
+pub spec fn Stock.is_from(self, game: Game) -> Bool {
+  opaque
+
+  every supply in @supplies {
+    every found in supply.cards {
+      if found is some(card) { card != joker and game.deck.has(card) }
+    }
+  }
+}
+
 pub fn Stock.new(game: Game) -> Stock {
+  claim result.is_from(game)
+
   supplies = Aspect.all.map(aspect => Supply.new(game, aspect))
   var stock = Stock { supplies, ranks: game.ranks.size, wrap: game.wrap }
   for aspect in [Aspect.rank, Aspect.card] {
@@ -69,7 +86,11 @@ fn Stock.find_longest_run(self, aspect: Aspect) -> Int {
 pub fn Stock.of(self, aspect: Aspect) -> read Supply { @supplies[Int(aspect)] }
 
 pub fn Stock.has(self, card: Card) -> Bool {
-  @of(:card).card_with(Aspect.card.key(card)) is not none
+  claim every game: Game {
+    if result and @is_from(game) { card != joker and game.deck.has(card) }
+  }
+
+  @of(:card).card_with(Aspect.card.key(card)) == card
 }
 
 // Whether each suit that the deck has comes in each rank that it has.

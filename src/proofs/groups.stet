@@ -137,7 +137,7 @@ proof fn groups_are_found(
   hand: [Card],
   need: Need,
 ) {
-  require game.can_deal(hand), sorted.shows(game, word, bit, hand)
+  require game.lacks_wild_cards(), game.can_deal(hand), sorted.shows(game, word, bit, hand)
   require need.shape is :set | :flush | :suited_set, is_sorted_for(game, need.shape)
   claim started(
     group_links(sorted, need.shape),

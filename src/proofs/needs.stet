@@ -106,7 +106,7 @@ proof fn run_needs_cards(keys: [Int], ranks: Int, wrap: Wrap, suit: Int, start: 
 }
 
 proof fn met_needs_are_possible(game: Game, hand: [Card], need: Need) {
-  require game.can_deal(hand), 1 <= need.times, need.is_met(game, hand)
+  require game.lacks_wild_cards(), game.can_deal(hand), 1 <= need.times, need.is_met(game, hand)
   claim need.is_in_reach(game)
 
   keys = keys_for(need.shape, hand)
@@ -140,7 +140,7 @@ spec fn meets_all(game: Game, hand: [Card], needs: [Need]) -> Bool {
 }
 
 proof fn needs_decide(game: Game, combination: Combination, needs: [Need], kept: [Need]) {
-  require needs.size == combination.parts.size
+  require game.lacks_wild_cards(), needs.size == combination.parts.size
   require every at, part in combination.parts {
     needs[at].shape == part.shape
       and needs[at].size == part.size
