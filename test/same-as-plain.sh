@@ -43,3 +43,35 @@ every_part >> deck
 compare deck 5000
 "$PROGRAM" deck > report
 grep -q 'Dealt 10,000,000 hands of 20 from 65,535 cards' report
+
+# Each sample deck with four jokers, and with its lowest rank wild.
+compare "$decks/jokers.deck" 500001
+for sample in "$decks"/*.deck "$decks"/sweep/*.deck; do
+  lowest=$(sed -n 's/^ranks: \([^ .]*\).*/\1/p' "$sample")
+  for setting in 'jokers: 4' "wild: rank $lowest"; do
+    { grep -v '^jokers' "$sample"; echo "$setting"; } > deck
+    compare deck 5000
+  done
+done
+
+# Every hand size with few wild cards and with many, in a deck that has gaps.
+for jokers in 2 40; do
+  for hand in $(seq 20); do
+    for wrap in no ace around; do
+      printf 'suits: a b c\nranks: 1..9\ncopies: 2\ncopies of card 4 a: 0\n' > deck
+      printf 'copies of card 9 b: 0\nwild: card 1 c\n' >> deck
+      printf 'jokers: %s\nhand: %s\nwrap: %s\n' "$jokers" "$hand" "$wrap" >> deck
+      every_part >> deck
+      echo 'Mixed = set 3 + set 2 + set 2 + flush 4 + flush 3 + suited run 3' >> deck
+      compare deck 200
+    done
+  done
+done
+
+# The largest deck and the largest hand again, with wild cards.
+printf 'suits: 1..255\nranks: 1..255\ncopies of rank 9: 0\njokers: 765\n' > deck
+printf 'wild: suit 255\nhand: 20\nwrap: around\nMixed = run 4 + flush 3\n' >> deck
+every_part >> deck
+compare deck 5000
+"$PROGRAM" deck --deals 500000 > report
+grep -q 'Dealt 500,000 hands of 20 from 65,535 cards' report

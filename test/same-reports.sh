@@ -28,3 +28,6 @@ check "$decks/sweep/fourteen.deck" 100000001 1 '3741774678 4033'
 check shoe 5000000 2 '3580867765 2556'
 check square 5000000 -3 '2382160687 1827'
 check vast 5000000 9223372036854775807 '964446340 1766'
+
+# This one is from the first version that had jokers.
+check "$decks/jokers.deck" 5000000 1 '3744070218 1193'
