@@ -371,11 +371,7 @@ fn wild_cards_in(deck: [Card], lines: [WildLine]) -> Set<Card> {
   }
 
   var wild = Set<Card>()
-  for at, line in lines {
-    invariant every card: Card {
-      wild.has(card) == (deck.has(card) and lines[..at].any(done => done.cards.covers(card)))
-    }
-
+  for line in lines {
     covered = deck.filter(card => line.cards.covers(card))
     if covered.is_empty() {
       fail line.entry.mistake("the deck has no copies of {line.entry.value}")

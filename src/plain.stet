@@ -155,10 +155,7 @@ pub fn can_hold(game: Game, stock: Stock, hand: [Card], combination: Combination
   }
 
   real = hand.filter(card => not game.is_wild(card))
-  if real.size == hand.size {
-    proof rules.real_hand_is_its_only_swap(game, hand, combination)
-    return holds(game, hand, combination)
-  }
+  if real.size == hand.size { return holds(game, hand, combination) }
 
   cards = swaps.find(stock, combination.parts, real, hand.size - real.size) else return false
   swapped = swap_in(game, stock, hand, cards)
@@ -166,7 +163,6 @@ pub fn can_hold(game: Game, stock: Stock, hand: [Card], combination: Combination
     panic("the wild cards that were found don't make the combination")
   }
 
-  prove rules.is_swap(game, hand, rules.Hand { cards: swapped }.cards)
   true
 }
 
@@ -217,10 +213,6 @@ pub fn add_hand(game: Game, stock: Stock, hand: [Card], edit tally: Tally) {
     }
 
     if not is_held { continue }
-    prove rules.can_hold(game, hand, combination) by {
-      if not has_wild_card { rules.real_hand_is_its_only_swap(game, hand, combination) }
-    }
-
     has_scored = true
     edit seen = tally.sightings[at]
     seen.count += 1

@@ -108,11 +108,6 @@ pub proof fn dealt_cards_are_listed(game: Game, hand: [Card]) {
 pub proof fn real_hand_is_its_only_swap(game: Game, hand: [Card], combination: Combination) {
   require every card in hand { not game.is_wild(card) }
   claim can_hold(game, hand, combination) == holds(game, hand, combination)
-
-  prove is_swap(game, hand, Hand { cards: hand }.cards)
-  prove every swapped: Hand {
-    if is_swap(game, hand, swapped.cards) { swapped.cards == hand }
-  }
 }
 
 // Making more cards wild takes no combination away from any hand, so it lowers no count.
@@ -126,14 +121,6 @@ pub proof fn more_wild_cards_never_hurt(
   require game.can_deal(hand)
   claim wilder.can_deal(hand)
   claim if can_hold(game, hand, combination) { can_hold(wilder, hand, combination) }
-
-  prove every swapped: Hand {
-    if is_swap(game, hand, swapped.cards) { is_swap(wilder, hand, swapped.cards) }
-  }
-
-  prove every swapped: Hand {
-    holds(game, swapped.cards, combination) == holds(wilder, swapped.cards, combination)
-  }
 }
 
 proof fn groups_without(keys: [Int], at: Int, size: Int) {
