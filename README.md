@@ -54,7 +54,7 @@ for a wrong option or a file that can't be read, and 3 if the report couldn't be
 
 - `suits` and `ranks` list up to 255 names each, the lowest rank first. `1..10` is ten names.
 - `copies` is 1 if it's left out. `copies of` lines make exceptions, and the last one that covers a
-  card decides. A deck has up to 65,535 cards. There are no wild cards.
+  card decides. A deck has up to 65,535 cards, including any jokers.
 - `hand` is from 1 to 20 cards. Each hand is dealt from the whole deck.
 - `wrap` is `no` if it's left out. With `ace`, the top rank may also start a run, as in A 2 3. With
   `around`, a run may go through it, as in K A 2. A run uses each rank once at most.
@@ -91,6 +91,50 @@ combination can have one `run` and one `suited run` at most.
 **A hand counts toward every combination that it holds.** A full house also counts as a pair, so
 no count depends on the ranking, or on what else you've listed.
 
+## Wild cards
+
+    jokers: 2
+    wild: rank 2
+    wild: suit Stars
+    wild: card J ♠
+
+- `jokers` adds wild cards with no rank or suit, and is 0 if it's left out. They're dealt like other
+  cards, and no `copies` line affects them. A deck can't be all jokers.
+- `wild` makes every copy of those cards wild. There may be several such lines, which may overlap,
+  and each has to cover a card that the deck has. Adding one doesn't change a seed's deals.
+
+A wild card may stand for any card that the deck has a copy of, other than a joker. That includes
+itself, and a card that's already in the hand, so four kings and a joker are five of a kind. It
+can't stand for a card with no copies, so no run gets past a missing rank.
+
+A hand holds a combination if its wild cards can be chosen so that it does. They're chosen afresh
+for each combination, but within one, a wild card is the same card for every part. So
+`7♦ 8♦ 9♦ J♦ Joker` holds `run 5 + flush 5`. `6♠ 7♥ 9♥ 10♠ Joker` holds `run 5`, and holds `set 2`,
+but doesn't hold `run 5 + set 2`.
+
+Wild cards upset a ranking. `out/handrank decks/jokers.deck` shows that with two jokers, a flush
+(1 in 263) should beat a full house (1 in 174).
+
+### The limit on mixes
+
+A *mix* is a combination with more than one kind of part. **If any card is wild, a mix can have at
+most 1,000,000 ways to place its parts,** and one with more is pointed out as a mistake. To count
+the ways, multiply together the choices that the deck gives each part:
+
+| Part | Its choices | In poker |
+|-|-|-|
+| `run N`, `suited run N` | the different runs of that length, by their first rank or card | 10 and 40, for 5 |
+| `suited set N` | the different cards | 52 |
+| `set N`, `flush N` | 1 if every suit in play has every rank in play, or else the ranks or the suits | 1 |
+
+Parts of one kind take different choices, and exchanging two equal parts doesn't make a new way. So
+in poker, `suited set 2 + suited set 2 + run 5` has 52 × 51 ÷ 2 × 10 = 13,260 ways. There's no limit
+on a combination with one kind of part, or on a mix that has too many parts or too long a run to
+fit.
+
+Mixes are never approximated, and most cost little. But one that's near the limit, in hands that are
+largely wild, can take from a millisecond to about a second a hand. Try it with a small `-n` first.
+
 ## Reading the report
 
 - **Odds** are estimates, and the **95% range** is their confidence interval (Wilson's, with a
@@ -101,12 +145,15 @@ no count depends on the ranking, or on what else you've listed.
 - A combination that **never turned up** is listed apart, and isn't ranked. Dealing can't tell
   whether it's impossible or just very rare.
 - An **example** is the first hand that held the combination. Its other cards are in parentheses.
+  It shows wild cards as they were dealt, with `Joker` last, and has as few of them outside the
+  parentheses as that hand allows: `K♠ K♥ K♦ K♣ (Joker)`.
+- If any card is wild, the **heading** has a third line that counts them, jokers included.
 
 ## How it works
 
 Sixty-four hands lie side by side, one in each vector lane. They're dealt by Floyd's method, and
-sorted by Batcher's network once by suit and once by rank (src/network.stet). There are two paths,
-which give a seed the same deals.
+sorted by Batcher's network once by suit and once by rank (src/network.stet). Without wild cards
+there are two paths, which give a seed the same deals.
 
 - Most decks **fit in bytes** (src/narrow.stet), and take their random numbers from eight generators
   in one vector (src/draws.stet). Such a deck has up to 255 cards. Its number of ranks, rounded up
@@ -132,25 +179,42 @@ On four Xeon cores, a billion hands of each deck in decks/sweep/ take about this
 With AVX-512, the example above takes under 0.01 s, and 10 to 15 s with `--plain`, which uses one
 core. Ten million of the largest hand from the largest deck, with 100 combinations, take 0.13 s.
 
+A deck with wild cards takes a third path, with the 16-bit dealer and the same network
+(src/shortfalls.stet). For each kind of part, it counts in vectors how many cards each hand is short
+of, and compares that with the hand's wild cards. That settles every combination with one kind of
+part, and most hands for a mix. The rest are searched one at a time (src/swaps.stet). `--plain` uses
+that search for every hand with a wild card, and then inspects the hand that it gives.
+
+A billion hands of decks/jokers.deck take about 5 s, or 8 s with only AVX2. Ten million of
+fourteen.deck with its aces wild take 5 s, and ten million of the largest hand from the largest
+deck, with wild cards and 100 combinations, take 7 s.
+
 ## What's proved, and what's tested
 
 Proved, for every input:
-- The deck has just the copies of each card that your description gives it. That starts from the
-  names and numbers that were read from its lines.
+- The deck has just the jokers, and the copies of each card, that your description gives it. Its
+  wild cards are just its jokers and those that a `wild` line covers, and no such line moves or
+  changes a card. That all starts from the names and numbers that were read from its lines.
 - Every rank and suit of that deck has passed the test of a name (src/naming.stet). That the test
   allows just the three kinds of name is only tested.
-- Neither dealer ever gives a hand more copies of a card than that deck has, with any seed. That
-  covers each block that's dealt for counting, the hands of `--plain`, and the examples.
-- The vector code and the plain version (src/plain.stet) agree on which combinations a hand holds.
-  Each is proved to match src/rules.stet, which says what holding one means. On both paths:
+- Neither dealer ever gives a hand more jokers, or more copies of a card, than its deck has, with
+  any seed. That covers the hands of `--plain`, the examples, and each block that's dealt for
+  counting. With wild cards, counting deals from a copy of the deck that has each of them written as
+  a joker, and making that copy is only tested.
+- Without wild cards, the vector code and the plain version (src/plain.stet) agree on which
+  combinations a hand holds. Each is proved to match src/rules.stet, which says what holding one
+  means. On both paths:
   - the network sorts every hand;
   - the bits that are kept are true of the hand that was dealt;
   - counting from those bits finds just the combinations that the hand holds, with any `wrap`;
   - a combination is skipped as impossible only if no hand holds it.
 
   For the vector code, this stops at the verdict on each hand of a block.
-- `--plain` counts a hand toward just the combinations that it holds, and makes it an example of no
-  others. That option never runs the vector tally, and a run without it never runs the plain one.
+- `--plain` counts a hand with no wild card toward just the combinations that it holds, and makes it
+  an example of no others. That option never runs the vector tally, and a run without it never runs
+  the plain one.
+- By the rule for wild cards in src/rules.stet, making more cards wild takes no combination away
+  from any hand. That the counts follow this rule is checked or tested, as below.
 - The code that's unrolled for AVX-512, to pick and sort hands of each size, gives the same answers
   as the loops that other processors run.
 - Given the counts, each combination that turned up is ranked once, each other one is listed once as
@@ -168,8 +232,16 @@ Checked as it's built or run:
   proof of sorting starts from that.
 - Each example that's dealt again is checked to hold its combination. If it didn't, handrank would
   stop without a report.
+- Whenever `--plain` counts a hand with wild cards, and for each example that has some, they're
+  swapped for cards that the deck has, and that hand is checked to hold the combination.
 
 Only tested:
+- A hand with wild cards counts toward just the combinations that it can hold. The search is
+  compared with trying every swap, on small decks with gaps. The vector tallies equal the plain
+  version's on random games and at every hand size. They share the search, and the list of what a
+  wild card may stand for, so the counts are also compared with true odds: poker's with two jokers
+  and with deuces wild, and an uneven deck's, where every swap of every hand was tried.
+- Adding a `wild` line lowers no count, on random games.
 - Adding the verdicts up, so that each deal counts once and the first holder is found. The vector
   tallies equal the plain version's on random games, and in the built program on ten million deals
   and at every hand size, on both paths. Runs of up to 100 million deals count that many hands.
@@ -179,7 +251,7 @@ Only tested:
   without AVX-512. Nothing tries another kind of processor.
 - The deals are fair. They match poker's known odds, and those of an uneven deck whose every hand
   was counted separately.
-- The test of a name allows the three kinds and nothing else. It's tried on each character by itself,
-  on each emoji character with each skin tone, and on samples of longer names.
-- Reading the lines of a description, the error messages, the odds, their ranges, and the printing
-  of the report, including which of an example's cards go in parentheses.
+- The test of a name allows the three kinds and nothing else. It's tried on each character by
+  itself, on each emoji character with each skin tone, and on samples of longer names.
+- Reading the lines of a description, the error messages, the limit on mixes, the odds, their
+  ranges, and the printing of the report, including which of an example's cards go in parentheses.
