@@ -23,8 +23,8 @@ README.md gives those choices.
 - A seed's deals depend only on the deck and the hand size. More deals extend the same sequence, and
   changing the combinations or `wrap` leaves it alone. So do the processor and a later version.
 - Equal counts are listed in the description's order, and are always marked as too close.
-- A combination that can't fit in the hand or the deck isn't a mistake. It never turns up, and the
-  limit on mixes doesn't apply to it.
+- A combination that can't fit in the hand or the deck isn't a mistake. It never turns up. A mix
+  escapes the limit on mixes that way only if its parts of some one kind can't fit by themselves.
 - Settings may come in any order. A setting, a combination's name, a rank or a suit can't be given
   twice, but `copies of` and `wild` lines may be repeated and may overlap.
 - A wrong name's message gives its line, the name and the rule. It's the first wrong name in the

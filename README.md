@@ -129,8 +129,8 @@ the ways, multiply together the choices that the deck gives each part:
 
 Parts of one kind take different choices, and exchanging two equal parts doesn't make a new way. So
 in poker, `suited set 2 + suited set 2 + run 5` has 52 × 51 ÷ 2 × 10 = 13,260 ways. There's no limit
-on a combination with one kind of part, or on a mix that has too many parts or too long a run to
-fit.
+on a combination with one kind of part, or on a mix whose parts of some one kind can't fit in the
+hand or the deck.
 
 Mixes are never approximated, and most cost little. But one that's near the limit, in hands that are
 largely wild, can take from a millisecond to about a second a hand. Try it with a small `-n` first.
