@@ -3,6 +3,14 @@
 SPEC.md leaves the deck description, the hand size, wrapping and overlaps to the builder, and
 README.md gives those choices.
 
+## Open question
+How should `--brief` show combinations that are too close to order, or that never turned up? Its
+ticket asks for names with ` > ` between them, and mentions neither. That would break rule 5, so the
+line departs from the ticket in just those cases:
+- ` ≈ ` stands in place of ` > ` between neighbors that are too close to order.
+- Those that never turned up come last, unranked, as in `Run > Pair | Never turned up: Five; Six`.
+  If none turned up, the line starts at `Never turned up:`, even for a lone combination.
+
 ## Rules that must always hold
 1. No deal holds more copies of a card, or more jokers, than my deck does.
 2. The deals are fair: every hand that my deck can make is as likely as it is at a real table.
@@ -10,7 +18,7 @@ README.md gives those choices.
    hand alone.
 4. The ranking runs from rarest to most common, and each of my combinations is in the report once.
 5. The report doesn't pass off luck as a finding. Combinations that are too close to order are
-   marked, and one that never turned up is named and isn't ranked.
+   marked, and one that never turned up is named and isn't ranked. That goes for `--brief` too.
 6. Every example is a hand that was dealt, and it holds the combination that it stands beside.
 7. A mistake in my description is pointed out, and never guessed at.
 8. Every rank and suit in a deck that's dealt is named by a word, one symbol or emoji, or a signed
@@ -18,6 +26,9 @@ README.md gives those choices.
 9. A hand with wild cards counts toward a combination exactly when swapping each of them for one
    real card could give a hand that holds it.
 10. Adding a `wild` line leaves a seed's deals alone, and never lowers a combination's count.
+11. With the same description, number of deals and seed, the `--brief` line and the full report put
+    the combinations in the same order.
+12. `--brief` doesn't change which hands are dealt, or any report that's printed without it.
 
 ## Other rules
 - A seed's deals depend only on the deck and the hand size. More deals extend the same sequence, and
