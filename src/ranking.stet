@@ -1,4 +1,5 @@
 // Orders the combinations by how rarely they turned up.
+import ./lists { is_ascending }
 import ./sampling { too_close }
 
 // Both lists hold the combinations' positions in the game.
@@ -62,4 +63,32 @@ pub fn close_places(counts: [Size], deals: Int, place: Int) -> Span {
   }
 
   span
+}
+
+// Says of each place but the last whether it's clearly rarer than the next one.
+pub fn clear_leads(counts: [Size], deals: Int) -> List<Bool> {
+  require counts.size > 0
+  require every count in counts { count <= deals }
+
+  claim result.size == counts.size - 1
+  claim every place in 0..result.size {
+    result[place] == not too_close(counts[place], counts[place + 1], deals)
+  }
+
+  // No clear lead comes between two places that are too close to order, however far apart they are.
+  claim every place in 0..result.size, above in 0..=place, below in place + 1..counts.size {
+    if is_ascending(counts) and result[place] { not too_close(counts[above], counts[below], deals) }
+  } by {
+    if is_ascending(counts) and result[place] {
+      sampling.wider_gap_is_clear(
+        counts[above],
+        counts[place],
+        counts[place + 1],
+        counts[below],
+        deals,
+      )
+    }
+  }
+
+  List.filled_by(counts.size - 1, place => not too_close(counts[place], counts[place + 1], deals))
 }

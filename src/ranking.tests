@@ -16,3 +16,16 @@ test "a span has exactly the places that are too close" (first: u8, others: List
     }
   }
 }
+
+expect clear_leads([7], 100) == []
+
+expect clear_leads([100, 1000, 1100, 1200, 5000, 5000], 1_000_000)
+  == [true, false, false, true, false]
+
+test "a lead is clear just where no span reaches across it" (first: u8, others: List<u8>) {
+  counts: List<Size> = ([first] + others).sorted().map(count => Size(count))
+  spans = List.filled_by(counts.size, place => close_places(counts, 255, place))
+  for place, is_clear in clear_leads(counts, 255) {
+    expect is_clear == not spans.any(span => span.first <= place < span.last)
+  }
+}
