@@ -142,3 +142,34 @@ pub fn write(game: Game, tally: Tally, seed: Int) -> Text {
   sections.push("{tally.scoreless.with_noun("hand")} held no combination.\n")
   sections.join("\n")
 }
+
+// Marks the neighbors that are too close to order with ≈, since > would pass off luck as a finding.
+fn ranking_chain(game: Game, tally: Tally, rarest_first: [Int]) -> Text {
+  leads = ranking.clear_leads(rarest_first.map(id => tally.sightings[id].count), tally.deals)
+  var chain = ""
+  for place, id in rarest_first {
+    if place > 0 {
+      chain.add(if leads[place - 1] { " > " } else { " ≈ " })
+    }
+
+    chain.add(game.combinations[id].name)
+  }
+
+  chain
+}
+
+// Writes just the ranking, on one line. What never turned up is named after it, and isn't ranked.
+pub fn write_brief(game: Game, tally: Tally) -> Text {
+  order = ranking.rank(tally.sightings.map(seen => seen.count))
+  var sections = List<Text>()
+  if not order.rarest_first.is_empty() {
+    sections.push(ranking_chain(game, tally, order.rarest_first))
+  }
+
+  if not order.unseen.is_empty() {
+    names = order.unseen.map(id => game.combinations[id].name)
+    sections.push("Never turned up: {names.join("; ")}")
+  }
+
+  sections.join(" | ") + "\n"
+}

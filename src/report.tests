@@ -183,3 +183,49 @@ test "an example has as few wild cards as the hand allows, and no card to spare"
     }
   }
 }
+
+test "the line marks what's too close, and sets apart what never turned up" {
+  cases: List<(List<Size>, Str)> = [
+    ([2400, 650, 100, 1200, 30], "Triple > Twins > Run > Flush > Pair\n"),
+    ([2400, 650, 0, 700, 30], "Triple > Run ≈ Flush > Pair | Never turned up: Twins\n"),
+    ([1200, 1100, 1000, 5000, 5000], "Twins ≈ Run ≈ Pair > Flush ≈ Triple\n"),
+    ([0, 0, 0, 1, 0], "Flush | Never turned up: Pair; Run; Twins; Triple\n"),
+    ([0, 0, 0, 0, 0], "Never turned up: Pair; Run; Twins; Flush; Triple\n"),
+  ]
+
+  for (counts, line) in cases {
+    tally = Tally { deals: 10_000, sightings: counts.map(count => Sightings { count }) }
+    expect write_brief(description.parse(small), tally) == line
+  }
+}
+
+test "the line has the report's order, marks and unseen names" (seed: Int, extra_deals: u8) {
+  game = samples.random_game(seed)
+  tally = simulation.simulate_deals(game, 1 + Int(extra_deals), seed)
+  (table, unseen) = write(game, tally, seed).cut_text("Never turned up")
+
+  // The names are C0, C1 and so on. Row 3 is too close to the next if it's marked #4 or #4-6.
+  var chain = ""
+  for place, row in table.lines().filter(line => line.contains("1 in ")) {
+    words = row.words().list()
+    is_close = words.any(word => word == "#{place + 2}" or word.starts_with("#{place + 2}-"))
+    chain += "{words[1]} {if is_close { "≈" } else { ">" }} "
+  }
+
+  var sections: List<Text> = if chain.is_empty() { [] } else { [chain.trim_suffix(" > ")] }
+  if unseen is some(list) {
+    names = list.words().filter(word => word.starts_with("C"))
+    sections.push("Never turned up: {names.join("; ")}")
+  }
+
+  expect write_brief(game, tally) == "{sections.join(" | ")}\n"
+}
+
+test "the line writes a name as the table does" {
+  typed =
+    each("  Low,\tmiddle  &\u{a0}high ", "Mare\u{301}e\u{200b}", "萬 👍🏽 ♥\u{fe0f}", "a > b | c;")
+  game = description.parse("suits: a\nranks: 1..3\nhand: 1\n{typed} = set 1")
+  tally = simulation.simulate_deals(game, 1, 1)
+  name = write_brief(game, tally).strip_suffix("\n") else panic("it ends with a line break")
+  expect write(game, tally, 1).contains("\n1  {name}  ")
+}
