@@ -13,6 +13,7 @@ data Options {
   deals: Deals = 10_000_000,  // how many hands to deal
   seed: Int?,                 // repeat the deals of an earlier report
   plain: Bool,                // inspect each hand alone, which is slow and gives the same report
+  brief: Bool,                // print just the ranking, on one line (≈ is too close to order)
 }
 
 Options is cli.Cli { deck as "DECK", deals as "-n --deals", seed as "--seed" }
@@ -46,9 +47,13 @@ fn main() -> u8 {
     simulation.simulate_deals(game, options.deals, seed)
   }
 
-  io.write_stdout(report.write(game, tally, seed)) catch e {
-    return complain(3, "the report is incomplete: {e}")
+  output = if options.brief {
+    report.write_brief(game, tally)
+  } else {
+    report.write(game, tally, seed)
   }
+
+  io.write_stdout(output) catch e { return complain(3, "the report is incomplete: {e}") }
 
   0
 }

@@ -352,3 +352,59 @@ test "a wrong \"wild\" line is pointed out, and nothing is dealt" with scenarios
       == CommandResult { exit_code: 1, stderr: "handrank: line 4: {message}\n" }
   })
 }
+
+const poker_cards = "suits: ♣ ♦ ♥ ♠\nranks: 2..10 J Q K A\nhand: 5\nwrap: ace\n"
+
+test "--brief prints a lone combination's name" with scenarios {
+  expect_report("--brief -n 1000 --seed 1", poker_cards + "Pair = set 2\n", "Pair\n")
+}
+
+test "--brief names what never turned up, and doesn't rank it" with scenarios {
+  (input, line) = each(
+    (whole_deck, "Run | Never turned up: Pair\n"),
+    (poker_cards + "Five of a kind = set 5\n", "Never turned up: Five of a kind\n"),
+  )
+
+  expect_report("--brief -n 100", input, line)
+}
+
+test "--brief marks a tie, in the description's order" with scenarios {
+  input = "suits: ♠ ♥ ♦ ♣\nranks: K\njokers: 1\nhand: 5\nFour = set 4\nFive = set 5\n"
+  expect_report("-n 100 --brief", input, "Four ≈ Five\n")
+}
+
+test "--brief deals the hands that the report does" with scenarios {
+  // One hand holds few of these, so other deals would soon give another line.
+  input = poker_cards + "Pair = set 2\nRun = run 3\nFlush = flush 3\nSuited = suited run 2\n"
+  with_tool(() => {
+    for seed in 0..12 {
+      report = run_command("- -n 1 --seed {seed}", input: input).stdout
+      line = run_command("--seed {seed} --brief - -n 1", input: input).stdout
+      (in_report, in_line) = (report.cut_text("Never").0, line.cut_text("Never").0)
+      for name in ["Pair", "Run", "Flush", "Suited"] {
+        expect in_line.words().has(name) == in_report.words().has(name)
+      }
+    }
+  })
+}
+
+test "--brief changes no failure's message or exit code" with scenarios {
+  (args, exit_code) = each(("-", 1), ("binary", 1), ("missing", 2), ("whole -n 0", 2), ("-x", 2))
+  input = poker_cards + "wild: rank 1\nPair = set 2\n"
+  with_tool(() => {
+    usual = run_command(args, input: input)
+    expect usual.exit_code == exit_code
+    expect run_command("{args} --brief", input: input) == usual
+  })
+}
+
+test "--brief points out a mistake's line, and prints no ranking" with scenarios {
+  with_tool(() => {
+    expect run_command("- --brief", input: poker_cards + "wild: rank 1\nPair = set 2\n")
+      == CommandResult { exit_code: 1, stderr: "handrank: line 5: \"1\" isn't a rank\n" }
+  })
+}
+
+test "the help lists --brief" with scenarios {
+  with_tool(() => { expect run_command("--help").stdout.contains("\n  --brief ") })
+}

@@ -7,7 +7,12 @@ if [ ! -w /dev/full ]; then
   exit 0
 fi
 
-status=0
-"$PROGRAM" "$(dirname "$0")/../decks/poker.deck" > /dev/full 2> complaint || status=$?
-[ "$status" = 3 ] || { echo "it exited with $status"; exit 1; }
-grep -q '^handrank: the report is incomplete' complaint || { cat complaint; exit 1; }
+check() {
+  status=0
+  "$PROGRAM" "$(dirname "$0")/../decks/poker.deck" "$@" > /dev/full 2> complaint || status=$?
+  [ "$status" = 3 ] || { echo "it exited with $status"; exit 1; }
+  grep -q '^handrank: the report is incomplete' complaint || { cat complaint; exit 1; }
+}
+
+check
+check --brief
