@@ -33,6 +33,7 @@ So with this deck a run still beats three of a kind, but a flush now beats four 
 | `-n N`, `--deals N` | Deals N hands, in place of 10,000,000. |
 | `--seed N` | Repeats a report's deals. Without it, each run has a new seed, which it prints. |
 | `--plain` | Sorts and inspects each hand alone. It gives the same report, far more slowly. |
+| `--brief` | Prints just [the ranking, on one line](#the-ranking-on-one-line), in place of the report. |
 
 With `-` for the file, it reads standard input. It exits with 1 for a mistake in the description, 2
 for a wrong option or a file that can't be read, and 3 if the report couldn't be written.
@@ -149,6 +150,28 @@ largely wild, can take from a millisecond to about a second a hand. Try it with 
   parentheses as that hand allows: `K♠ K♥ K♦ K♣ (Joker)`.
 - If any card is wild, the **heading** has a third line that counts them, jokers included.
 
+## The ranking on one line
+
+`--brief` prints a line to paste into a rulebook. It has the report's order, with the rarest first.
+
+    out/handrank decks/jokers.deck --brief
+
+    Five of a kind > Straight flush > Four of a kind > Flush > Full house > Straight > Three of a kind > Two pair > Pair
+
+A `>` says that everything before it should beat everything after it. Where the deals don't settle
+the ranking, the line says so, as the report does:
+
+    out/handrank decks/tides.deck --brief --seed 1
+
+    Full moon > Flood > Riptide > Current > Double echo ≈ Spring tide > Three pairs > Two shoals > Echo | Never turned up: Eclipse
+
+- `≈` stands between neighbors that are **too close to order**. It doesn't say that they tie, and
+  more deals may tell. In `A ≈ B ≈ C`, the full report says whether A and C are too close as well.
+- Those that **never turned up** come last, with `;` between them, and aren't ranked. If nothing
+  turned up, they're all that the line has.
+
+The line doesn't show its seed, so give `--seed` if you'll want to repeat it.
+
 ## How it works
 
 Sixty-four hands lie side by side, one in each vector lane. They're dealt by Floyd's method, and
@@ -222,6 +245,8 @@ Proved, for every input:
 - Two counts are always too close if they're fewer than ten hands apart, or if some overlap between
   the combinations would put them within three standard deviations. The rows that are found for a
   mark leave out none that's too close.
+- Given the counts in order, the leads that are found for `--brief` to write as `>` are just those
+  between neighbors that aren't too close. None comes between any two counts that are too close.
 - Reading a description can't overflow or index out of range in the reader's own code.
 
 Apart from that last one, the proofs are about answers, and don't rule out a crash. Their longer
@@ -255,3 +280,5 @@ Only tested:
   itself, on each emoji character with each skin tone, and on samples of longer names.
 - Reading the lines of a description, the error messages, the limit on mixes, the odds, their
   ranges, and the printing of the report, including which of an example's cards go in parentheses.
+- The printing of the `--brief` line. On random games, it has the full report's order, marks and
+  unseen combinations.
