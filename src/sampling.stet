@@ -30,12 +30,6 @@ pub fn too_close(a: Int, b: Int, deals: Int) -> Bool {
 pub proof fn wider_gap_is_clear(lower: Int, low: Int, high: Int, higher: Int, deals: Int) {
   require 0 <= lower <= low <= high <= higher <= deals, not too_close(low, high, deals)
   claim not too_close(lower, higher, deals)
-
-  spec gap = high - low
-  spec extra = (low - lower) + (higher - high)
-  prove gap >= 10
-  prove (gap + extra) * (gap + extra) >= gap * gap + 9 * extra
-  prove (lower - higher) * (lower - higher) == (gap + extra) * (gap + extra)
 }
 
 // Chances, from 0 to 1.
