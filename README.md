@@ -215,42 +215,46 @@ deck, with wild cards and 100 combinations, take 7 s.
 ## What's proved, and what's tested
 
 Proved, for every input:
-- The deck has just the jokers, and the copies of each card, that your description gives it. Its
-  wild cards are just its jokers and those that a `wild` line covers, and no such line moves or
-  changes a card. That all starts from the names and numbers that were read from its lines.
-- Every rank and suit of that deck has passed the test of a name (src/naming.stet). That the test
-  allows just the three kinds of name is only tested.
-- Neither dealer ever gives a hand more jokers, or more copies of a card, than its deck has, with
-  any seed. That covers the hands of `--plain`, the examples, and each block that's dealt for
-  counting. With wild cards, counting deals from a copy of the deck that has each of them written as
-  a joker, and making that copy is only tested.
-- Without wild cards, the vector code and the plain version (src/plain.stet) agree on which
-  combinations a hand holds. Each is proved to match src/rules.stet, which says what holding one
-  means. On both paths:
+- **The deck** has just the jokers, and the copies of each card, that your description gives it. Its
+  wild cards are just its jokers and those that a `wild` line covers. The proof starts from the
+  names and numbers that were read from your lines, and reading them is only tested.
+- **Every rank and suit** has passed the test of a name (src/naming.stet). That the test allows just
+  the three kinds of name is only tested.
+- **No hand has more jokers, or more copies of a card, than its deck,** with any seed, on any path,
+  or in an example. With wild cards, the vector code deals from a copy of the deck that has each of
+  them written as a joker, and making that copy is only tested.
+- **Without wild cards, the vector code and the plain version agree on what each hand holds.** Both
+  match src/rules.stet, which says what holding a combination means. In bytes and in 16-bit lanes:
   - the network sorts every hand;
   - the bits that are kept are true of the hand that was dealt;
   - counting from those bits finds just the combinations that the hand holds, with any `wrap`;
   - a combination is skipped as impossible only if no hand holds it.
 
-  For the vector code, this stops at the verdict on each hand of a block.
-- `--plain` counts a hand with no wild card toward just the combinations that it holds, and makes it
-  an example of no others. That option never runs the vector tally, and a run without it never runs
-  the plain one.
-- By the rule for wild cards in src/rules.stet, making more cards wild takes no combination away
-  from any hand. That the counts follow this rule is checked or tested, as below.
-- The code that's unrolled for AVX-512, to pick and sort hands of each size, gives the same answers
-  as the loops that other processors run.
-- Given the counts, each combination that turned up is ranked once, each other one is listed once as
-  unseen, and nothing is ranked above something rarer.
-- Two counts are always too close if they're fewer than ten hands apart, or if some overlap between
-  the combinations would put them within three standard deviations. The rows that are found for a
-  mark leave out none that's too close.
-- Given the counts in order, the leads that are found for `--brief` to write as `>` are just those
-  between neighbors that aren't too close. None comes between any two counts that are too close.
-- Reading a description can't overflow or index out of range in the reader's own code.
+  This is about one hand at a time. That the two give the same totals is only tested.
+- **`--plain`** counts a hand with no wild card toward just the combinations that it holds, and makes
+  it an example of no others. That option never runs the vector tally, and a run without it never
+  runs the plain one.
+- **Making more cards wild takes no combination away from a hand,** by the rule in src/rules.stet.
+  That the counts follow this rule is checked or tested, as below. It isn't proved that a `wild`
+  line leaves a seed's deals alone.
+- **The code for AVX-512,** which is unrolled to pick and sort hands of each size, gives the same
+  answers as the loops that other processors run.
+- **The ranking** has each combination that turned up once, and none above a rarer one. Each of the
+  others is listed once, as never having turned up.
+- **Two counts are too close to order** whenever they're fewer than ten hands apart, or some overlap
+  between their combinations would put them within three standard deviations. A row's "Too close to"
+  leaves out no such row.
+- **`--brief`** chooses `>` for just those neighbors that aren't too close. So no `>` comes anywhere
+  between two combinations that are.
+- **Reading a description** can't overflow or index out of range. That leaves out the libraries that
+  it uses, and the check of the limit on mixes.
 
-Apart from that last one, the proofs are about answers, and don't rule out a crash. Their longer
-arguments are in src/proofs/, and `stet doc FILE --code` prints a module without its proofs.
+The rules for the ranking, "too close" and `--brief` are proved of what's worked out from the counts.
+Passing the counts in, and printing the answers, is only tested.
+
+Apart from the one about reading a description, the proofs don't rule out a crash, and none limits
+how long a run takes. The longer ones are in src/proofs/, and `stet doc FILE --code` prints a module
+without its proofs.
 
 Checked as it's built or run:
 - The build tries each network on every input of zeros and ones, and stops if one isn't sorted. The
@@ -266,10 +270,12 @@ Only tested:
   version's on random games and at every hand size. They share the search, and the list of what a
   wild card may stand for, so the counts are also compared with true odds: poker's with two jokers
   and with deuces wild, and an uneven deck's, where every swap of every hand was tried.
-- Adding a `wild` line lowers no count, on random games.
-- Adding the verdicts up, so that each deal counts once and the first holder is found. The vector
-  tallies equal the plain version's on random games, and in the built program on ten million deals
-  and at every hand size, on both paths. Runs of up to 100 million deals count that many hands.
+- Making another card wild lowers no count, and leaves a seed's first deal alone, on random games.
+  That test changes the game itself, and doesn't add a `wild` line to a description.
+- The totals: each deal counts once, the first holder is found, and so is the number of hands that
+  held nothing. The vector tallies equal the plain version's on random games, and in the built
+  program on ten million deals and at every hand size, in bytes and in 16-bit lanes. Runs of up to
+  100 million deals count that many hands.
 - The two dealers give a seed the same hands, and an example is the very hand that was counted.
 - A seed gives the counts and examples that it did in the first version. That, and the built
   program's comparisons with the plain version, are tried with this machine's instructions and again
