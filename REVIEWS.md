@@ -88,3 +88,85 @@ These are all as README.md or NOTES.md says, but could hurt a user.
 It said that no `wild` line moves a card. The claims fix how many copies the deck has, but not their
 order: in a scratch copy, reordering the deck whenever it has a `wild` line still passed the proofs
 and tests of src/description.stet. The program itself is right, on 200 seeds that were tried by hand.
+
+## 2027-01-07, a second review, of eb12d2d
+The code hasn't changed, so bugs 1 and 2 are still open. This review found another kind of input for
+bug 1, and two minor bugs in reading a list. No wrong count, false example or panic turned up.
+
+### Bug 1 again: one `suited set` is enough, beside a `suited run`
+The slowest mixes above all have two `suited set` parts, so a cure should be tried on this one too.
+It has 5 × 48 × 52 = 12,480 ways, and a hand has 1.9 wild cards on average.
+
+    suits: S H D C
+    ranks: 2..10 J Q K A
+    jokers: 4
+    wild: rank 2
+    hand: 13
+    X = run 9 + suited run 2 + suited set 2
+
+**Right:** a report in seconds. A C program that's written for this mix finds the same odds in 1 s
+on one core.
+
+**Seen:** the right odds, 1 in 5.68, after **129 s** on four cores, with `--seed 1`.
+
+Of 30,000 random mixes with one `suited set` at most, on ten decks, about 50 would take over a
+minute, going by 16,384 deals of each. Nearly all of those have these three kinds of part. None
+without a `suited set`, or without a `run`, would take over 20 s.
+
+### Bug 3 (minor): some ranges of numbers are read as names
+
+    suits: ♠ ♥ ♦ ♣
+    ranks: ２ー１０ J Q K A
+    hand: 5
+    Flush = flush 5
+    Full house = set 3 + set 2
+    Straight = run 5
+
+That `ー` is U+30FC, which the hyphen key types in Japanese input.
+
+**Right:** exit 1, with the advice to write `2..10`, as `２－１０` and `２ to １０` get. NOTES.md says
+that a range such as `1-9` or `1 to 9` has its own advice, "however it's typed".
+
+**Seen:** exit 0, and the ranking for a deck of five ranks. `--brief --seed 1` prints
+`Flush > Full house > Straight`, where poker's deck gives `Full house > Flush > Straight`.
+
+The same goes for `2ー10`, `2ｰ10` and `٢ to ١٠`. In plain ASCII, `ranks: -3 to 3` and
+`ranks: +1 to +9` are each read as three ranks, though `0 to 6` gets the advice. A designer could
+well try `-3 to 3`, since signed numbers are names and `-3..3` is refused.
+
+### Bug 4 (minor): a blank character can be a suit
+Take bug 3's description with `ranks: 2..10 J Q K A`, and end its `suits` line with a space and
+U+2800, the blank Braille cell that's often pasted as an invisible space. The line looks the same.
+
+**Right:** four suits, or a mistake. NOTES.md says that a line is read as it looks, and that
+invisible characters are left out, as the blank U+3164 is.
+
+**Seen:** exit 0, and the ranking for five suits, `Flush > Full house > Straight`. The same goes for
+U+FFFC, which is left behind by a picture in pasted text. README.md does allow whatever Unicode
+classes as a symbol, which both are, so its rule and NOTES.md's disagree here.
+
+### For the owner to decide
+7. **Should a combination that's commented out in another way be pointed out?** `// Flush = flush 5`
+   and `＃ Flush = flush 5`, with a full-width sign, are ranked under those names.
+8. **Should a `copies of` line bring back a card that an earlier one removed?** After
+   `copies of rank 2: 0`, the line `copies of suit ♠: 2` puts two 2♠ in the deck. That's README.md's
+   rule, but only the heading's count of cards shows it.
+9. **Should `wrap: ace` be refused if the ace is listed first?** With `ranks: A 2..10 J Q K`, it
+   allows K A 2 3 4 and not 10 J Q K A. The heading says "K is high or low", but `--brief` doesn't.
+
+### What was tried
+- 3,000 decks at the edges between bytes and 16-bit lanes, and between pages, with numbers of deals
+  at the edges of a batch, a stretch and a bundle. The release, `--plain`, a build without AVX-512
+  and a run on one core gave the same report. The first three also agreed on 70,000,001 deals on
+  each of the three paths, with combinations that turned up as seldom as three times.
+- Known answers for wild cards, in hands too wild to try every swap. A dealt hand's wild cards were
+  swapped at random, on decks with many gaps, and the result was described as a mix. All 244,571
+  such mixes were found. README.md's count of ways agreed with which mixes were refused.
+- The report's honesty, over 3,000 seeds in a row on each of four decks with known odds. The counts
+  had the right mean and spread, and neighboring seeds were unrelated. No 95% range missed more than
+  4.8% of the time, and two equally likely combinations were ordered in 7 reports of 3,000 at most.
+- Each Unicode character in a combination's name. It's refused, or the table and `--brief` write it
+  alike. About 130 more ways to mistype a list, a setting or a comment.
+- 8,139 combinations at once, in hands of 20: 0.5 s, or 26 s with jokers.
+- Ctrl-C and other signals during a run, which end it at once with no report. Closed input and
+  output, the largest `-n`, and odd or repeated options.
