@@ -3,14 +3,6 @@
 SPEC.md leaves the deck description, the hand size, wrapping and overlaps to the builder, and
 README.md gives those choices.
 
-## Open question
-How should `--brief` show combinations that are too close to order, or that never turned up? Its
-ticket asks for names with ` > ` between them, and mentions neither. That would break rule 5, so the
-line departs from the ticket in just those cases:
-- ` ≈ ` stands in place of ` > ` between neighbors that are too close to order.
-- Those that never turned up come last, unranked, as in `Run > Pair | Never turned up: Five; Six`.
-  If none turned up, the line starts at `Never turned up:`, even for a lone combination.
-
 ## Rules that must always hold
 1. No deal holds more copies of a card, or more jokers, than my deck does.
 2. The deals are fair: every hand that my deck can make is as likely as it is at a real table.
