@@ -3,7 +3,7 @@
 // It tries places for the parts, and not cards for the wild cards, of which there are far more
 // ways. Suited parts go first, since they need particular cards. Runs and sets then ask only for
 // ranks, and flushes only for suits, and last those are paired up into cards that the deck has.
-import ./game { Card, Part, Shape, max_hand_size }
+import ./game { Card, HandSize, Part, Shape, max_hand_size }
 import ./stock { Aspect, Key, Stock, aspect_of }
 
 table turn_of(shape: Shape) -> Int {
@@ -14,14 +14,20 @@ table turn_of(shape: Shape) -> Int {
   :flush      => 4
 }
 
-// `profile[n]` is how many groups have more than n cards.
-type Profile = [u8; max_hand_size]
-
 // The ranks, the suits or the cards that a hand has so far. The rest of `keys` is a joker's.
 type Held {
   keys: [Key; max_hand_size] = [Key.max_value(); max_hand_size],
   size: Int = 0,
-  profile: Profile = [0; max_hand_size],
+
+  // The parts that aren't runs need `lacking[n]` more groups with more than n cards. So they need
+  // `lacking[0]` new keys, and the rest add up to `repeats`, of keys that are there by then.
+  lacking: [u8; max_hand_size] = [0; max_hand_size],
+  repeats: Int = 0,
+}
+
+fn Held.ask_for_group(edit self, size: HandSize) {
+  for n in 0..size { @lacking[n] += 1 }
+  @repeats += size - 1
 }
 
 fn Held.count(self, key: Key) -> Int {
@@ -33,7 +39,10 @@ fn Held.count(self, key: Key) -> Int {
 fn Held.add(edit self, key: Key, copies: Int) {
   had = @count(key)
   for added in 0..copies {
-    @profile[had + added] += 1
+    n = had + added
+    is_needed = @lacking[n] > 0
+    @lacking[n] -= u8(is_needed)
+    @repeats -= Int(is_needed & (n > 0))
     @keys[@size + added] = key
   }
 
@@ -44,15 +53,8 @@ fn Held.add(edit self, key: Key, copies: Int) {
 fn Held.groups(self) -> List<Key> {
   var groups = List<Key>()
   for key in @keys[..@size] { groups.push_unique(key) }
-  if @profile[1] > 0 { groups.sort_by(key => -@count(key)) }
+  if groups.size < @size { groups.sort_by(key => -@count(key)) }
   groups
-}
-
-// The size that the hand has to grow to, at least, to have these groups.
-fn Held.size_with(self, wanted: Profile) -> Int {
-  var missing: u8 = 0
-  for n in 0..max_hand_size { missing += wanted[n].saturating_sub(@profile[n]) }
-  @size + missing
 }
 
 // A hand that's partly chosen, by aspect. Its real cards come first in each, and then the wild
@@ -67,8 +69,7 @@ fn Draft.add_card(edit self, card: Card, copies: Int) {
 
 type Search {
   stock: read Stock,
-  parts: List<Part>,     // in the order that they're placed, with each shape's largest first
-  wanted: [Profile; 3],  // by aspect, the groups that they ask for
+  parts: List<Part>,  // in the order that they're placed, with each shape's largest first
   real_cards: Int,
   hand_size: Int,
 }
@@ -85,10 +86,19 @@ fn Search.add(self, edit draft: Draft, aspect: Aspect, key: Key, copies: Int) {
 // How many wild cards are still free to choose this aspect.
 fn Search.spare(self, draft: Draft, aspect: Aspect) -> Int { @hand_size - draft.of(aspect).size }
 
+// How many of those can bring in a key that the hand lacks. A wild card that has to repeat a key
+// can't. Nor can one that has to repeat a card, since it repeats a rank and a suit too.
+fn Search.spare_for_new(self, draft: Draft, aspect: Aspect) -> Int {
+  min(
+    @spare(draft, aspect) - draft.of(aspect).repeats,
+    @spare(draft, :card) - draft.of(:card).repeats,
+  )
+}
+
 // If this is false, no way to place the parts from `at` on can help.
 fn Search.has_hope(self, draft: Draft, at: Int) -> Bool {
-  for aspect, held in draft.held {
-    if held.size_with(@wanted[aspect]) > @hand_size { return false }
+  for aspect in Aspect.all {
+    if draft.of(aspect).lacking[0] > @spare_for_new(draft, aspect) { return false }
   }
 
   // Suited parts have many places to try, so first see that the rest could be made without them.
@@ -108,7 +118,7 @@ fn Search.place_shape(self, draft: Draft, at: Int) -> List<Card>? {
 
 fn Search.try_run(self, draft: Draft, at: Int, start: Key, fewest_missing: Int) -> List<Card>? {
   (aspect, size) = (aspect_of(@parts[at].shape), @parts[at].size)
-  (held, spare) = (draft.of(aspect), @spare(draft, aspect))
+  (held, spare) = (draft.of(aspect), @spare_for_new(draft, aspect))
   var missing = 0
   for steps in 0..size {
     missing += Int(held.count(@stock.step(start, steps)) == 0)
@@ -129,7 +139,7 @@ fn Search.try_run(self, draft: Draft, at: Int, start: Key, fewest_missing: Int) 
 // that are all wild.
 fn Search.place_run(self, draft: Draft, at: Int) -> List<Card>? {
   (aspect, size) = (aspect_of(@parts[at].shape), @parts[at].size)
-  (held, spare) = (draft.of(aspect), @spare(draft, aspect))
+  (held, spare) = (draft.of(aspect), @spare_for_new(draft, aspect))
   for index, key in held.keys[..held.size] {
     if held.keys[..index].has(key) { continue }
     for below in 0..min(size, spare + 1) {
@@ -243,17 +253,17 @@ pub fn find(stock: Stock, parts: [Part], real: [Card], wilds: Size) -> List<Card
   hand_size = real.size + wilds
   if not stock.has_room_for(parts, hand_size) { return none }
 
-  var wanted = [[u8(0); max_hand_size]; 3]
+  var draft = Draft { held: [Held {}; 3] }
   for part in parts {
-    if part.shape.is_run() { continue }
-    for n in 0..part.size { wanted[Int(aspect_of(part.shape))][n] += 1 }
+    if not part.shape.is_run() {
+      draft.held[Int(aspect_of(part.shape))].ask_for_group(part.size)
+    }
   }
 
-  var draft = Draft { held: [Held {}; 3] }
   for card in real { draft.add_card(card, 1) }
 
   in_turn = parts.sorted_by(part => (turn_of(part.shape), -part.size))
-  Search { stock, parts: in_turn, wanted, real_cards: real.size, hand_size }.place_shape(draft, 0)
+  Search { stock, parts: in_turn, real_cards: real.size, hand_size }.place_shape(draft, 0)
 }
 
 // With this many ways to try, the worst hands take a second or two each.

@@ -39,6 +39,37 @@ test "the search finds a swap just if trying every swap does" (seed: Int) {
   }
 }
 
+// Picks shapes at random, and makes each part as large as the hand can hold beside the others.
+fn tight_mix(game: Game, hand: [Card], edit rng: random.Rng) -> List<Part> {
+  var parts = List<Part>()
+  for _ in 0..rng.between(2, 8) {
+    shape = Shape.all[rng.below(Shape.all.size)]
+    if shape.is_run() and parts.any(part => part.shape == shape) { continue }
+    for size in reverse 1..=hand.size {
+      more = (copy parts) + [Part { shape, size }]
+      if plain.holds(game, hand, Combination { name: "Mix", parts: more }) {
+        parts = more
+        break
+      }
+    }
+  }
+
+  parts
+}
+
+// These hands are too large to try every swap, so the test starts from the answer.
+test "a hand keeps its mixes when some of its cards are swapped for wild ones" (seed: Int) {
+  set_time_limit(120s)
+  game = samples.with_wild_cards(samples.random_game(seed), seed)
+  (stock, cards) = (Stock.new(game), game.deck.filter(card => card != joker))
+  var rng = random.new(seed)
+  for _ in 0..10 {
+    hand = List.filled_by(rng.between(7, max_hand_size), _ => cards[rng.below(cards.size)])
+    parts = tight_mix(game, hand, edit rng)
+    for wilds in 1..=6 { expect find(stock, parts, hand[wilds..], wilds) is not none }
+  }
+}
+
 // Whether some wild cards and a hand such as "1a 2c" make the parts, in a deck of just these cards.
 fn makes(deck: Str, hand: Str, wilds: Int, parts: Str) -> Bool {
   lines = deck.words().map(word => "copies of card {word[..1]} {word[1..]}: 4\n").join("")
@@ -67,6 +98,13 @@ test "the largest group isn't always the one to build on" {
   expect makes("1a 1b 2c", "1a 1b 2c", 2, "set 3 + flush 3")
   expect makes("1a 1b 1c 5d 6d 7d", "1a 1b 1c 5d", 2, "suited run 3 + set 3")
   expect makes("1a 1b 5c", "1a 1b", 3, "suited set 3 + set 3 + set 2")
+}
+
+test "a wild card that copies a card can't lengthen a run, but can fill a set or a flush" {
+  deck = "1a 2a 3a 4a 1b 2b 3b 4b"
+  expect not makes(deck, "1a 2b 3a", 1, "run 4 + suited set 2")
+  expect makes(deck, "1a 2b 3a", 2, "run 4 + suited set 2 + set 2 + flush 4")
+  expect makes(deck, "", 4, "suited set 2 + suited set 2 + run 2 + flush 2 + flush 2")
 }
 
 test "each part of one shape needs a key that the deck has" {
