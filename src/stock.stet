@@ -1,5 +1,5 @@
 // The cards that a wild card may stand for, which are those that the deck has a copy of.
-import ./game { Card, Game, Part, Shape, Wrap, joker, max_hand_size }
+import ./game { Card, Game, HandSize, Part, Shape, Wrap, joker, max_hand_size }
 
 // How much of a card a shape looks at.
 pub type Aspect = rank | suit | card
@@ -105,6 +105,19 @@ pub fn Stock.step(self, key: Key, steps: Int) -> Key {
   rank = Int(key % 256) + steps
   turn = if rank < 0 { @ranks } else if rank >= @ranks { -@ranks } else { 0 }
   Key(Int(key) + steps + turn)
+}
+
+// Has a bit for each of the first `size` steps up from `start` that comes to one of the keys.
+pub fn Stock.filled_steps(self, keys: [Key; max_hand_size], start: Key, size: HandSize) -> u32 {
+  var filled: u32 = 0
+  ranks = u8(@ranks)
+  for key in keys {
+    steps = i32(key) - i32(start) + (if key < start { i32(ranks) } else { 0 })
+    bit = if 0 <= steps < i32(size) { u32(1) << steps } else { 0 }
+    filled |= if key / 256 == start / 256 { bit } else { 0 }
+  }
+
+  filled
 }
 
 // Whether the game allows a run of this size from `start`, and the deck has every step of it.

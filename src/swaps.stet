@@ -116,20 +116,13 @@ fn Search.place_shape(self, draft: Draft, at: Int) -> List<Card>? {
   @place_group(draft, at, draft.of(aspect_of(part.shape)).groups(), edit taken)
 }
 
-fn Search.try_run(self, draft: Draft, at: Int, start: Key, fewest_missing: Int) -> List<Card>? {
+// `filled` has a bit for each step of the run that the hand already has.
+fn Search.try_run(self, draft: Draft, at: Int, start: Key, filled: u32) -> List<Card>? {
   (aspect, size) = (aspect_of(@parts[at].shape), @parts[at].size)
-  (held, spare) = (draft.of(aspect), @spare_for_new(draft, aspect))
-  var missing = 0
-  for steps in 0..size {
-    missing += Int(held.count(@stock.step(start, steps)) == 0)
-    if missing > spare { return none }
-  }
-
-  if missing < fewest_missing or not @stock.has_run(aspect, start, size) { return none }
+  if not @stock.has_run(aspect, start, size) { return none }
   var next = draft
   for steps in 0..size {
-    key = @stock.step(start, steps)
-    if held.count(key) == 0 { @add(edit next, aspect, key, 1) }
+    if (filled >> steps) % 2 == 0 { @add(edit next, aspect, @stock.step(start, steps), 1) }
   }
 
   @place_shape(next, at + 1)
@@ -141,17 +134,22 @@ fn Search.place_run(self, draft: Draft, at: Int) -> List<Card>? {
   (aspect, size) = (aspect_of(@parts[at].shape), @parts[at].size)
   (held, spare) = (draft.of(aspect), @spare_for_new(draft, aspect))
   for index, key in held.keys[..held.size] {
-    if held.keys[..index].has(key) { continue }
-    for below in 0..min(size, spare + 1) {
-      start = @stock.step(key, -below)
-      if below > 0 and held.count(start) > 0 { break }
-      if @try_run(draft, at, start, fewest_missing: 0) is some(cards) { return cards }
+    var filled = @stock.filled_steps(held.keys, key, size), start = key
+    if size - filled.count_ones() > spare or held.keys[..index].has(key) { continue }
+
+    // Each step down adds a gap, and may lose a card off the top, so it never needs fewer.
+    while filled != 0 and size - filled.count_ones() <= spare {
+      if @try_run(draft, at, start, filled) is some(cards) { return cards }
+      start = @stock.step(start, -1)
+      if held.count(start) > 0 { break }
+      filled = (filled << 1) % (u32(1) << size)
     }
   }
 
   if size > spare { return none }
   for start in @stock.of(aspect).keys {
-    if @try_run(draft, at, start, fewest_missing: size) is some(cards) { return cards }
+    if @stock.filled_steps(held.keys, start, size) != 0 { continue }
+    if @try_run(draft, at, start, filled: 0) is some(cards) { return cards }
   }
 
   none
