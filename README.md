@@ -133,8 +133,21 @@ in poker, `suited set 2 + suited set 2 + run 5` has 52 × 51 ÷ 2 × 10 = 13,260
 on a combination with one kind of part, or on a mix whose parts of some one kind can't fit in the
 hand or the deck.
 
-Mixes are never approximated, and most cost little. But one that's near the limit, in hands that are
-largely wild, can take from a millisecond to about a second a hand. Try it with a small `-n` first.
+### How long a mix takes
+
+Mixes are never approximated. In a familiar deck, where up to one card in seven is wild, ten million
+deals of a mix usually take about a second on four cores. Of 100,000 random ones, about one in a
+thousand took over 10 s, and the slowest about half a minute.
+
+**These mixes can still take minutes or more,** even far below the limit, so try a small `-n` first:
+
+- One with a `suited set` or a `suited run`, **in hands that are largely wild,** above all if its
+  parts barely fit in the hand together, or don't. With poker's cards, 52 jokers and hands of 15,
+  `run 10 + set 5 + set 2 + suited run 3 + suited set 3 + suited set 3` takes about half an hour.
+  Near the limit, one hand can take a second.
+- One with a `suited set` or a `suited run`, **in a deck with many hundreds of different cards.**
+  With 100 suits, 100 ranks, 1,500 jokers and hands of 20, `set 4 + suited run 3` takes four minutes.
+- One with several sets or flushes, **in a deck whose suits lack many of its ranks.**
 
 ## Reading the report
 
@@ -205,8 +218,9 @@ core. Ten million of the largest hand from the largest deck, with 100 combinatio
 A deck with wild cards takes a third path, with the 16-bit dealer and the same network
 (src/shortfalls.stet). For each kind of part, it counts in vectors how many cards each hand is short
 of, and compares that with the hand's wild cards. That settles every combination with one kind of
-part, and most hands for a mix. The rest are searched one at a time (src/swaps.stet). `--plain` uses
-that search for every hand with a wild card, and then inspects the hand that it gives.
+part, and most hands for a mix. The rest are searched one at a time (src/swaps.stet). The search
+sets aside the wild cards that have to repeat a card or a rank, since those can't lengthen a run.
+`--plain` uses it for every hand with a wild card, and then inspects the hand that it gives.
 
 A billion hands of decks/jokers.deck take about 5 s, or 8 s with only AVX2. Ten million of
 fourteen.deck with its aces wild take 5 s, and ten million of the largest hand from the largest
@@ -266,10 +280,13 @@ Checked as it's built or run:
 
 Only tested:
 - A hand with wild cards counts toward just the combinations that it can hold. The search is
-  compared with trying every swap, on small decks with gaps. The vector tallies equal the plain
+  compared with trying every swap, on small decks with gaps, and has to find the mixes that large
+  hands held before some of their cards were made wild. The vector tallies equal the plain
   version's on random games and at every hand size. They share the search, and the list of what a
   wild card may stand for, so the counts are also compared with true odds: poker's with two jokers
   and with deuces wild, and an uneven deck's, where every swap of every hand was tried.
+- How long mixes take. Three with long runs and suited sets get 10 s of four cores for ten million
+  deals, and over a thousand random ones in familiar decks have to keep to a pace of a minute.
 - Making another card wild lowers no count, and leaves a seed's first deal alone, on random games.
   That test changes the game itself, and doesn't add a `wild` line to a description.
 - The totals: each deal counts once, the first holder is found, and so is the number of hands that
