@@ -223,6 +223,13 @@ test "a count in place of the names is pointed out" {
     == "2: list the ranks by name, or number them as 1..9"
 }
 
+test "a range or a count that can't be written with dots isn't given that advice" {
+  expect complaint(small.replace("1..3", "9-1")) == "2: write the range 9-1 upward, as 1..9"
+  expect complaint(small.replace("1..3", "1 to 300"))
+    == "2: the range 1 to 300 is too large: a list has up to 255 names"
+  expect complaint(small.replace("a b", "300")) == "1: there have to be from 1 to 255 suits"
+}
+
 test "a list of one number never gives another count of names" {
   for count in 0..=300 {
     for (what, names) in [("suits", "a b"), ("ranks", "1..3")] {
