@@ -230,6 +230,38 @@ test "a range or a count that can't be written with dots isn't given that advice
   expect complaint(small.replace("a b", "300")) == "1: there have to be from 1 to 255 suits"
 }
 
+const edge_numbers: List<Text> = [
+  "0",
+  "1",
+  "02",
+  "9",
+  "254",
+  "255",
+  "256",
+  "300",
+  "9223372036854775806",
+  "9223372036854775807",
+  "9223372036854775808",
+  "99999999999999999999",
+]
+
+// The ranks are refused, and any range that the message ends with is accepted in their place.
+fn expect_sound_advice(ranks: Str) {
+  message = complaint(small.replace("1..3", ranks))
+  expect message.starts_with("2: ")
+  if message.cut_last(' ').1 is some(advised) and advised.contains("..") {
+    expect complaint(small.replace("1..3", advised)) == "accepted"
+  }
+}
+
+test "the program accepts each range that it advises" {
+  first = each(edge_numbers)
+  if first != "1" { expect_sound_advice(first) }
+  for last in edge_numbers {
+    for mark in ["-", " to ", "…", "..."] { expect_sound_advice("{first}{mark}{last}") }
+  }
+}
+
 test "a list of one number never gives another count of names" {
   for count in 0..=300 {
     for (what, names) in [("suits", "a b"), ("ranks", "1..3")] {
