@@ -21,6 +21,7 @@ README.md gives those choices.
 11. With the same description, number of deals and seed, the `--brief` line and the full report put
     the combinations in the same order.
 12. `--brief` doesn't change which hands are dealt, or any report that's printed without it.
+13. Every piece of advice on how to write a range or a count is something that the program accepts.
 
 ## Other rules
 - A seed's deals depend only on the deck and the hand size. More deals extend the same sequence, and
@@ -34,6 +35,8 @@ README.md gives those choices.
   description, but any other mistake in the list of suits or of ranks is pointed out before it.
 - A comma, a comment, an ellipsis, or a range such as `1-9`, `1 ~ 9` or `1 to 9` in a list has its
   own advice, however it's typed. So the symbol `⋯` and the emoji `#️⃣` can't be names.
+- A backward range such as `9-1` is advised as `1..9`. A range or a count of more than 255 names is
+  told the limit instead, and so is one whose numbers are too long to read.
 - A word can't start with an accent. A signed number's digits may be of any script.
 - A punctuation mark is a name only in its emoji form, as `‼️` and `*️⃣` are. Emoji with a joiner
   between them count as one, whether or not a font draws them as one.

@@ -125,15 +125,28 @@ fn is_range_mark(mark: Str) -> Bool {
   mark.lower_ascii() is "to" | "through" | "thru" or mark.char_list().all(is_dash_or_tilde)
 }
 
-// Returns none unless the text is like "1-9", "1 ~ 9" or "1 to 9".
+fn is_number(text: Str) -> Bool {
+  not text.is_empty() and text.bytes.all(byte => byte.is_digit())
+}
+
+// Returns none unless the text is like "1-9", "1 ~ 9" or "1 to 9". It only advises a range that
+// `expand` accepts.
 fn range_advice(text: Str) -> Text? {
   plain = unicode.nfkc(text)
   (from, rest) = unicode.split_prefix_where(plain, c => c.is_digit())
   (between, to) = unicode.split_prefix_where(rest, c => not c.is_digit())
-  first = try from.parse_digits(10)
-  last = try to.parse_digits(10)
+  if not is_number(from) or not is_number(to) { return none }
   if between.is_blank() or not is_range_mark(between.trim()) { return none }
-  "write the range {text} as {first}..{last}"
+
+  match (from.parse_digits(10), to.parse_digits(10)) {
+    (some(first), some(last)) if 0 <= last - first < max_names => {
+      "write the range {text} as {first}..{last}"
+    }
+    (some(first), some(last)) if 0 <= first - last < max_names => {
+      "write the range {text} upward, as {last}..{first}"
+    }
+    else => "the range {text} is too large: a list has up to {max_names} names"
+  }
 }
 
 // Returns none unless the words start as a setting does, or have the "=" of a combination.
@@ -174,8 +187,9 @@ type Words = List<Text> where 1 <= it.size <= max_names
 
 fn read_list(entry: Entry) -> Words {
   // "suits: 7" almost surely means seven suits, and not one that's named 7.
-  if entry.value.parse_digits(10) is some(count) {
-    if count == 0 { fail wrong_name_count(entry) }
+  if is_number(entry.value) {
+    count = entry.value.parse_digits(10) else fail wrong_name_count(entry)
+    if not (1 <= count <= max_names) { fail wrong_name_count(entry) }
     if count > 1 {
       fail entry.mistake("list the {entry.key} by name, or number them as 1..{count}")
     }
@@ -352,7 +366,7 @@ fn Cards.build_deck(self) -> List<Card> {
 // Returns how many jokers join a deck that has some `others`.
 fn read_jokers(entries: Entries, others: Copies) -> Copies {
   entry = entries.settings.get("jokers") else return 0
-  if entry.value.is_empty() or not entry.value.bytes.all(byte => byte.is_digit()) {
+  if not is_number(entry.value) {
     fail entry.mistake("the jokers have to be a whole number from 0 up")
   }
 

@@ -280,11 +280,21 @@ test "a number can still be the only name, or one of two" {
   expect parse(small.replace("a b", "7 9")).suits == ["7", "9"]
 }
 
+fn advice_for(range: Str, first: Int, last: Int) -> Text {
+  if (last - first).abs() >= 255 {
+    "the range {range} is too large: a list has up to 255 names"
+  } else if first <= last {
+    "write the range {range} as {first}..{last}"
+  } else {
+    "write the range {range} upward, as {last}..{first}"
+  }
+}
+
 test "no dash or tilde between two numbers makes a name" (first: u8, last: u8, is_doubled: Bool) {
   for dash in chars_with("Dash") + ['~', '～', '∼'] {
     for space in ["", " "] {
       range = "{first}{space}{"{dash}".repeat(1 + Int(is_doubled))}{space}{last}"
-      advice = "write the range {range} as {first}..{last}"
+      advice = advice_for(range, first, last)
       expect complaint(small.replace("a b", range)) == "1: {advice}"
       expect complaint(small.replace("1..3", "A {range} K")) == "2: {advice}"
     }
@@ -293,8 +303,7 @@ test "no dash or tilde between two numbers makes a name" (first: u8, last: u8, i
 
 test "no word for a range between two numbers makes a name" (first: u8, last: u8) {
   range = "{first} {each("to", "To", "TO", "through", "thru")} {last}"
-  expect complaint(small.replace("1..3", "A {range} K"))
-    == "2: write the range {range} as {first}..{last}"
+  expect complaint(small.replace("1..3", "A {range} K")) == "2: {advice_for(range, first, last)}"
 }
 
 test "no ellipsis or comma is taken as part of a name" {
