@@ -217,6 +217,18 @@ test "a range that's written with a tilde or a word is pointed out" {
     == "2: write the range {range} as 2..10"
 }
 
+test "a range with signs, in other digits or with a Japanese dash is pointed out" {
+  (ranks, advice) = each(
+    ("-3 to 3", "a range can't have a sign: in place of -3 to 3, list the names one by one"),
+    ("+1 to +9", "a range can't have a sign: in place of +1 to +9, list the names one by one"),
+    ("٢ to ١٠", "write the range ٢ to ١٠ as 2..10"),
+    ("２ー１０ J Q K A", "write the range ２ー１０ as 2..10"),
+    ("2ｰ10 J Q K A", "write the range 2ｰ10 as 2..10"),
+  )
+
+  expect complaint(small.replace("1..3", ranks)) == "2: {advice}"
+}
+
 test "a count in place of the names is pointed out" {
   expect complaint(small.replace("a b", "7")) == "1: list the suits by name, or number them as 1..7"
   expect complaint(small.replace("1..3", "9"))
