@@ -318,6 +318,53 @@ test "no word for a range between two numbers makes a name" (first: u8, last: u8
   expect complaint(small.replace("1..3", "A {range} K")) == "2: {advice_for(range, first, last)}"
 }
 
+// Writes a number in the digits of a script. Unicode lists each script's ten in order.
+fn in_script(number: Int, digits: [Char]) -> Text {
+  "{number}".bytes.map(byte => "{digits[byte - '0']}").join("")
+}
+
+const range_marks: List<Text> = [
+  "-", "--", " - ", "–", "~", " ～ ", "to", " to ", " Thru ", "ー", "ーー", " ー ", "ー ", "ｰ",
+  " ｰ ",
+]
+
+const dotted_marks: List<Text> = ["..", " .. ", "...", "…", " … ", "．．", "⋯"]
+
+test "a range gets the same advice in any script's digits" {
+  (first, last) = each((2, 10), (98, 76), (0, 345))
+  for digits in chars_with("Nd")[10..].chunks(10) {
+    for mark in range_marks + dotted_marks {
+      for from in ["{first}", in_script(first, digits), in_script(first, digits) + "\u{200d}"] {
+        range = as_seen("{from}{mark}{in_script(last, digits)}")
+        expect complaint(small.replace("1..3", "A {range} K"))
+          == "2: {advice_for(range, first, last)}"
+      }
+    }
+  }
+}
+
+test "a range with a sign on either number is told to list its names" {
+  (first, last) = (each("3", "-3", "+3", "-٣", "－３"), each("10", "-10", "+10", "+१०"))
+  if first == "3" and last == "10" { return }
+  for mark in range_marks + dotted_marks {
+    range = "{first}{mark}{last}"
+    advice = if range is "3--10" | "3---10" {
+      advice_for(range, 3, 10)  // These hyphens are one long dash.
+    } else {
+      "a range can't have a sign: in place of {range}, list the names one by one"
+    }
+
+    expect complaint(small.replace("a b", "a {range} b")) == "1: {advice}"
+  }
+}
+
+test "between two numbers, ー is refused wherever a dash is" {
+  slip = each("2-10", "2 - 10", "2- 10", "1-2-3", "1--2-3", "２-１０JQKA", "A2-10")
+  for dash in ["–", "ー", "ｰ"] {
+    expect complaint(small.replace("1..3", slip.replace("-", dash))).starts_with("2: ")
+  }
+}
+
 test "no ellipsis or comma is taken as part of a name" {
   (before, after) = each(("2", "10"), ("2 ", " 10"), ("2 3", " 10"), ("J ", " A"))
   for dots in ["…", "‥", "⋯", "．．"] {
@@ -350,6 +397,12 @@ test "a card shows the numbers in its rank and its suit, and no others" (rank: u
 
 test "names that only look like a range or a setting are read" {
   names = each("-2 -1 0", "0 -1 -2", "1 + 2", "< > = runes hand copies set", "to fro 1")
+  expect parse(small.replace("1..3", names)).ranks.join(" ") == names
+}
+
+test "numbers that aren't a range, and words with ー, are names" {
+  names =
+    each("-1 0 +2", "2 -10", "٢ -١٠ to", "エース ー 2ー ー2 Aー2 2ーA", "０ ー１ ー２", "-1 + +1")
   expect parse(small.replace("1..3", names)).ranks.join(" ") == names
 }
 
