@@ -35,6 +35,9 @@ README.md gives those choices.
   description, but any other mistake in the list of suits or of ranks is pointed out before it.
 - A comma, a comment, an ellipsis, or a range such as `1-9`, `1 ~ 9` or `1 to 9` in a list has its
   own advice, however it's typed. So the symbol `⋯` and the emoji `#️⃣` can't be names.
+- In `2--10` the hyphens are one dash, and after any other mark a hyphen is a sign. `2ー 10` is a
+  range, and `1ー2ー3` isn't a name, but `2 ー10` is two names, as `2 -10` is. The emoji `〰️` is a
+  name, but between two numbers it's a dash.
 - A backward range such as `9-1` is advised as `1..9`. A range or a count of more than 255 names is
   told the limit instead, and so is one whose numbers are too long to read.
 - A word can't start with an accent. A signed number's digits may be of any script.

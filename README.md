@@ -70,6 +70,10 @@ pointed out as a mistake.
   and `*` isn't a symbol.
 - **A signed number,** which is a plain `+` or `-` and then digits: `-1`, `+2`.
 
+A range that's typed as `2-10` or `2 to 10` is pointed out, with advice to write `2..10`. That goes
+for the digits of any script, and between two numbers `ー` and `ｰ` count as dashes. A range can't
+have a sign, so in place of `-3 to 3`, list the names one by one.
+
 Some slips can't be told from names: `SHDC` is one suit, `J to A` is three ranks, and `2 -10` is
 two. **So check the counts of cards, suits and ranks in the report's heading.**
 

@@ -4,7 +4,7 @@ must only panic explicitly
 import unicode
 import ./game { Card, Combination, Game, HandSize, Names, Part, Shape, Wrap }
 import ./game { joker, max_deck_size, max_hand_size, max_names }
-import ./naming { Name, is_dash_or_tilde, is_name }
+import ./naming { Name, is_dash_or_tilde, is_long_vowel_mark, is_name }
 import ./stock { Stock }
 import ./swaps
 
@@ -122,22 +122,54 @@ fn wrong_name_count(entry: Entry) -> Mistake {
 }
 
 fn is_range_mark(mark: Str) -> Bool {
-  mark.lower_ascii() is "to" | "through" | "thru" or mark.char_list().all(is_dash_or_tilde)
+  mark.lower_ascii() is "to" | "through" | "thru"
+    or (not mark.is_empty()
+      and mark.char_list().all(c => is_dash_or_tilde(c) or is_long_vowel_mark(c)))
 }
 
 fn is_number(text: Str) -> Bool {
   not text.is_empty() and text.bytes.all(byte => byte.is_digit())
 }
 
-// Returns none unless the text is like "1-9", "1 ~ 9" or "1 to 9". It only advises a range that
+// Writes the digits of any script as 0 to 9, and leaves out what can't be seen.
+fn with_plain_digits(text: Str) -> Text {
+  var plain = ""
+  for c in text.chars {
+    if unicode.digit_value(c) is some(digit) {
+      plain.add_int(digit)
+    } else if not unicode.is_default_ignorable(c) {
+      plain.push_char(c)
+    }
+  }
+
+  plain
+}
+
+// Takes the second number's sign off what comes before its digits. In "1--9" it has none, since
+// those hyphens are one long dash.
+fn without_last_sign(between: Str) -> Str {
+  if between.bytes.all(byte => byte == '-') { return between }
+  between.strip_suffix("+") else between.trim_suffix("-")
+}
+
+// Returns none unless the text is like "1-9", "1 ~ 9" or "-3 to 3". It only advises a range that
 // `expand` accepts.
 fn range_advice(text: Str) -> Text? {
-  plain = unicode.nfkc(text)
-  (from, rest) = unicode.split_prefix_where(plain, c => c.is_digit())
+  plain = with_plain_digits(unicode.nfkc(text))
+  unsigned = plain.strip_prefix("+") else plain.trim_prefix("-")
+  (from, rest) = unicode.split_prefix_where(unsigned, c => c.is_digit())
   (between, to) = unicode.split_prefix_where(rest, c => not c.is_digit())
   if not is_number(from) or not is_number(to) { return none }
-  if between.is_blank() or not is_range_mark(between.trim()) { return none }
 
+  mark = without_last_sign(between)
+  is_dotted = mark.trim() is ".." | "..." | "⋯"
+  if not is_dotted and not is_range_mark(mark.trim()) { return none }
+  if unsigned != plain or mark != between {
+    return "a range can't have a sign: in place of {text}, list the names one by one"
+  }
+
+  // Dots between plain numbers are a range already, or have their own advice.
+  if is_dotted and with_plain_digits(text) == text { return none }
   match (from.parse_digits(10), to.parse_digits(10)) {
     (some(first), some(last)) if 0 <= last - first < max_names => {
       "write the range {text} as {first}..{last}"
@@ -173,13 +205,20 @@ fn likely_slip(words: [Str]) -> Text? {
 
   if word.starts_with("#") { return "a comment needs a line of its own" }
   if joined_line_advice(words) is some(advice) { return advice }
+
+  // Two words are a range only if the first ends in ー. One that ends in a dash isn't a name.
+  is_left_open = word.char_list().last() is some(last) and is_long_vowel_mark(last)
+  for size in 1..=min(words.size, 3) {
+    if size == 2 and not is_left_open { continue }
+    if range_advice(words[..size].join(" ")) is some(advice) { return advice }
+  }
+
   if word.contains("..") { return none }  // `expand` checks it as a range.
   if plain.contains("..") or plain.contains("⋯") {
     return "write a range with two dots, such as 1..9"
   }
 
-  if words.size < 3 { return range_advice(word) }
-  range_advice(word) else range_advice(words[..3].join(" "))
+  none
 }
 
 // A list of suits or ranks, with its ranges written out. Its words may not all be names.

@@ -212,7 +212,7 @@ test "a range that a word processor has retyped is pointed out" {
 }
 
 test "a range that's written with a tilde or a word is pointed out" {
-  range = each("2～10", "2 to 10")
+  range = each("2～10", "2 to 10", "2 〰\u{fe0f} 10")
   expect complaint(small.replace("1..3", "{range} J Q K A"))
     == "2: write the range {range} as 2..10"
 }
