@@ -235,6 +235,11 @@ test "a count in place of the names is pointed out" {
     == "2: list the ranks by name, or number them as 1..9"
 }
 
+test "a count in other digits is pointed out" {
+  expect complaint(small.replace("a b", each("７", "٧", "७")))
+    == "1: list the suits by name, or number them as 1..7"
+}
+
 test "a range or a count that can't be written with dots isn't given that advice" {
   expect complaint(small.replace("1..3", "9-1")) == "2: write the range 9-1 upward, as 1..9"
   expect complaint(small.replace("1..3", "1 to 300"))
