@@ -292,6 +292,22 @@ test "a list of one number never gives another count of names" {
   }
 }
 
+test "a list of one number is read the same in any script's digits" {
+  (count, names) = (each(0, 1, 2, 7, 34, 89, 255, 256), each("a b", "1..3"))
+  text = small.replace("hand: 2", "hand: 1")
+  usual = complaint(text.replace(names, "{count}"))
+  for digits in chars_with("Nd").chunks(10) {
+    for unseen in ["", "\u{200d}", "\u{fe0f}"] {
+      expect complaint(text.replace(names, in_script(count, digits) + unseen)) == usual
+    }
+  }
+}
+
+test "a lone numeral or signed number isn't a count" {
+  name = each("七", "Ⅶ", "+7", "-٧", "⑦", "7\u{fe0f}\u{20e3}")
+  expect parse(small.replace("a b", name)).suits == [name]
+}
+
 test "a number can still be the only name, or one of two" {
   expect parse(small.replace("a b", "7..7")).suits == ["7"]
   expect parse(small.replace("a b", "7 9")).suits == ["7", "9"]
