@@ -44,8 +44,9 @@ README.md gives those choices.
 - A punctuation mark is a name only in its emoji form, as `‼️` and `*️⃣` are. Emoji with a joiner
   between them count as one, whether or not a font draws them as one.
 - A combination's name can't have `:` or `=` in it, or start with `#`.
-- `suits: 7` is refused, since it looks like a count. One suit that's named 7 is `7..7`. So too for
-  ranks.
+- `suits: 7` is refused in any script's digits, since it looks like a count. One suit that's named 7
+  is `7..7`. `suits: 1` is one suit either way, so it's accepted in any digits. A lone `七`, `Ⅶ`, `⑦`
+  or `+7` is a name. So too for ranks.
 - A list of suits or ranks can't run on into a setting or a combination, such as `copies: 2`.
 - A line is read as it looks. Any kind of space is a space, an accent may be typed either way, and
   invisible characters are left out, but a word that isn't ASCII keeps its joiners and selectors.

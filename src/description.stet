@@ -226,8 +226,9 @@ type Words = List<Text> where 1 <= it.size <= max_names
 
 fn read_list(entry: Entry) -> Words {
   // "suits: 7" almost surely means seven suits, and not one that's named 7.
-  if is_number(entry.value) {
-    count = entry.value.parse_digits(10) else fail wrong_name_count(entry)
+  digits = with_plain_digits(entry.value)
+  if is_number(digits) {
+    count = digits.parse_digits(10) else fail wrong_name_count(entry)
     if not (1 <= count <= max_names) { fail wrong_name_count(entry) }
     if count > 1 {
       fail entry.mistake("list the {entry.key} by name, or number them as 1..{count}")
