@@ -531,6 +531,11 @@ test "a character that can't be seen isn't a suit, and doesn't spoil a comment" 
   expect complaint(small + "\u{feff}Pair = set 3") == "5: \"Pair\" is already given on line 4"
 }
 
+test "a blank symbol isn't a suit, and is pointed out by its code" {
+  expect complaint(small.replace("a b", "a b \u{2800}"))
+    == "1: the line has the blank character U+2800 in it: retype the line without it"
+}
+
 const accented = """
   # hand: 3
   suits: Épées b
