@@ -604,6 +604,22 @@ fn disguised(text: Str, seed: Int) -> Text {
   retyped
 }
 
+test "a blank symbol is pointed out wherever it is, unless that's in a comment" {
+  (blank, code) = each(("\u{2800}", "U+2800"), ("\u{fffc}", "U+FFFC"), ("\u{1d159}", "U+1D159"))
+  inserted = each("{blank}", " {blank} ")
+  text = accented + "jokers: 1\nwild: rank K\n"
+  for (at, _) in unicode.char_indices(text + " ") {
+    changed = "{text[..at]}{inserted}{text[at..]}"
+    lines_so_far = text[..at].split('\n').list()
+    if lines_so_far[lines_so_far.size - 1].starts_with("#") {
+      expect parse(changed) == parse(text)
+    } else {
+      advice = "the line has the blank character {code} in it: retype the line without it"
+      expect complaint(changed) == "{lines_so_far.size}: {advice}"
+    }
+  }
+}
+
 test "descriptions that look the same give the same game" (seed: Int) {
   expect parse(disguised(accented, seed)) == parse(accented)
 }
