@@ -51,6 +51,7 @@ README.md gives those choices.
 - A line is read as it looks. Any kind of space is a space, an accent may be typed either way, and
   invisible characters are left out, but a word that isn't ASCII keeps its joiners and selectors.
 - Control characters and marks of text direction are refused, except in a comment or a blank line.
+  A blank symbol such as U+2800 is refused even alone on a line, or before a comment's `#`.
 - A line ends with LF or CR LF. Any other line break inside one is refused, even in a comment.
 - A rank with no copies keeps its place in the order, so no run gets past it.
 - A card is written as `7♠` if every suit is one symbol or letter, and otherwise as `7-Moons` or

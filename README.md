@@ -70,6 +70,10 @@ pointed out as a mistake.
   and `*` isn't a symbol.
 - **A signed number,** which is a plain `+` or `-` and then digits: `-1`, `+2`.
 
+Three symbols look like nothing, and are refused anywhere but in a comment: U+2800 (the blank Braille
+cell), U+FFFC (left by a pasted picture) and U+1D159 (the null notehead). The rule covers only these
+three, so any other symbol is a name, even if your font draws nothing for it.
+
 A range that's typed as `2-10` or `2 to 10` is pointed out, with advice to write `2..10`. That goes
 for the digits of any script, and between two numbers `ー` and `ｰ` count as dashes. A range can't
 have a sign, so in place of `-3 to 3`, list the names one by one.

@@ -64,6 +64,9 @@ fn is_line_break(c: Char) -> Bool {
   c is '\u{b}' | '\u{c}' | '\r' | '\u{85}' | '\u{2028}' | '\u{2029}'
 }
 
+// Unicode classes these as symbols, but they're drawn as nothing.
+fn is_blank_symbol(c: Char) -> Bool { c is '\u{2800}' | '\u{fffc}' | '\u{1d159}' }
+
 fn add_once(edit entries: Map<Text, Entry>, entry: Entry) {
   if entries.get(entry.key) is some(earlier) {
     fail entry.mistake("\"{entry.key}\" is already given on line {earlier.line}")
@@ -82,6 +85,12 @@ fn Entries.add(edit self, line: Int, typed: Str) {
   if text.is_empty() or text.starts_with("#") { return }
   if typed.char_list().any(c => c != '\t' and c.is_unsafe_to_print()) {
     fail Mistake { line, message: "the line has a control character in it" }
+  }
+
+  if typed.char_list().first_where(is_blank_symbol) is some(blank) {
+    code = Int(blank).hex(4).upper_ascii()
+    message = "the line has the blank character U+{code} in it: retype the line without it"
+    fail Mistake { line, message }
   }
 
   // A "copies of" line is looked for first, since a rank or a suit may be named "=".
