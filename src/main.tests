@@ -405,6 +405,18 @@ test "--brief points out a mistake's line, and prints no ranking" with scenarios
   })
 }
 
+fn mark_complaint(line: Int, name: Str) -> CommandResult {
+  advice = "with --brief, a name can't have >, ≈, | or ; in it"
+  CommandResult { exit_code: 1, stderr: "handrank: line {line}: rename \"{name}\": {advice}\n" }
+}
+
+test "--brief refuses a name that would pass for two" with scenarios {
+  input = ordinary_deck() + "Straight = run 5\nA > B = set 2\n"
+  with_tool(() => {
+    expect run_command("- --seed 1 -n 100 --brief", input: input) == mark_complaint(7, "A > B")
+  })
+}
+
 test "the help lists --brief" with scenarios {
   with_tool(() => { expect run_command("--help").stdout.contains("\n  --brief ") })
 }
