@@ -417,6 +417,41 @@ test "--brief refuses a name that would pass for two" with scenarios {
   })
 }
 
+table NamePiece  | typed: Str | shown: Str | is_mark: Bool {
+  letter         | "a"        | "a"        | false
+  less           | "<"        | "<"        | false
+  wide_greater   | "＞"       | "＞"       | false
+  not_greater    | ">\u{338}" | "≯"        | false
+  greater        | ">"        | ">"        | true
+  almost         | "≈"        | "≈"        | true
+  bar            | "|"        | "|"        | true
+  semicolon      | ";"        | ";"        | true
+  greek_question | "\u{37e}"  | ";"        | true
+}
+
+test "a --brief line has one mark between each two names, or the first name with one is refused" (
+  drawn: List<(NamePiece, NamePiece, Bool)>,
+) with scenarios {
+  var input: Text = whole_deck, refusal: CommandResult? = none
+  for at, (first, second, is_seen) in drawn.first_items(3) {
+    input += "{first.typed}{at}{second.typed} = {if is_seen { "run" } else { "set" }} 2\n"
+    if refusal is none and (first.is_mark or second.is_mark) {
+      refusal = mark_complaint(7 + at, "{first.shown}{at}{second.shown}")
+    }
+  }
+
+  with_tool(() => {
+    expect run_command("- -n 50", input: input).exit_code == 0
+    brief = run_command("- -n 50 --brief", input: input)
+    if refusal is some(expected) {
+      expect brief == expected
+    } else {
+      marks = brief.stdout.char_list().count(c => c is '>' | '≈' | '|' | ';')
+      expect marks == 1 + min(drawn.size, 3)
+    }
+  })
+}
+
 test "the help lists --brief" with scenarios {
   with_tool(() => { expect run_command("--help").stdout.contains("\n  --brief ") })
 }

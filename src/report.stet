@@ -1,6 +1,7 @@
 // Writes the ranking for a designer to read.
 import unicode
 import ./game { Card, Combination, Game, joker }
+import ./naming { has_brief_mark }
 import ./plain
 import ./ranking { Span }
 import ./sampling
@@ -160,6 +161,9 @@ fn ranking_chain(game: Game, tally: Tally, rarest_first: [Int]) -> Text {
 
 // Writes just the ranking, on one line. What never turned up is named after it, and isn't ranked.
 pub fn write_brief(game: Game, tally: Tally) -> Text {
+  // No name can pass for one of the line's marks.
+  proved require every combination in game.combinations { not has_brief_mark(combination.name) }
+
   order = ranking.rank(tally.sightings.map(seen => seen.count))
   var sections = List<Text>()
   if not order.rarest_first.is_empty() {
