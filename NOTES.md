@@ -22,10 +22,12 @@ README.md gives those choices.
     the combinations in the same order.
 12. `--brief` doesn't change which hands are dealt, or any report that's printed without it.
 13. Every piece of advice on how to write a range or a count is something that the program accepts.
+14. Each `>`, `≈`, `|` and `;` in a `--brief` line is one of its marks, and never part of a name.
 
 ## Other rules
 - A seed's deals depend only on the deck and the hand size. More deals extend the same sequence, and
   changing the combinations or `wrap` leaves it alone. So do the processor and a later version.
+  A description that a later version still accepts gives the same report there.
 - Equal counts are listed in the description's order, and are always marked as too close.
 - A combination that can't fit in the hand or the deck isn't a mistake. It never turns up. A mix
   escapes the limit on mixes that way only if its parts of some one kind can't fit by themselves.

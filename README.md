@@ -191,6 +191,11 @@ the ranking, the line says so, as the report does:
 - Those that **never turned up** come last, with `;` between them, and aren't ranked. If nothing
   turned up, they're all that the line has.
 
+So that no name can pass for these marks, **with `--brief` a combination's name can't have `>`, `≈`,
+`|` or `;` in it.** The first that does is pointed out before any dealing, unless the description has
+another mistake. The rule covers only those four, and not lookalikes such as `＞`. Without `--brief`,
+a name may have them.
+
 The line doesn't show its seed, so give `--seed` if you'll want to repeat it.
 
 ## How it works
@@ -268,6 +273,8 @@ Proved, for every input:
   leaves out no such row.
 - **`--brief`** chooses `>` for just those neighbors that aren't too close. So no `>` comes anywhere
   between two combinations that are.
+- **No name in a `--brief` line has `>`, `≈`, `|` or `;` in it.** A description that `--brief`
+  accepts is read as the same game as without it. That it refuses no other names is only tested.
 - **Reading a description** can't overflow or index out of range. That leaves out the libraries that
   it uses, and the check of the limit on mixes.
 
@@ -309,7 +316,9 @@ Only tested:
   was counted separately.
 - The test of a name allows the three kinds and nothing else. It's tried on each character by
   itself, on each emoji character with each skin tone, and on samples of longer names.
+- A range or a count is pointed out in every script's digits, and a range with signs too. The ranges
+  that are advised are tried, and accepted. A blank symbol is tried at every place in a description.
 - Reading the lines of a description, the error messages, the limit on mixes, the odds, their
   ranges, and the printing of the report, including which of an example's cards go in parentheses.
 - The printing of the `--brief` line. On random games, it has the full report's order, marks and
-  unseen combinations.
+  unseen combinations, and with random names it has just one mark between each two.

@@ -4,7 +4,7 @@ must only panic explicitly
 import unicode
 import ./game { Card, Combination, Game, HandSize, Names, Part, Shape, Wrap }
 import ./game { joker, max_deck_size, max_hand_size, max_names }
-import ./naming { Name, is_dash_or_tilde, is_long_vowel_mark, is_name }
+import ./naming { Name, has_brief_mark, is_dash_or_tilde, is_long_vowel_mark, is_name }
 import ./stock { Stock }
 import ./swaps
 
@@ -471,12 +471,16 @@ fn read_combination(entry: Entry) -> Combination {
   Combination { name: entry.key, parts }
 }
 
+fn Entries.source_of(self, combination: Combination) -> Entry {
+  @combinations.get(combination.name) else panic("it was read from a line")
+}
+
 fn check_mixes(entries: Entries, game: Game) {
   if not game.has_wild_cards() { return }
   stock = Stock.new(game)
   for combination in game.combinations {
     if not swaps.is_too_hard(stock, combination.parts, game.hand_size) { continue }
-    entry = entries.combinations.get(combination.name) else panic("it was read from a line")
+    entry = entries.source_of(combination)
     limit = swaps.max_ways.with_commas()
     fail entry.mistake(
       "with wild cards, a mix can have at most {limit} ways to place its parts: use fewer parts"
@@ -537,5 +541,22 @@ pub fn parse(text: Str) -> Game {
 
   game = Game { ranks: cards.ranks, suits: cards.suits, deck, wild, hand_size, wrap, combinations }
   check_mixes(entries, game)
+  game
+}
+
+// Reads a description for --brief. Any mistake that `parse` finds comes before a name with a mark.
+pub fn parse_for_brief(text: Str) -> Game {
+  claim if succeeds { identical(result, parse(text)) }
+  claim if succeeds {
+    every combination in result.combinations { not has_brief_mark(combination.name) }
+  }
+
+  game = parse(text)
+  for combination in game.combinations {
+    if not has_brief_mark(combination.name) { continue }
+    entry = read_entries(text).source_of(combination)
+    fail entry.mistake("rename \"{entry.key}\": with --brief, a name can't have >, ≈, | or ; in it")
+  }
+
   game
 }

@@ -35,7 +35,11 @@ fn main() -> u8 {
   options = cli.read<Options>("handrank") catch e { return cli.report(e) }
   bytes = io.reader_or_stdin(options.deck.path()).read_all() catch e { return complain(2, "{e}") }
   text = bytes.utf8() else return complain(1, "the description isn't UTF-8 text")
-  game = description.parse(text) catch mistake {
+  game = (if options.brief {
+    description.parse_for_brief(text)
+  } else {
+    description.parse(text)
+  }) catch mistake {
     place = if mistake.line is some(line) { "line {line}: " } else { "" }
     return complain(1, "{place}{mistake.message}")
   }

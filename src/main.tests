@@ -95,9 +95,23 @@ test "a slip in a list of names is pointed out, and nothing is dealt" with scena
 }
 
 test "a slip that has its own advice gets that advice" with scenarios {
+  (input, message) = each(
+    (ordinary_deck(ranks: "2-10 J Q K A"), "2: write the range 2-10 as 2..10"),
+    (ordinary_deck(ranks: "２ー１０ J Q K A"), "2: write the range ２ー１０ as 2..10"),
+    (
+      ordinary_deck(ranks: "-3 to 3"),
+      "2: a range can't have a sign: in place of -3 to 3, list the names one by one",
+    ),
+    (ordinary_deck("７", "1..9"), "1: list the suits by name, or number them as 1..7"),
+    (
+      ordinary_deck(suits: "♠ ♥ ♦ ♣ \u{2800}"),
+      "1: the line has the blank character U+2800 in it: retype the line without it",
+    ),
+  )
+
   with_tool(() => {
-    expect run_command("- --seed 1", input: ordinary_deck(ranks: "2-10 J Q K A"))
-      == CommandResult { exit_code: 1, stderr: "handrank: line 2: write the range 2-10 as 2..10\n" }
+    expect run_command("- --seed 1", input: input)
+      == CommandResult { exit_code: 1, stderr: "handrank: line {message}\n" }
   })
 }
 
@@ -450,6 +464,43 @@ test "a --brief line has one mark between each two names, or the first name with
       expect marks == 1 + min(drawn.size, 3)
     }
   })
+}
+
+test "with --brief, any other mistake comes before a name with a mark" with scenarios {
+  too_hard = "jokers: 1\nMix = flush 2" + " + suited set 1".repeat(5)
+  input = poker_cards + "A > B = set 2\n" + each("Run = run 0", "wild: rank 1", "hand: 5", too_hard)
+  with_tool(() => {
+    usual = run_command("-", input: input)
+    expect usual.exit_code == 1
+    expect run_command("- --brief", input: input) == usual
+  })
+}
+
+test "without --brief, a name may have its marks, and a comment may hold a blank" with scenarios {
+  input = """
+    # A comment may hold a blank: \u{2800}
+    suits: 七
+    ranks: -1 0 +2 エース
+    hand: 4
+    Low > high; all | none ≈ = run 4
+    """
+
+  stdout = """
+    Dealt 1,000 hands of 4 from 4 cards (1 suit, 4 ranks), with seed 1.
+    Runs don't wrap. A hand counts toward every combination that it holds.
+
+    Rarest first, so each should beat those below it:
+
+    #  Combination               Hands  Odds       95% range     Example
+    1  Low > high; all | none ≈  1,000  1 in 1.00  1.00 to 1.01  -1七 0七 +2七 エース七
+
+    No two of these are too close to order.
+
+    0 hands held no combination.
+
+    """
+
+  expect_report("--seed 1 -n 1000", input, stdout)
 }
 
 test "the help lists --brief" with scenarios {

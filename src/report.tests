@@ -223,7 +223,7 @@ test "the line has the report's order, marks and unseen names" (seed: Int, extra
 
 test "the line writes a name as the table does" {
   typed =
-    each("  Low,\tmiddle  &\u{a0}high ", "Mare\u{301}e\u{200b}", "萬 👍🏽 ♥\u{fe0f}", "a > b | c;")
+    each("  Low,\tmiddle  &\u{a0}high ", "Mare\u{301}e\u{200b}", "萬 👍🏽 ♥\u{fe0f}", "a < b, c!")
   game = description.parse("suits: a\nranks: 1..3\nhand: 1\n{typed} = set 1")
   tally = simulation.simulate_deals(game, 1, 1)
   name = write_brief(game, tally).strip_suffix("\n") else panic("it ends with a line break")
