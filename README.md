@@ -144,8 +144,8 @@ hand or the deck.
 ### How long a mix takes
 
 Mixes are never approximated. In a familiar deck, where up to one card in seven is wild, ten million
-deals of a mix usually take about a second on four cores. Of 100,000 random ones, about one in a
-thousand took over 10 s, and the slowest about half a minute.
+deals of a mix usually take about a second on four cores. Going by a sample of deals for each of
+100,000 random mixes, about one in a thousand takes over 10 s, and the slowest half a minute.
 
 **These mixes can still take minutes or more,** even far below the limit, so try a small `-n` first:
 
