@@ -2,13 +2,26 @@
 import server/scenarios { CommandResult, run_command }
 
 const whole_deck = "suits: a\nranks: 1..3\nhand: 3\nwrap: around\nRun = run 3\nPair = set 2\n"
-const poker: [u8] = embed "../decks/poker.deck"
+
+// Poker's cards and hand, which take three lines.
+fn poker(suits: Str = "♠ ♥ ♦ ♣", ranks: Str = "2..10 J Q K A") -> Text {
+  "suits: {suits}\nranks: {ranks}\nhand: 5\n"
+}
+
+const two_combinations = "Flush = flush 5\nFull house = set 3 + set 2\n"
 
 fn with_tool(scene: fn()) {
   scenarios.run(main, autostart: false, files: [("whole", whole_deck)], () => {
-    scenarios.write_file("poker", poker)
     scenarios.write_file("binary", [u8(255)])
     scene()
+  })
+}
+
+// Both versions give this report.
+fn expect_report(options: Str, input: Str, stdout: Str) {
+  with_tool(() => {
+    expect run_command("- {options}", input: input) == CommandResult { stdout }
+    expect run_command("- {options} --plain", input: input) == CommandResult { stdout }
   })
 }
 
@@ -37,13 +50,17 @@ test "reports on a file or on standard input" with scenarios {
   })
 }
 
+const sample_decks = embed "../decks/"
+
 test "the seed in a report repeats it, with the plain version too" with scenarios {
+  (_, sample) = each(sample_decks)
   with_tool(() => {
-    first = run_command("poker -n 300")
+    scenarios.write_file("sample", sample)
+    first = run_command("sample -n 300")
     (_, some(rest)) = first.stdout.cut_text("with seed ") else panic("there's no seed")
     seed = rest.cut('.').0
-    expect run_command("poker -n 300 --seed {seed}") == first
-    expect run_command("poker -n 300 --seed {seed} --plain") == first
+    expect run_command("sample -n 300 --seed {seed}") == first
+    expect run_command("sample -n 300 --seed {seed} --plain") == first
   })
 }
 
@@ -73,44 +90,41 @@ test "each failure has its message and exit code" with scenarios {
   })
 }
 
-fn ordinary_deck(suits: Str = "♠ ♥ ♦ ♣", ranks: Str = "2..10 J Q K A") -> Text {
-  "suits: {suits}\nranks: {ranks}\nhand: 5\nFlush = flush 5\nFull house = set 3 + set 2\n"
-}
-
 test "a slip in a list of names is pointed out, and nothing is dealt" with scenarios {
-  (input, line, name) = each(
-    (ordinary_deck(suits: "♠♥♦♣"), 1, "♠♥♦♣"),
-    (ordinary_deck(ranks: "2..10 J-A"), 2, "J-A"),
-    (ordinary_deck(ranks: "2..10 J - A"), 2, "-"),
-    (ordinary_deck(suits: "♠ ♥ ♦ ♣ // four"), 1, "//"),
-    (ordinary_deck(suits: "♠ ♥ ♦ & ♣"), 1, "&"),
+  (cards, line, name) = each(
+    (poker(suits: "♠♥♦♣"), 1, "♠♥♦♣"),
+    (poker(ranks: "2..10 J-A"), 2, "J-A"),
+    (poker(ranks: "2..10 J - A"), 2, "-"),
+    (poker(suits: "♠ ♥ ♦ ♣ // four"), 1, "//"),
+    (poker(suits: "♠ ♥ ♦ & ♣"), 1, "&"),
   )
 
   stderr = "handrank: line {line}: \"{name}\" can't be a name: use a word of letters, numerals and"
     + " underscores, one symbol or emoji (not punctuation, a dash or a tilde), or a signed number\n"
 
   with_tool(() => {
-    expect run_command("- --seed 1 -n 100", input: input) == CommandResult { exit_code: 1, stderr }
+    expect run_command("- --seed 1 -n 100", input: cards + two_combinations)
+      == CommandResult { exit_code: 1, stderr }
   })
 }
 
 test "a slip that has its own advice gets that advice" with scenarios {
-  (input, message) = each(
-    (ordinary_deck(ranks: "2-10 J Q K A"), "2: write the range 2-10 as 2..10"),
-    (ordinary_deck(ranks: "２ー１０ J Q K A"), "2: write the range ２ー１０ as 2..10"),
+  (cards, message) = each(
+    (poker(ranks: "2-10 J Q K A"), "2: write the range 2-10 as 2..10"),
+    (poker(ranks: "２ー１０ J Q K A"), "2: write the range ２ー１０ as 2..10"),
     (
-      ordinary_deck(ranks: "-3 to 3"),
+      poker(ranks: "-3 to 3"),
       "2: a range can't have a sign: in place of -3 to 3, list the names one by one",
     ),
-    (ordinary_deck("７", "1..9"), "1: list the suits by name, or number them as 1..7"),
+    (poker("７", "1..9"), "1: list the suits by name, or number them as 1..7"),
     (
-      ordinary_deck(suits: "♠ ♥ ♦ ♣ \u{2800}"),
+      poker(suits: "♠ ♥ ♦ ♣ \u{2800}"),
       "1: the line has the blank character U+2800 in it: retype the line without it",
     ),
   )
 
   with_tool(() => {
-    expect run_command("- --seed 1", input: input)
+    expect run_command("- --seed 1", input: cards + two_combinations)
       == CommandResult { exit_code: 1, stderr: "handrank: line {message}\n" }
   })
 }
@@ -168,14 +182,6 @@ test "a symbol or an emoji is a name, however many characters draw it" with scen
 
   with_tool(() => {
     expect run_command("- --seed 1 -n 1000", input: input) == CommandResult { stdout }
-  })
-}
-
-// Both versions give this report.
-fn expect_report(options: Str, input: Str, stdout: Str) {
-  with_tool(() => {
-    expect run_command("- {options}", input: input) == CommandResult { stdout }
-    expect run_command("- {options} --plain", input: input) == CommandResult { stdout }
   })
 }
 
@@ -287,10 +293,7 @@ test "a wild card can't stand for a card with no copies" with scenarios {
 }
 
 test "a wild card is one card for all the parts of a combination" with scenarios {
-  input = """
-    suits: ♠ ♥ ♦ ♣
-    ranks: 2..10 J Q K A
-    hand: 5
+  input = poker() + """
     wrap: ace
     wild: rank 2
     Straight = run 5
@@ -322,10 +325,7 @@ test "a wild card is one card for all the parts of a combination" with scenarios
 }
 
 test "a wild card may give its rank to one part and its suit to another" with scenarios {
-  input = """
-    suits: ♠ ♥ ♦ ♣
-    ranks: 2..10 J Q K A
-    hand: 5
+  input = poker() + """
     wild: card A ♣
     wild: suit ♣
     Straight in one suit = run 5 + flush 5
@@ -360,23 +360,21 @@ test "a wrong \"wild\" line is pointed out, and nothing is dealt" with scenarios
     ("wild: rank 2\ncopies of rank 2: 0", "the deck has no copies of rank 2"),
   )
 
-  input = "suits: ♠ ♥ ♦ ♣\nranks: 2..10 J Q K A\nhand: 5\n{lines}\nPair = set 2\n"
+  input = poker() + "{lines}\nPair = set 2\n"
   with_tool(() => {
     expect run_command("- --seed 1", input: input)
       == CommandResult { exit_code: 1, stderr: "handrank: line 4: {message}\n" }
   })
 }
 
-const poker_cards = "suits: ♣ ♦ ♥ ♠\nranks: 2..10 J Q K A\nhand: 5\nwrap: ace\n"
-
 test "--brief prints a lone combination's name" with scenarios {
-  expect_report("--brief -n 1000 --seed 1", poker_cards + "Pair = set 2\n", "Pair\n")
+  expect_report("--brief -n 1000 --seed 1", poker() + "Pair = set 2\n", "Pair\n")
 }
 
 test "--brief names what never turned up, and doesn't rank it" with scenarios {
   (input, line) = each(
     (whole_deck, "Run | Never turned up: Pair\n"),
-    (poker_cards + "Five of a kind = set 5\n", "Never turned up: Five of a kind\n"),
+    (poker() + "Five of a kind = set 5\n", "Never turned up: Five of a kind\n"),
   )
 
   expect_report("--brief -n 100", input, line)
@@ -389,7 +387,7 @@ test "--brief marks a tie, in the description's order" with scenarios {
 
 test "--brief deals the hands that the report does" with scenarios {
   // One hand holds few of these, so other deals would soon give another line.
-  input = poker_cards + "Pair = set 2\nRun = run 3\nFlush = flush 3\nSuited = suited run 2\n"
+  input = poker() + "Pair = set 2\nRun = run 3\nFlush = flush 3\nSuited = suited run 2\n"
   with_tool(() => {
     for seed in 0..12 {
       report = run_command("- -n 1 --seed {seed}", input: input).stdout
@@ -404,7 +402,7 @@ test "--brief deals the hands that the report does" with scenarios {
 
 test "--brief changes no failure's message or exit code" with scenarios {
   (args, exit_code) = each(("-", 1), ("binary", 1), ("missing", 2), ("whole -n 0", 2), ("-x", 2))
-  input = poker_cards + "wild: rank 1\nPair = set 2\n"
+  input = poker() + "wild: rank 1\nPair = set 2\n"
   with_tool(() => {
     usual = run_command(args, input: input)
     expect usual.exit_code == exit_code
@@ -414,8 +412,8 @@ test "--brief changes no failure's message or exit code" with scenarios {
 
 test "--brief points out a mistake's line, and prints no ranking" with scenarios {
   with_tool(() => {
-    expect run_command("- --brief", input: poker_cards + "wild: rank 1\nPair = set 2\n")
-      == CommandResult { exit_code: 1, stderr: "handrank: line 5: \"1\" isn't a rank\n" }
+    expect run_command("- --brief", input: poker() + "wild: rank 1\nPair = set 2\n")
+      == CommandResult { exit_code: 1, stderr: "handrank: line 4: \"1\" isn't a rank\n" }
   })
 }
 
@@ -425,7 +423,7 @@ fn mark_complaint(line: Int, name: Str) -> CommandResult {
 }
 
 test "--brief refuses a name that would pass for two" with scenarios {
-  input = ordinary_deck() + "Straight = run 5\nA > B = set 2\n"
+  input = poker() + two_combinations + "Straight = run 5\nA > B = set 2\n"
   with_tool(() => {
     expect run_command("- --seed 1 -n 100 --brief", input: input) == mark_complaint(7, "A > B")
   })
@@ -468,7 +466,7 @@ test "a --brief line has one mark between each two names, or the first name with
 
 test "with --brief, any other mistake comes before a name with a mark" with scenarios {
   too_hard = "jokers: 1\nMix = flush 2" + " + suited set 1".repeat(5)
-  input = poker_cards + "A > B = set 2\n" + each("Run = run 0", "wild: rank 1", "hand: 5", too_hard)
+  input = poker() + "A > B = set 2\n" + each("Run = run 0", "wild: rank 1", "hand: 5", too_hard)
   with_tool(() => {
     usual = run_command("-", input: input)
     expect usual.exit_code == 1
