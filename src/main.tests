@@ -70,6 +70,42 @@ test "without a seed, each run has a new one" with scenarios {
   })
 }
 
+test "lines may come in any order, and a low ace starts a run beside a missing rank"
+    with scenarios {
+  input = """
+    Low run = suited run 3
+    Long run = run 4
+    copies of rank 3: 0
+    copies of suit 2: 0
+    copies of card 4 2: 2
+    wrap: ace
+    hand: 5
+    ranks: 1..4
+    suits: 1..2
+
+    """
+
+  stdout = """
+    Dealt 1,000 hands of 5 from 5 cards (2 suits, 4 ranks), with seed 1.
+    4 is high or low in a run. A hand counts toward every combination that it holds.
+
+    Rarest first, so each should beat those below it:
+
+    #  Combination  Hands  Odds       95% range     Example
+    1  Low run      1,000  1 in 1.00  1.00 to 1.01  1-1 2-1 4-1 (4-2 4-2)
+
+    No two of these are too close to order.
+
+    Never turned up, so not ranked. Each is impossible, or likely rarer than 1 in 334:
+      Long run
+
+    0 hands held no combination.
+
+    """
+
+  expect_report("--seed 1 --deals 1000", input.replace("\n", "\r\n"), stdout)
+}
+
 test "each failure has its message and exit code" with scenarios {
   with_tool(() => {
     expect run_command("-", input: whole_deck + "hand: 2") == CommandResult {
@@ -111,6 +147,7 @@ test "a slip in a list of names is pointed out, and nothing is dealt" with scena
 test "a slip that has its own advice gets that advice" with scenarios {
   (cards, message) = each(
     (poker(ranks: "2-10 J Q K A"), "2: write the range 2-10 as 2..10"),
+    (poker(ranks: "9-1"), "2: write the range 9-1 upward, as 1..9"),
     (poker(ranks: "２ー１０ J Q K A"), "2: write the range ２ー１０ as 2..10"),
     (
       poker(ranks: "-3 to 3"),
@@ -354,6 +391,30 @@ test "a wild card may give its rank to one part and its suit to another" with sc
   expect_report("--seed 363 -n 1", input, stdout)
 }
 
+test "a \"wild\" line leaves the seed's deal alone" with scenarios {
+  (wild_line, count_line) = each(("", ""), ("wild: suit ♥\n", "13 cards are wild.\n"))
+  input = poker() + wild_line + "Whole hand = flush 2 + flush 2 + flush 1\nFour of a kind = set 4\n"
+  stdout = """
+    Dealt 1 hand of 5 from 52 cards (4 suits, 13 ranks), with seed 38.
+    Runs don't wrap. A hand counts toward every combination that it holds.
+    {count_line}
+    Rarest first, so each should beat those below it:
+
+    #  Combination  Hands  Odds       95% range     Example
+    1  Whole hand       1  1 in 1.00  1.00 to 18.4  2♦ 6♠ 7♥ 9♥ 10♠
+
+    No two of these are too close to order.
+
+    Never turned up, so not ranked. Each is impossible, or likely rarer than 1 in 1.05:
+      Four of a kind
+
+    0 hands held no combination.
+
+    """
+
+  expect_report("--seed 38 -n 1", input, stdout)
+}
+
 test "a wrong \"wild\" line is pointed out, and nothing is dealt" with scenarios {
   (lines, message) = each(
     ("wild: rank 1", "\"1\" isn't a rank"),
@@ -364,6 +425,17 @@ test "a wrong \"wild\" line is pointed out, and nothing is dealt" with scenarios
   with_tool(() => {
     expect run_command("- --seed 1", input: input)
       == CommandResult { exit_code: 1, stderr: "handrank: line 4: {message}\n" }
+  })
+}
+
+test "a mix with too many ways is pointed out, and nothing is dealt" with scenarios {
+  mix = "Mix = flush 2" + " + suited set 2".repeat(5)
+  input = poker().replace("hand: 5", "jokers: 1\nhand: 10") + mix
+  stderr = "handrank: line 5: with wild cards, a mix can have at most 1,000,000 ways to place its"
+    + " parts: use fewer parts\n"
+
+  with_tool(() => {
+    expect run_command("- --seed 1", input: input) == CommandResult { exit_code: 1, stderr }
   })
 }
 
@@ -383,6 +455,22 @@ test "--brief names what never turned up, and doesn't rank it" with scenarios {
 test "--brief marks a tie, in the description's order" with scenarios {
   input = "suits: ♠ ♥ ♦ ♣\nranks: K\njokers: 1\nhand: 5\nFour = set 4\nFive = set 5\n"
   expect_report("-n 100 --brief", input, "Four ≈ Five\n")
+}
+
+test "--brief can have all four of its marks in one line" with scenarios {
+  input = """
+    suits: a b
+    ranks: 1..3
+    hand: 2
+    Triple = set 3
+    Any card = set 1
+    Pair = set 2
+    Any suit = flush 1
+    Twins = suited set 2
+    """
+
+  line = "Pair > Any card ≈ Any suit | Never turned up: Triple; Twins\n"
+  expect_report("--seed 1 -n 1000 --brief", input, line)
 }
 
 test "--brief deals the hands that the report does" with scenarios {
