@@ -12,29 +12,14 @@ check() {
   diff expected line
 }
 
-cat > poker <<'END'
-suits: ♣ ♦ ♥ ♠
-ranks: 2..10 J Q K A
-hand: 5
-wrap: ace
-Pair = set 2
-Two pair = set 2 + set 2
-Three of a kind = set 3
-Straight = run 5
-Flush = flush 5
-Full house = set 3 + set 2
-Four of a kind = set 4
-Straight flush = suited run 5
-END
-
 common='Straight > Three of a kind > Two pair > Pair'
-check "Straight flush > Four of a kind > Full house > Flush > $common" - --brief --seed 1 < poker
+check "Straight flush > Four of a kind > Full house > Flush > $common" \
+  - --brief --seed 1 < "$decks/poker.deck"
 
-{ cat poker; echo 'jokers: 2'; echo 'Five of a kind = set 5'; } > jokers.deck
 check "Five of a kind > Straight flush > Four of a kind > Flush > Full house > $common" \
-  --brief jokers.deck
+  --brief "$decks/jokers.deck"
 
-{ cat poker; echo 'wild: rank 2'; } > deuces
+{ cat "$decks/poker.deck"; echo 'wild: rank 2'; } > deuces
 check "Straight flush > Flush > Four of a kind > Full house > $common" \
   - --plain -n 50000 --brief --seed 7 < deuces
 

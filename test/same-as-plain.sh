@@ -19,6 +19,20 @@ every_part() {
   done
 }
 
+# Takes the number of deals, and then the lines that describe some cards.
+compare_every_hand_size() {
+  deals=$1
+  shift
+  for hand in $(seq 20); do
+    for wrap in no ace around; do
+      printf '%s\n' "$@" "hand: $hand" "wrap: $wrap" > deck
+      every_part >> deck
+      echo 'Mixed = set 3 + set 2 + set 2 + flush 4 + flush 3 + suited run 3' >> deck
+      compare deck "$deals"
+    done
+  done
+}
+
 compare "$decks/seven-suits.deck" 10000000
 compare "$decks/poker.deck" 500001
 compare "$decks/tides.deck" 500001
@@ -26,15 +40,7 @@ for deck in "$decks"/sweep/*.deck; do compare "$deck" 140000; done
 
 # These decks have 42, 210 and 420 cards. The first two fit in bytes, with one page and with four.
 for copies in 2 10 20; do
-  for hand in $(seq 20); do
-    for wrap in no ace around; do
-      printf 'suits: a b c\nranks: 1..7\n' > deck
-      printf 'copies: %s\nhand: %s\nwrap: %s\n' "$copies" "$hand" "$wrap" >> deck
-      every_part >> deck
-      echo 'Mixed = set 3 + set 2 + set 2 + flush 4 + flush 3 + suited run 3' >> deck
-      compare deck 500
-    done
-  done
+  compare_every_hand_size 500 'suits: a b c' 'ranks: 1..7' "copies: $copies"
 done
 
 # The largest deck and the largest hand, and then at the usual number of deals.
@@ -56,16 +62,8 @@ done
 
 # Every hand size with few wild cards and with many, in a deck that has gaps.
 for jokers in 2 40; do
-  for hand in $(seq 20); do
-    for wrap in no ace around; do
-      printf 'suits: a b c\nranks: 1..9\ncopies: 2\ncopies of card 4 a: 0\n' > deck
-      printf 'copies of card 9 b: 0\nwild: card 1 c\n' >> deck
-      printf 'jokers: %s\nhand: %s\nwrap: %s\n' "$jokers" "$hand" "$wrap" >> deck
-      every_part >> deck
-      echo 'Mixed = set 3 + set 2 + set 2 + flush 4 + flush 3 + suited run 3' >> deck
-      compare deck 200
-    done
-  done
+  compare_every_hand_size 200 'suits: a b c' 'ranks: 1..9' 'copies: 2' \
+    'copies of card 4 a: 0' 'copies of card 9 b: 0' 'wild: card 1 c' "jokers: $jokers"
 done
 
 # The largest deck and the largest hand again, with wild cards.
