@@ -14,13 +14,7 @@ const small = """
   Triple = set 3
   """
 
-// A hand such as "1a 2c".
-fn seen(count: Size, hand: Str) -> Sightings {
-  Sightings {
-    count,
-    example: hand.words().map(word => Card { rank: word[0] - '1', suit: word[1] - 'a' }),
-  }
-}
+fn seen(count: Size, hand: Str) -> Sightings { Sightings { count, example: samples.hand(hand) } }
 
 test "marks what's too close, and sets apart what never turned up" {
   sightings = [

@@ -1,7 +1,12 @@
-// Random games, for the tests that compare the vector code with the plain version.
+// Hands and random games, for the tests of several modules.
 import random
 import ./description
 import ./game { Card, Combination, Game, Part, Shape, Wrap, joker, max_hand_size }
+
+// Reads a hand such as "1a 2c", from a deck whose ranks count from 1 and whose suits count from a.
+pub fn hand(words: Str) -> List<Card> {
+  words.words().map(word => Card { rank: word[0] - '1', suit: word[1] - 'a' })
+}
 
 fn pick<T: Copy>(edit rng: random.Rng, choices: [T]) -> T {
   rng.choice(choices) else panic("there's a choice")

@@ -4,7 +4,7 @@ import ./game { Combination, Game, joker }
 import ./plain
 import ./samples
 
-// The ticket's rule, word for word: it tries each real card in place of each wild card.
+// README.md's rule for wild cards, with no shortcuts: it tries each real card in place of each one.
 fn some_swap_holds(
   game: Game,
   hand: [Card],
@@ -79,7 +79,7 @@ fn makes(deck: Str, hand: Str, wilds: Int, parts: Str) -> Bool {
     panic("{mistake.message}")
   }
 
-  real = hand.words().map(word => Card { rank: word[0] - '1', suit: word[1] - 'a' })
+  real = samples.hand(hand)
   find(Stock.new(game), game.combinations[0].parts, real, wilds) is not none
 }
 
