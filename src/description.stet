@@ -2,117 +2,15 @@
 must only panic explicitly
 
 import unicode
+import ./description/entries { Entries, Entry, Mistake }
+import ./description/entries { exception_start, read_entries, setting_names }
 import ./game { Card, Combination, Game, HandSize, Names, Part, Shape, Wrap }
 import ./game { joker, max_deck_size, max_hand_size, max_names }
 import ./naming { Name, has_brief_mark, is_dash_or_tilde, is_long_vowel_mark, is_name }
 import ./stock { Stock }
 import ./swaps
 
-// `line` counts from 1, and is none if the mistake isn't in any one line.
-pub data Mistake { line: Int?, message: Text }
-
 type Copies = Int where 0 <= it <= max_deck_size
-
-// A line such as "hand: 5" or "Pair = set 2".
-type Entry { line: Int, key: Text, value: Text }
-
-fn Entry.new(line: Int, key: Str, value: Str) -> Entry {
-  Entry { line, key: key.trim(), value: value.trim() }
-}
-
-fn Entry.mistake(self, take message: Text) -> Mistake { Mistake { line: @line, message } }
-
-// The description's lines by kind. They're read afterward, so that they can come in any order.
-type Entries {
-  settings: Map<Text, Entry> = Map(),
-  exceptions: List<Entry> = [],  // the "copies of" lines
-  wild: List<Entry> = [],
-  combinations: Map<Text, Entry> = Map(),
-}
-
-const setting_names: List<Text> = ["suits", "ranks", "copies", "hand", "wrap", "jokers", "wild"]
-const exception_start = "copies of "
-
-// Joiners, variation selectors and tags can't be seen, but they change how an emoji or a letter
-// beside them is drawn.
-fn is_shaping(c: Char) -> Bool {
-  unicode.category(c) == :nonspacing_mark
-    or c is '\u{180e}' | '\u{200c}' | '\u{200d}' | '\u{e0020}'..='\u{e007f}'
-}
-
-// Leaves out the characters that make no difference to how a word looks.
-fn visible_word(word: Str) -> Text {
-  (_, rest) = unicode.split_prefix_where(word, unicode.is_default_ignorable)
-  can_be_shaped = rest.char_list().any(c => c > '~' and not unicode.is_default_ignorable(c))
-  var visible = ""
-  for c in rest.chars {
-    if not unicode.is_default_ignorable(c) or (can_be_shaped and is_shaping(c)) {
-      visible.push_char(c)
-    }
-  }
-
-  unicode.nfc(visible)
-}
-
-// Returns the words that a designer sees in a line, with one space between them.
-fn as_seen(line: Str) -> Text {
-  unicode.words(line).map(visible_word).filter(word => not word.is_empty()).join(" ")
-}
-
-// An editor may show any of these as the end of a line, though only LF ends one here.
-fn is_line_break(c: Char) -> Bool {
-  c is '\u{b}' | '\u{c}' | '\r' | '\u{85}' | '\u{2028}' | '\u{2029}'
-}
-
-// Unicode classes these as symbols, but they're drawn as nothing.
-fn is_blank_symbol(c: Char) -> Bool { c is '\u{2800}' | '\u{fffc}' | '\u{1d159}' }
-
-fn add_once(edit entries: Map<Text, Entry>, entry: Entry) {
-  if entries.get(entry.key) is some(earlier) {
-    fail entry.mistake("\"{entry.key}\" is already given on line {earlier.line}")
-  }
-
-  entries[entry.key] = entry
-}
-
-fn Entries.add(edit self, line: Int, typed: Str) {
-  if unicode.trim(typed).char_list().any(is_line_break) {
-    message = "the line has an unusual line break in it: retype that as a plain one"
-    fail Mistake { line, message }
-  }
-
-  text = as_seen(typed)
-  if text.is_empty() or text.starts_with("#") { return }
-  if typed.char_list().any(c => c != '\t' and c.is_unsafe_to_print()) {
-    fail Mistake { line, message: "the line has a control character in it" }
-  }
-
-  if typed.char_list().first_where(is_blank_symbol) is some(blank) {
-    code = Int(blank).hex(4).upper_ascii()
-    message = "the line has the blank character U+{code} in it: retype the line without it"
-    fail Mistake { line, message }
-  }
-
-  // A "copies of" line is looked for first, since a rank or a suit may be named "=".
-  if text.starts_with(exception_start) and text.cut_last(':') is (cards, some(copies)) {
-    @exceptions.push(Entry.new(line, cards, copies))
-  } else if text.cut('=') is (name, some(parts)) and not name.has(':') {
-    add_once(edit @combinations, Entry.new(line, name, parts))
-  } else if text.cut(':') is (key, some(value)) {
-    entry = Entry.new(line, key, value)
-    if not setting_names.has(entry.key) {
-      fail entry.mistake("\"{entry.key}\" isn't a setting: try {setting_names.join(", ")}")
-    }
-
-    if entry.key == "wild" { @wild.push(entry) } else { add_once(edit @settings, entry) }
-  } else {
-    fail Mistake { line, message: "expected \"setting: value\" or \"Name = combination\"" }
-  }
-}
-
-fn Entries.required(self, key: Str) -> Entry {
-  @settings.get(key) else fail Mistake { line: none, message: "there's no \"{key}:\" line" }
-}
 
 // Returns the names that a word stands for: "1..3" is 1, 2 and 3, and a word without ".." is
 // itself.
@@ -471,8 +369,8 @@ fn read_combination(entry: Entry) -> Combination {
   Combination { name: entry.key, parts }
 }
 
-fn Entries.source_of(self, combination: Combination) -> Entry {
-  @combinations.get(combination.name) else panic("it was read from a line")
+fn source_of(entries: Entries, combination: Combination) -> Entry {
+  entries.combinations.get(combination.name) else panic("it was read from a line")
 }
 
 fn check_mixes(entries: Entries, game: Game) {
@@ -480,18 +378,12 @@ fn check_mixes(entries: Entries, game: Game) {
   stock = Stock.new(game)
   for combination in game.combinations {
     if not swaps.is_too_hard(stock, combination.parts, game.hand_size) { continue }
-    entry = entries.source_of(combination)
+    entry = source_of(entries, combination)
     limit = swaps.max_ways.with_commas()
     fail entry.mistake(
       "with wild cards, a mix can have at most {limit} ways to place its parts: use fewer parts"
     )
   }
-}
-
-fn read_entries(text: Str) -> Entries {
-  var entries = Entries {}
-  for index, line in text.lines() { entries.add(index + 1, line) }
-  entries
 }
 
 pub fn parse(text: Str) -> Game {
@@ -554,7 +446,7 @@ pub fn parse_for_brief(text: Str) -> Game {
   game = parse(text)
   for combination in game.combinations {
     if not has_brief_mark(combination.name) { continue }
-    entry = read_entries(text).source_of(combination)
+    entry = source_of(read_entries(text), combination)
     fail entry.mistake("rename \"{entry.key}\": with --brief, a name can't have >, ≈, | or ; in it")
   }
 

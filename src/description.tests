@@ -1,5 +1,6 @@
 import random
 import ./characters { chars_with }
+import ./description/looks { as_seen }
 
 const small = "suits: a b\nranks: 1..3\nhand: 2\nPair = set 2\n"
 
