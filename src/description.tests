@@ -1,20 +1,10 @@
-import random
 import ./characters { chars_with }
+import ./description/helpers { Wrong, complaint, small }
 import ./description/looks { as_seen }
-
-const small = "suits: a b\nranks: 1..3\nhand: 2\nPair = set 2\n"
 
 fn cards(text: Str) -> Text {
   game = parse(text)
   game.deck.map(card => game.card_name(card)).join(" ")
-}
-
-fn complaint(text: Str) -> Text {
-  _ = parse(text) catch mistake {
-    return if mistake.line is some(line) { "{line}: {mistake.message}" } else { mistake.message }
-  }
-
-  "accepted"
 }
 
 test "reads every setting, in any order" {
@@ -32,8 +22,6 @@ test "reads every setting, in any order" {
     == [Part { shape: :set, size: 3 }, Part { shape: :set, size: 2 }]
   expect game.combinations[1].parts == [Part { shape: :suited_set, size: 2 }]
 }
-
-expect parse(small.replace("a b", "a\u{a0}b")).suits == ["a", "b"]
 
 test "by default there's one of each card, and runs don't wrap" {
   expect cards(small) == "1a 1b 2a 2b 3a 3b"
@@ -159,32 +147,6 @@ test "the sample decks are within the limit, with four jokers or their lowest ra
 test "accepts the largest deck and hand" {
   game = parse("suits: 1..255\nranks: 1..255\ncopies of rank 9: 3\nhand: 20\nAll = run 20")
   expect game.deck.size == max_deck_size
-}
-
-table Wrong      | old_text: Str  | new_text: Str               | complaint: Str {
-  no_suits       | "suits: a b"   | ""                          | "there's no \"suits:\" line"
-  no_combination | "Pair = set 2" | ""                          | "there's no combination, such as \"Pair = set 2\""
-  no_separator   | "hand:"        | "hand"                      | "3: expected \"setting: value\" or \"Name = combination\""
-  misspelled     | "hand"         | "had"                       | "3: \"had\" isn't a setting: try suits, ranks, copies, hand, wrap, jokers, wild"
-  set_twice      | "hand: 2"      | "hand: 2\nhand: 3"          | "4: \"hand\" is already given on line 3"
-  named_twice    | "Pair"         | "Pair = run 2\nPair"        | "5: \"Pair\" is already given on line 4"
-  control        | "Pair"         | "\u{1b}[2J"                 | "4: the line has a control character in it"
-  empty_list     | "a b"          | ""                          | "1: there have to be from 1 to 255 suits"
-  commas         | "a b"          | "a, b"                      | "1: separate the names by spaces, without commas"
-  late_comment   | "a b"          | "a b # two"                 | "1: a comment needs a line of its own"
-  dashed_range   | "1..3"         | "1-3"                       | "2: write the range 1-3 as 1..3"
-  listed_twice   | "1..3"         | "1..3 2"                    | "2: \"2\" is listed twice"
-  letter_range   | "1..3"         | "2..K"                      | "2: \"2..K\" isn't a range of numbers, such as 1..9"
-  backward       | "1..3"         | "3..1"                      | "2: the range 3..1 has to go upward"
-  too_many       | "1..3"         | "1..255 K"                  | "2: there have to be from 1 to 255 ranks"
-  huge_range     | "1..3"         | "0..9223372036854775807"    | "2: there have to be from 1 to 255 ranks"
-  empty_hand     | "hand: 2"      | "hand: 0"                   | "3: a hand has to have from 1 to 20 cards"
-  large_hand     | "hand: 2"      | "hand: 21"                  | "3: a hand has to have from 1 to 20 cards"
-  small_deck     | "hand: 2"      | "hand: 7"                   | "3: the deck has only 6 cards"
-  no_name        | "Pair"         | ""                          | "4: the combination needs a name before the ="
-  empty_part     | "set 2"        | "set 0"                     | "4: a set has to have from 1 to 20 cards"
-  two_runs       | "set 2"        | "run 2 + run 2"             | "4: a combination can have only one run"
-  suited_runs    | "set 2"        | "suited run 2+suited run 2" | "4: a combination can have only one suited run"
 }
 
 test "says what's wrong, and where" {
@@ -526,31 +488,6 @@ test "lists are read as they're written, or else their first wrong name is point
   }
 }
 
-test "a character that can't be seen isn't a suit, and doesn't spoil a comment" {
-  expect parse(small.replace("a b", "a b \u{200b}")).suits == ["a", "b"]
-  expect parse(small + "\u{a0}# Run = run 2").combinations.size == 1
-  expect complaint(small + "\u{feff}Pair = set 3") == "5: \"Pair\" is already given on line 4"
-}
-
-test "a blank symbol isn't a suit, and is pointed out by its code" {
-  expect complaint(small.replace("a b", "a b \u{2800}"))
-    == "1: the line has the blank character U+2800 in it: retype the line without it"
-}
-
-const accented = """
-  # hand: 3
-  suits: Épées b
-  ranks: 1..3 K
-
-  copies of card K Épées: 2
-  hand: 2
-  wrap: ace
-  Pair = set 2
-  # Run = run 2
-  Mêlée = suited run 2 + set 2
-
-  """
-
 test "a setting on the line of the suits isn't more suits" {
   expect complaint(small.replace("a b", "a b copies: 2")) == "1: a setting needs a line of its own"
 }
@@ -583,81 +520,6 @@ test "two lines that are run together are pointed out" {
       expect complaint("{first}{gap}{added}\n{others}") != "accepted"
     }
   }
-}
-
-const widthless = ['\u{ad}', '\u{200b}', '\u{2060}', '\u{2063}', '\u{3164}', '\u{feff}']
-const spaces = [' ', '\t', '\u{a0}', '\u{2003}', '\u{202f}', '\u{3000}']
-
-// Returns text that looks the same, apart from the size of its gaps.
-fn disguised(text: Str, seed: Int) -> Text {
-  var rng = random.new(seed), retyped = ""
-  for c in text.chars {
-    if rng.below(8) == 0 { retyped.push_char(widthless[rng.below(widthless.size)]) }
-    retyped.add(if rng.below(2) == 0 { unicode.nfd("{c}") } else { "{c}" })
-    if c is ' ' | '\n' {
-      retyped.push_char(spaces[rng.below(spaces.size)])
-
-      // With nothing to join or vary, these can't be seen either.
-      retyped.add(["", "", "\u{200d} ", "\u{fe0f} "][rng.below(4)])
-    }
-  }
-
-  retyped
-}
-
-test "a blank symbol is pointed out wherever it is, unless that's in a comment" {
-  (blank, code) = each(("\u{2800}", "U+2800"), ("\u{fffc}", "U+FFFC"), ("\u{1d159}", "U+1D159"))
-  inserted = each("{blank}", " {blank} ")
-  text = accented + "jokers: 1\nwild: rank K\n"
-  for (at, _) in unicode.char_indices(text + " ") {
-    changed = "{text[..at]}{inserted}{text[at..]}"
-    lines_so_far = text[..at].split('\n').list()
-    if lines_so_far[lines_so_far.size - 1].starts_with("#") {
-      expect parse(changed) == parse(text)
-    } else {
-      advice = "the line has the blank character {code} in it: retype the line without it"
-      expect complaint(changed) == "{lines_so_far.size}: {advice}"
-    }
-  }
-}
-
-test "descriptions that look the same give the same game" (seed: Int) {
-  expect parse(disguised(accented, seed)) == parse(accented)
-}
-
-test "descriptions that look the same have the same mistake" (seed: Int) {
-  for wrong in Wrong.all {
-    expect complaint(disguised(small.replace(wrong.old_text, wrong.new_text), seed))
-      == wrong.complaint
-  }
-
-  expect complaint(disguised(accented + "Mêlée = run 3", seed))
-    == "11: \"Mêlée\" is already given on line 10"
-}
-
-test "a name keeps the invisible characters that shape its symbols" {
-  england = "🏴\u{e0067}\u{e0062}\u{e0065}\u{e006e}\u{e0067}\u{e007f}"
-  suits = "♥ ♥\u{fe0f} 🧙\u{200d}♀\u{fe0f} 🏴 {england} تک\u{200c}خال"
-  expect parse(small.replace("a b", suits)).suits.join(" ") == suits
-}
-
-test "a comment doesn't swallow a setting that's shown on the next line" {
-  expect complaint(small + "# Two decks\u{2028}copies: 2")
-    == "5: the line has an unusual line break in it: retype that as a plain one"
-}
-
-// These are all of Unicode's mandatory line breaks, other than LF and CR LF.
-test "an unusual line break is pointed out after any kind of line" {
-  line_break = each("\r", "\u{b}", "\u{c}", "\u{85}", "\u{2028}", "\u{2029}")
-  lines = accented.lines().filter(line => not line.is_empty())
-  for count in 1..=lines.size {
-    expect complaint("{lines[..count].join("\n")}{line_break}copies: 2")
-      == "{count}: the line has an unusual line break in it: retype that as a plain one"
-  }
-}
-
-test "a line break that hides nothing is harmless" {
-  expect parse("# A comment\r\r\n\u{c}\n\u{c}# A new page\u{2028} \n" + small) == parse(small)
 }
 
 test "damaged text is read or refused" (position: u8, removed: u8, inserted: Text) {
