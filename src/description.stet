@@ -1,186 +1,17 @@
 // Reads a designer's description of a game. README.md gives the format.
 must only panic explicitly
 
-import unicode
 import ./description/entries { Entries, Entry, Mistake }
-import ./description/entries { exception_start, read_entries, setting_names }
+import ./description/entries { exception_start, read_entries }
+import ./description/name_lists { read_suits_and_ranks }
+import ./description/ranges { is_number }
 import ./game { Card, Combination, Game, HandSize, Names, Part, Shape, Wrap }
-import ./game { joker, max_deck_size, max_hand_size, max_names }
-import ./naming { Name, has_brief_mark, is_dash_or_tilde, is_long_vowel_mark, is_name }
+import ./game { joker, max_deck_size, max_hand_size }
+import ./naming { has_brief_mark }
 import ./stock { Stock }
 import ./swaps
 
 type Copies = Int where 0 <= it <= max_deck_size
-
-// Returns the names that a word stands for: "1..3" is 1, 2 and 3, and a word without ".." is
-// itself.
-fn expand(entry: Entry, word: Str) -> List<Text> {
-  (from, some(to)) = word.cut_text("..") else return [word]
-  (some(first), some(last)) = (from.parse_digits(10), to.parse_digits(10))
-    else fail entry.mistake("\"{word}\" isn't a range of numbers, such as 1..9")
-
-  if last < first { fail entry.mistake("the range {word} has to go upward") }
-  if last - first >= max_names { fail wrong_name_count(entry) }
-  List.filled_by(last - first + 1, step => "{first + step}")
-}
-
-fn wrong_name_count(entry: Entry) -> Mistake {
-  entry.mistake("there have to be from 1 to {max_names} {entry.key}")
-}
-
-fn is_range_mark(mark: Str) -> Bool {
-  mark.lower_ascii() is "to" | "through" | "thru"
-    or (not mark.is_empty()
-      and mark.char_list().all(c => is_dash_or_tilde(c) or is_long_vowel_mark(c)))
-}
-
-fn is_number(text: Str) -> Bool {
-  not text.is_empty() and text.bytes.all(byte => byte.is_digit())
-}
-
-// Writes the digits of any script as 0 to 9, and leaves out what can't be seen.
-fn with_plain_digits(text: Str) -> Text {
-  var plain = ""
-  for c in text.chars {
-    if unicode.digit_value(c) is some(digit) {
-      plain.add_int(digit)
-    } else if not unicode.is_default_ignorable(c) {
-      plain.push_char(c)
-    }
-  }
-
-  plain
-}
-
-// Takes the second number's sign off what comes before its digits. In "1--9" it has none, since
-// those hyphens are one long dash.
-fn without_last_sign(between: Str) -> Str {
-  if between.bytes.all(byte => byte == '-') { return between }
-  between.strip_suffix("+") else between.trim_suffix("-")
-}
-
-// Returns none unless the text is like "1-9", "1 ~ 9" or "-3 to 3". It only advises a range that
-// `expand` accepts.
-fn range_advice(text: Str) -> Text? {
-  plain = with_plain_digits(unicode.nfkc(text))
-  unsigned = plain.strip_prefix("+") else plain.trim_prefix("-")
-  (from, rest) = unicode.split_prefix_where(unsigned, c => c.is_digit())
-  (between, to) = unicode.split_prefix_where(rest, c => not c.is_digit())
-  if not is_number(from) or not is_number(to) { return none }
-
-  mark = without_last_sign(between)
-  is_dotted = mark.trim() is ".." | "..." | "⋯"
-  if not is_dotted and not is_range_mark(mark.trim()) { return none }
-  if unsigned != plain or mark != between {
-    return "a range can't have a sign: in place of {text}, list the names one by one"
-  }
-
-  // Dots between plain numbers are a range already, or have their own advice.
-  if is_dotted and with_plain_digits(text) == text { return none }
-  match (from.parse_digits(10), to.parse_digits(10)) {
-    (some(first), some(last)) if 0 <= last - first < max_names => {
-      "write the range {text} as {first}..{last}"
-    }
-    (some(first), some(last)) if 0 <= first - last < max_names => {
-      "write the range {text} upward, as {last}..{first}"
-    }
-    else => "the range {text} is too large: a list has up to {max_names} names"
-  }
-}
-
-// Returns none unless the words start as a setting does, or have the "=" of a combination.
-fn joined_line_advice(words: [Str]) -> Text? {
-  text = words.first_items(4).join(" ")
-  (key, value) = text.cut(':')
-  if text.starts_with(exception_start) or (value is not none and setting_names.has(key.trim())) {
-    return "a setting needs a line of its own"
-  }
-
-  parts = try text.cut('=').1
-  if not Shape.all.any(shape => parts.trim().starts_with("{shape.words} ")) { return none }
-  "a combination needs a line of its own"
-}
-
-// Returns advice for a common slip at the start of the words. Some of these, such as "1 to 9",
-// would otherwise pass for names, and give the odds for the wrong deck.
-fn likely_slip(words: [Str]) -> Text? {
-  word = try words.first()
-  plain = unicode.nfkc(word)  // This spells out an ellipsis, and narrows a wide comma.
-  if plain.char_list().any(c => c is ',' | '、' | '،') {
-    return "separate the names by spaces, without commas"
-  }
-
-  if word.starts_with("#") { return "a comment needs a line of its own" }
-  if joined_line_advice(words) is some(advice) { return advice }
-
-  // Two words are a range only if the first ends in ー. One that ends in a dash isn't a name.
-  is_left_open = word.char_list().last() is some(last) and is_long_vowel_mark(last)
-  for size in 1..=min(words.size, 3) {
-    if size == 2 and not is_left_open { continue }
-    if range_advice(words[..size].join(" ")) is some(advice) { return advice }
-  }
-
-  if word.contains("..") { return none }  // `expand` checks it as a range.
-  if plain.contains("..") or plain.contains("⋯") {
-    return "write a range with two dots, such as 1..9"
-  }
-
-  none
-}
-
-// A list of suits or ranks, with its ranges written out. Its words may not all be names.
-type Words = List<Text> where 1 <= it.size <= max_names
-
-fn read_list(entry: Entry) -> Words {
-  // "suits: 7" almost surely means seven suits, and not one that's named 7.
-  digits = with_plain_digits(entry.value)
-  if is_number(digits) {
-    count = digits.parse_digits(10) else fail wrong_name_count(entry)
-    if not (1 <= count <= max_names) { fail wrong_name_count(entry) }
-    if count > 1 {
-      fail entry.mistake("list the {entry.key} by name, or number them as 1..{count}")
-    }
-  }
-
-  var names = Set<Text>()
-  words = entry.value.words().list()
-  for at, word in words {
-    if likely_slip(words[at..]) is some(advice) { fail entry.mistake(advice) }
-
-    for name in expand(entry, word) {
-      // In "a / b / c", the mistake is that "/" isn't a name.
-      if names.has(name) and is_name(name) { fail entry.mistake("\"{name}\" is listed twice") }
-      if names.size == max_names { fail wrong_name_count(entry) }
-      names.add(name)
-    }
-  }
-
-  Words.of(names.keys()) else fail wrong_name_count(entry)
-}
-
-const name_rule = "use a word of letters, numerals and underscores, one symbol or emoji"
-  + " (not punctuation, a dash or a tilde), or a signed number"
-
-fn read_names(entry: Entry, words: Words) -> Names {
-  words.map(word => {
-    Name.of(word) else fail entry.mistake("\"{word}\" can't be a name: {name_rule}")
-  })
-}
-
-// Both lists are read before any name is tested, so that a slip keeps its own advice. Then the
-// first wrong name in the description is the one that's pointed out.
-fn read_suits_and_ranks(entries: Entries) -> (Names, Names) {
-  suit_entry = entries.required("suits")
-  suit_words = read_list(suit_entry)
-  rank_entry = entries.required("ranks")
-  rank_words = read_list(rank_entry)
-  if rank_entry.line < suit_entry.line {
-    ranks = read_names(rank_entry, rank_words)
-    return (read_names(suit_entry, suit_words), ranks)
-  }
-
-  (read_names(suit_entry, suit_words), read_names(rank_entry, rank_words))
-}
 
 fn read_copies(entry: Entry) -> Copies {
   if entry.value.parse_digits(10) is some(number) and number <= max_deck_size { return number }

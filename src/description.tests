@@ -1,3 +1,4 @@
+import unicode
 import ./characters { chars_with }
 import ./description/helpers { Wrong, complaint, small }
 import ./description/looks { as_seen }

@@ -3,12 +3,13 @@
 must only panic explicitly
 
 import unicode
+import ./description/ranges { is_dash_or_tilde }
 
 pub type Name = Text where is_name(it)
 
 pub fn is_name(text: Str) -> Bool {
   chars = text.char_list()
-  (is_word(chars) and not has_dash_between_numbers(text))
+  (is_word(chars) and not ranges.is_inside(text))
     or is_signed_number(chars)
     or (unicode.grapheme_count(text) == 1 and is_symbol_or_emoji(chars))
 }
@@ -23,25 +24,6 @@ const keycap = '\u{20e3}'    // Makes an emoji of the digit before it.
 
 pub fn is_numeral(c: Char) -> Bool {
   unicode.category(c) is :decimal_number | :letter_number | :other_number
-}
-
-pub fn is_dash_or_tilde(c: Char) -> Bool {
-  unicode.category(c) == :dash_punctuation
-    or c is '−' | '⁻' | '₋' | '˗'
-    or c is '~' | '～' | '∼' | '∽' | '⁓' | '˜' | '˷'
-}
-
-// These are letters, but the hyphen key types them in Japanese input.
-pub fn is_long_vowel_mark(c: Char) -> Bool { c is 'ー' | 'ｰ' }
-
-fn has_dash_between_numbers(word: Str) -> Bool {
-  pieces = unicode.split_where(word, is_long_vowel_mark).filter(piece => not piece.is_empty())
-  any at in 1..pieces.size {
-    pieces[at - 1].char_list().last() is some(before)
-      and pieces[at].char_list().first() is some(after)
-      and unicode.is_digit(before)
-      and unicode.is_digit(after)
-  }
 }
 
 fn can_start_word(c: Char) -> Bool { unicode.is_letter(c) or is_numeral(c) or c is '_' | '＿' }
