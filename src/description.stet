@@ -1,22 +1,13 @@
-// Reads a designer's description of a game. README.md gives the format.
+// Reads a designer's description of a game. README.md gives the format, and the modules in
+// src/description/ read its lines, its lists of names and its cards.
 must only panic explicitly
 
-import ./description/entries { Entries, Entry, Mistake }
-import ./description/entries { exception_start, read_entries }
-import ./description/name_lists { read_suits_and_ranks }
-import ./description/ranges { is_number }
-import ./game { Card, Combination, Game, HandSize, Names, Part, Shape, Wrap }
-import ./game { joker, max_deck_size, max_hand_size }
+import ./description/cards { read_cards, read_jokers, read_wild_lines, wild_cards_in }
+import ./description/entries { Entries, Entry, Mistake, read_entries }
+import ./game { Card, Combination, Game, HandSize, Part, Shape, Wrap, joker, max_hand_size }
 import ./naming { has_brief_mark }
 import ./stock { Stock }
 import ./swaps
-
-type Copies = Int where 0 <= it <= max_deck_size
-
-fn read_copies(entry: Entry) -> Copies {
-  if entry.value.parse_digits(10) is some(number) and number <= max_deck_size { return number }
-  fail entry.mistake("the copies have to be a number from 0 to {max_deck_size.with_commas()}")
-}
 
 fn read_size(entry: Entry, text: Str, what: Str) -> HandSize {
   if text.parse_digits(10) is some(number) and 1 <= number <= max_hand_size { return number }
@@ -25,154 +16,6 @@ fn read_size(entry: Entry, text: Str, what: Str) -> HandSize {
 
 fn read_wrap(entry: Entry) -> Wrap {
   Wrap.from_name(entry.value) else fail entry.mistake("wrap has to be no, ace or around")
-}
-
-// The cards that a line is about. It covers every rank if `rank` is none, and likewise for `suit`.
-type Selection { rank: Int?, suit: Int? }
-
-fn Selection.covers(self, card: Card) -> Bool {
-  (@rank is none or @rank == Int(card.rank)) and (@suit is none or @suit == Int(card.suit))
-}
-
-fn position(entry: Entry, names: Names, name: Str, what: Str) -> Int {
-  names.find_where(listed => listed == name) else fail entry.mistake("\"{name}\" isn't a {what}")
-}
-
-// Reads the words that come after `lead`, such as "rank 2".
-fn read_selection(entry: Entry, lead: Str, words: Str, ranks: Names, suits: Names) -> Selection {
-  match words.words().list() {
-    ["rank", rank] => Selection { rank: position(entry, ranks, rank, "rank"), suit: none }
-    ["suit", suit] => Selection { rank: none, suit: position(entry, suits, suit, "suit") }
-    ["card", rank, suit] => Selection {
-      rank: position(entry, ranks, rank, "rank"),
-      suit: position(entry, suits, suit, "suit"),
-    }
-    else => fail entry.mistake("expected {lead}\"rank R\", \"suit S\" or \"card R S\"")
-  }
-}
-
-// A "copies of" line.
-type Exception { cards: Selection, copies: Copies }
-
-fn read_exception(entry: Entry, ranks: Names, suits: Names) -> Exception {
-  copies = read_copies(entry)
-  words = entry.key.strip_prefix(exception_start) else ""
-  Exception { cards: read_selection(entry, exception_start, words, ranks, suits), copies }
-}
-
-type WildLine { entry: Entry, cards: Selection }
-
-fn read_wild_line(entry: Entry, ranks: Names, suits: Names) -> WildLine {
-  WildLine { entry, cards: read_selection(entry, "wild: ", entry.value, ranks, suits) }
-}
-
-// What a description says about its cards.
-type Cards {
-  ranks: Names,
-  suits: Names,
-  usual: Copies,
-  exceptions: List<Exception>,
-  wild: List<WildLine>,
-}
-
-fn read_cards(entries: Entries) -> Cards {
-  (suits, ranks) = read_suits_and_ranks(entries)
-  usual: Copies = if entries.settings.get("copies") is some(line) { read_copies(line) } else { 1 }
-  exceptions = entries.exceptions.map(entry => read_exception(entry, ranks, suits))
-  wild = entries.wild.map(entry => read_wild_line(entry, ranks, suits))
-  Cards { ranks, suits, usual, exceptions, wild }
-}
-
-// Of the first `lines` exceptions, the last that covers a card decides how many copies it has.
-spec fn Cards.copies_after(self, lines: Int, card: Card) -> Int {
-  require 0 <= lines <= @exceptions.size
-
-  if lines == 0 { return @usual }
-  line = @exceptions[lines - 1]
-  if line.cards.rank is some(rank) and rank != card.rank { return @copies_after(lines - 1, card) }
-  if line.cards.suit is some(suit) and suit != card.suit { return @copies_after(lines - 1, card) }
-  line.copies
-}
-
-spec fn Cards.described_copies(self, card: Card) -> Int {
-  is_listed = card.rank < @ranks.size and card.suit < @suits.size
-  if is_listed { @copies_after(@exceptions.size, card) } else { 0 }
-}
-
-fn Cards.copies(self, card: Card) -> Copies {
-  claim result == @copies_after(@exceptions.size, card)
-
-  for exception in reverse @exceptions {
-    if exception.cards.covers(card) { return exception.copies }
-  }
-
-  @usual
-}
-
-fn too_many_cards(line: Int?) -> Mistake {
-  Mistake { line, message: "the deck has more than {max_deck_size.with_commas()} cards" }
-}
-
-fn Cards.build_deck(self) -> List<Card> {
-  claim if succeeds { result.size <= max_deck_size }
-  claim if succeeds {
-    result.all(card => card.rank < @ranks.size and card.suit < @suits.size)
-  }
-
-  claim if succeeds {
-    every card: Card { result.count_of(card) == @described_copies(card) }
-  }
-
-  var deck = List<Card>()
-  for rank in 0..@ranks.size {
-    for suit in 0..@suits.size {
-      invariant every other: Card {
-        is_done = other.rank < rank or (other.rank == rank and other.suit < suit)
-        deck.count_of(other) == (if is_done { @described_copies(other) } else { 0 })
-      }
-
-      card = Card { rank: u8(rank), suit: u8(suit) }
-      copies = @copies(card)
-      if deck.size + copies > max_deck_size { fail too_many_cards(line: none) }
-      deck.grow_by(copies, card)
-    }
-  }
-
-  deck
-}
-
-// Returns how many jokers join a deck that has some `others`.
-fn read_jokers(entries: Entries, others: Copies) -> Copies {
-  entry = entries.settings.get("jokers") else return 0
-  if not is_number(entry.value) {
-    fail entry.mistake("the jokers have to be a whole number from 0 up")
-  }
-
-  jokers = entry.value.parse_digits(10) else fail too_many_cards(entry.line)
-  if jokers > max_deck_size - others { fail too_many_cards(entry.line) }
-  if jokers > 0 and others == 0 { fail entry.mistake("the deck has only jokers") }
-  jokers
-}
-
-// Returns the cards of `deck`, which has no jokers, that the lines cover.
-fn wild_cards_in(deck: [Card], lines: [WildLine]) -> Set<Card> {
-  claim if succeeds {
-    every card: Card {
-      result.has(card) == (deck.has(card) and lines.any(line => line.cards.covers(card)))
-    }
-  }
-
-  var wild = Set<Card>()
-  for line in lines {
-    covered = deck.filter(card => line.cards.covers(card))
-    if covered.is_empty() {
-      fail line.entry.mistake("the deck has no copies of {line.entry.value}")
-    }
-
-    wild.extend(covered)
-  }
-
-  wild
 }
 
 fn read_part(entry: Entry, text: Str) -> Part {
@@ -227,8 +70,8 @@ pub fn parse(text: Str) -> Game {
     }
   }
 
-  // It has just the jokers that the description gives it, too. No "wild" line moves or changes a
-  // card, so a seed's deals stay as they are.
+  // It has just the jokers that the description gives it, too, and they come after the other cards.
+  // - That a "wild" line leaves the order of the cards alone is only tested.
   claim if succeeds {
     others = read_cards(read_entries(text)).build_deck()
     result.deck == others + List.filled(read_jokers(read_entries(text), others.size), joker)
@@ -236,18 +79,18 @@ pub fn parse(text: Str) -> Game {
 
   // Its wild cards are its jokers, and the cards that a "wild" line covers.
   claim if succeeds {
+    lines = read_wild_lines(read_entries(text), read_cards(read_entries(text)))
     every card in result.deck {
-      result.is_wild(card)
-        == (card == joker
-          or read_cards(read_entries(text)).wild.any(line => line.cards.covers(card)))
+      result.is_wild(card) == (card == joker or lines.any(line => line.cards.covers(card)))
     }
   }
 
   entries = read_entries(text)
   cards = read_cards(entries)
+  wild_lines = read_wild_lines(entries, cards)
   var deck = cards.build_deck()
   jokers = read_jokers(entries, deck.size)
-  wild = wild_cards_in(deck, cards.wild)
+  wild = wild_cards_in(deck, wild_lines)
   deck.grow_by(jokers, joker)
 
   hand = entries.required("hand")
