@@ -1,63 +1,15 @@
 // Reads a designer's description of a game. README.md gives the format, and the modules in
-// src/description/ read its lines, its lists of names and its cards.
+// src/description/ read its lines, its lists of names, its cards and its combinations.
 must only panic explicitly
 
 import ./description/cards { read_cards, read_jokers, read_wild_lines, wild_cards_in }
-import ./description/entries { Entries, Entry, Mistake, read_entries }
-import ./game { Card, Combination, Game, HandSize, Part, Shape, Wrap, joker, max_hand_size }
+import ./description/combinations { check_mixes, read_combinations, source_of }
+import ./description/entries { Entry, read_entries, read_size }
+import ./game { Card, Game, Wrap, joker }
 import ./naming { has_brief_mark }
-import ./stock { Stock }
-import ./swaps
-
-fn read_size(entry: Entry, text: Str, what: Str) -> HandSize {
-  if text.parse_digits(10) is some(number) and 1 <= number <= max_hand_size { return number }
-  fail entry.mistake("{what} has to have from 1 to {max_hand_size} cards")
-}
 
 fn read_wrap(entry: Entry) -> Wrap {
   Wrap.from_name(entry.value) else fail entry.mistake("wrap has to be no, ace or around")
-}
-
-fn read_part(entry: Entry, text: Str) -> Part {
-  (words, size) = text.cut_last(' ')
-  (some(shape), some(digits)) = (Shape.all.first_where(shape => shape.words == words), size) else {
-    shapes = Shape.all.map(shape => "{shape.words} N").join(", ")
-    fail entry.mistake("\"{text}\" isn't a part: join {shapes} with +")
-  }
-
-  Part { shape, size: read_size(entry, digits, "a {shape.words}") }
-}
-
-fn read_combination(entry: Entry) -> Combination {
-  if entry.key.is_empty() {
-    fail entry.mistake("the combination needs a name before the =")
-  }
-
-  parts = entry.value.split('+').map(text => read_part(entry, text.trim()))
-  for shape in [Shape.run, Shape.suited_run] {
-    if parts.count(part => part.shape == shape) > 1 {
-      fail entry.mistake("a combination can have only one {shape.words}")
-    }
-  }
-
-  Combination { name: entry.key, parts }
-}
-
-fn source_of(entries: Entries, combination: Combination) -> Entry {
-  entries.combinations.get(combination.name) else panic("it was read from a line")
-}
-
-fn check_mixes(entries: Entries, game: Game) {
-  if not game.has_wild_cards() { return }
-  stock = Stock.new(game)
-  for combination in game.combinations {
-    if not swaps.is_too_hard(stock, combination.parts, game.hand_size) { continue }
-    entry = source_of(entries, combination)
-    limit = swaps.max_ways.with_commas()
-    fail entry.mistake(
-      "with wild cards, a mix can have at most {limit} ways to place its parts: use fewer parts"
-    )
-  }
 }
 
 pub fn parse(text: Str) -> Game {
@@ -100,11 +52,7 @@ pub fn parse(text: Str) -> Game {
   }
 
   wrap = if entries.settings.get("wrap") is some(entry) { read_wrap(entry) } else { Wrap.no }
-  combinations = entries.combinations.map((_, entry) => read_combination(entry))
-  if combinations.is_empty() {
-    fail Mistake { line: none, message: "there's no combination, such as \"Pair = set 2\"" }
-  }
-
+  combinations = read_combinations(entries)
   game = Game { ranks: cards.ranks, suits: cards.suits, deck, wild, hand_size, wrap, combinations }
   check_mixes(entries, game)
   game

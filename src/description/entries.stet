@@ -2,6 +2,7 @@
 must only panic explicitly
 
 import unicode
+import ../game { HandSize, max_hand_size }
 import ./looks { as_seen, is_blank_symbol, is_line_break }
 
 // `line` counts from 1, and is none if the mistake isn't in any one line.
@@ -78,4 +79,10 @@ pub fn read_entries(text: Str) -> Entries {
   var entries = Entries {}
   for index, line in text.lines() { entries.add(index + 1, line) }
   entries
+}
+
+// Reads the size of a hand or a part, which is `what` in the message.
+pub fn read_size(entry: Entry, text: Str, what: Str) -> HandSize {
+  if text.parse_digits(10) is some(number) and 1 <= number <= max_hand_size { return number }
+  fail entry.mistake("{what} has to have from 1 to {max_hand_size} cards")
 }
