@@ -2,14 +2,35 @@
 // src/description/ read its lines, its lists of names, its cards and its combinations.
 must only panic explicitly
 
+import ./brief_marks { has_brief_mark }
 import ./description/cards { read_cards, read_jokers, read_wild_lines, wild_cards_in }
-import ./description/combinations { check_mixes, read_combinations, source_of }
-import ./description/entries { Entry, read_entries, read_size }
+import ./description/combinations { check_mixes, check_names_for_brief, read_combinations }
+import ./description/entries { Entries, Entry, read_entries, read_size }
 import ./game { Card, Game, Wrap, joker }
-import ./naming { has_brief_mark }
 
 fn read_wrap(entry: Entry) -> Wrap {
   Wrap.from_name(entry.value) else fail entry.mistake("wrap has to be no, ace or around")
+}
+
+fn read_game(entries: Entries) -> Game {
+  cards = read_cards(entries)
+  wild_lines = read_wild_lines(entries, cards)
+  var deck = cards.build_deck()
+  jokers = read_jokers(entries, deck.size)
+  wild = wild_cards_in(deck, wild_lines)
+  deck.grow_by(jokers, joker)
+
+  hand = entries.required("hand")
+  hand_size = read_size(hand, hand.value, "a hand")
+  if hand_size > deck.size {
+    fail hand.mistake("the deck has only {deck.size.with_noun("card")}")
+  }
+
+  wrap = if entries.settings.get("wrap") is some(entry) { read_wrap(entry) } else { Wrap.no }
+  combinations = read_combinations(entries)
+  game = Game { ranks: cards.ranks, suits: cards.suits, deck, wild, hand_size, wrap, combinations }
+  check_mixes(entries, game)
+  game
 }
 
 pub fn parse(text: Str) -> Game {
@@ -37,25 +58,7 @@ pub fn parse(text: Str) -> Game {
     }
   }
 
-  entries = read_entries(text)
-  cards = read_cards(entries)
-  wild_lines = read_wild_lines(entries, cards)
-  var deck = cards.build_deck()
-  jokers = read_jokers(entries, deck.size)
-  wild = wild_cards_in(deck, wild_lines)
-  deck.grow_by(jokers, joker)
-
-  hand = entries.required("hand")
-  hand_size = read_size(hand, hand.value, "a hand")
-  if hand_size > deck.size {
-    fail hand.mistake("the deck has only {deck.size.with_noun("card")}")
-  }
-
-  wrap = if entries.settings.get("wrap") is some(entry) { read_wrap(entry) } else { Wrap.no }
-  combinations = read_combinations(entries)
-  game = Game { ranks: cards.ranks, suits: cards.suits, deck, wild, hand_size, wrap, combinations }
-  check_mixes(entries, game)
-  game
+  read_game(read_entries(text))
 }
 
 // Reads a description for --brief. Any mistake that `parse` finds comes before a name with a mark.
@@ -65,12 +68,8 @@ pub fn parse_for_brief(text: Str) -> Game {
     every combination in result.combinations { not has_brief_mark(combination.name) }
   }
 
-  game = parse(text)
-  for combination in game.combinations {
-    if not has_brief_mark(combination.name) { continue }
-    entry = source_of(read_entries(text), combination)
-    fail entry.mistake("rename \"{entry.key}\": with --brief, a name can't have >, ≈, | or ; in it")
-  }
-
+  entries = read_entries(text)
+  game = read_game(entries)
+  check_names_for_brief(entries, game)
   game
 }

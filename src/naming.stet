@@ -1,5 +1,5 @@
 // What a rank or a suit may be called. Anything else in a list of them is taken for a slip, since
-// reading it as a name would give the odds for another deck. A combination's name is almost free.
+// reading it as a name would give the odds for another deck.
 must only panic explicitly
 
 import unicode
@@ -12,11 +12,6 @@ pub fn is_name(text: Str) -> Bool {
   (is_word(chars) and not ranges.is_inside(text))
     or is_signed_number(chars)
     or (unicode.grapheme_count(text) == 1 and is_symbol_or_emoji(chars))
-}
-
-// Whether a combination's name has one of the marks that --brief puts between names.
-pub fn has_brief_mark(name: Str) -> Bool {
-  name.has('>') or name.contains("≈") or name.has('|') or name.has(';')
 }
 
 const as_emoji = '\u{fe0f}'  // Asks for the character before it to be drawn as an emoji.

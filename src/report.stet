@@ -1,7 +1,7 @@
 // Writes the ranking for a designer to read.
 import unicode
+import ./brief_marks { BriefMark, has_brief_mark }
 import ./game { Card, Combination, Game, joker }
-import ./naming { has_brief_mark }
 import ./plain
 import ./ranking { Span }
 import ./sampling
@@ -144,13 +144,15 @@ pub fn write(game: Game, tally: Tally, seed: Int) -> Text {
   sections.join("\n")
 }
 
-// Marks the neighbors that are too close to order with ≈, since > would pass off luck as a finding.
+// Neighbors that are too close to order have their own mark, so that luck doesn't pass for a
+// finding.
 fn ranking_chain(game: Game, tally: Tally, rarest_first: [Int]) -> Text {
   leads = ranking.clear_leads(rarest_first.map(id => tally.sightings[id].count), tally.deals)
   var chain = ""
   for place, id in rarest_first {
     if place > 0 {
-      chain.add(if leads[place - 1] { " > " } else { " ≈ " })
+      mark: BriefMark = if leads[place - 1] { :beats } else { :too_close }
+      chain.add(" {mark.symbol} ")
     }
 
     chain.add(game.combinations[id].name)
@@ -172,8 +174,8 @@ pub fn write_brief(game: Game, tally: Tally) -> Text {
 
   if not order.unseen.is_empty() {
     names = order.unseen.map(id => game.combinations[id].name)
-    sections.push("Never turned up: {names.join("; ")}")
+    sections.push("Never turned up: {names.join("{BriefMark.between_unseen.symbol} ")}")
   }
 
-  sections.join(" | ") + "\n"
+  sections.join(" {BriefMark.before_unseen.symbol} ") + "\n"
 }

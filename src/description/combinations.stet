@@ -1,6 +1,7 @@
-// Reads the combinations, and points out those that can't be counted.
+// Reads the combinations, and points out those that can't be counted or printed.
 must only panic explicitly
 
+import ../brief_marks { has_brief_mark, list_brief_marks }
 import ../game { Combination, Game, Part, Shape }
 import ../stock { Stock }
 import ../swaps
@@ -39,7 +40,7 @@ pub fn read_combinations(entries: Entries) -> List<Combination> {
   entries.combinations.map((_, entry) => read_combination(entry))
 }
 
-pub fn source_of(entries: Entries, combination: Combination) -> Entry {
+fn source_of(entries: Entries, combination: Combination) -> Entry {
   entries.combinations.get(combination.name) else panic("it was read from a line")
 }
 
@@ -52,6 +53,19 @@ pub fn check_mixes(entries: Entries, game: Game) {
     limit = swaps.max_ways.with_commas()
     fail entry.mistake(
       "with wild cards, a mix can have at most {limit} ways to place its parts: use fewer parts"
+    )
+  }
+}
+
+pub fn check_names_for_brief(entries: Entries, game: Game) {
+  claim if succeeds {
+    every combination in game.combinations { not has_brief_mark(combination.name) }
+  }
+
+  for combination in game.combinations {
+    if not has_brief_mark(combination.name) { continue }
+    fail source_of(entries, combination).mistake(
+      "rename \"{combination.name}\": with --brief, a name can't have {list_brief_marks()} in it"
     )
   }
 }
