@@ -1,5 +1,6 @@
 // Many hands side by side, one in each lane of a vector.
 import ./game { Card, HandSize, max_hand_size }
+import ./packing { card_of }
 
 pub const lanes = 64
 
@@ -32,19 +33,6 @@ pub spec fn byte_lane(rows: ByteRows, size: Int, lane: Int) -> [Int] {
 
   rows[..size].map(row => Int(row[lane]))
 }
-
-// A key has the suit in its high byte and the rank in its low one, so keys sort by suit and then by
-// rank. No rank is 255, so keys that differ by one are always of the same suit.
-pub const suit_bits: u16 = 0xff00
-pub const rank_bits: u16 = 0x00ff
-
-pub fn key_of(card: Card) -> u16 {
-  claim card_of(result) == card
-
-  u16(card.suit) * 256 + u16(card.rank)
-}
-
-pub fn card_of(key: u16) -> Card { Card { rank: u8(key % 256), suit: u8(key / 256) } }
 
 pub spec fn cards_in(keys: Rows, hand_size: HandSize, lane: Lane) -> [Card] {
   opaque

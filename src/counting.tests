@@ -3,6 +3,7 @@ import ./batch { Rows, lanes }
 import ./dealer
 import ./description
 import ./game { Card }
+import ./packing { key_of }
 import ./plain
 import ./samples
 import ./wide
@@ -45,7 +46,7 @@ test "every order of a small hand agrees, for each shape, size and way to wrap" 
   for at in 0..3 {
     for lane in 0..lanes {
       number = (lane >> (2 * at)) & 3
-      keys[at][lane] = batch.key_of(Card { rank: u8(number % ranks), suit: u8(number / ranks) })
+      keys[at][lane] = key_of(Card { rank: u8(number % ranks), suit: u8(number / ranks) })
     }
   }
 

@@ -3,6 +3,7 @@ import masks
 import random
 import ./batch { Row, Rows, lanes }
 import ./game { Game, HandSize, max_deck_size, max_hand_size }
+import ./packing { card_of, key_of }
 
 pub type Bound = Int where 1 <= it <= max_deck_size
 
@@ -110,12 +111,12 @@ pub type Deck {
   pub readonly hand_size: HandSize,
   keys: List<u16>,
 }
-  claim @hand_size == @game.hand_size, @keys.map(key => batch.card_of(key)) == @game.deck
+  claim @hand_size == @game.hand_size, @keys.map(key => card_of(key)) == @game.deck
 
 pub fn Deck.new(game: Game) -> Deck {
   claim identical(result.game, game)
 
-  Deck { game: proof_only(game), hand_size: game.hand_size, keys: game.deck.map(batch.key_of) }
+  Deck { game: proof_only(game), hand_size: game.hand_size, keys: game.deck.map(key_of) }
 }
 
 pub fn Deck.deal(self, edit rng: random.Rng, edit keys: Rows) {
@@ -129,7 +130,7 @@ pub fn Deck.deal(self, edit rng: random.Rng, edit keys: Rows) {
 }
 
 proof fn deck_counts_agree(keys: [u16], key: u16) {
-  claim keys.map(each => batch.card_of(each)).count_of(batch.card_of(key)) == keys.count_of(key)
+  claim keys.map(each => card_of(each)).count_of(card_of(key)) == keys.count_of(key)
 
   if keys.size > 0 { deck_counts_agree(keys[..keys.size - 1], key) }
 }

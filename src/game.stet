@@ -36,6 +36,15 @@ pub table Shape | words: Str {
 
 pub fn Shape.is_run(self) -> Bool { self is :run | :suited_run }
 
+// How much of a card a shape looks at.
+pub type Aspect = rank | suit | card
+
+pub table aspect_of(shape: Shape) -> Aspect {
+  :set or :run               => :rank
+  :flush                     => :suit
+  :suited_set or :suited_run => :card
+}
+
 // Asks for at least `size` cards that make the shape.
 pub data Part { shape: Shape, size: HandSize }
 

@@ -5,15 +5,16 @@
 // has too few for any one of them, it can't. Only a mix of shapes can fall between those, and then
 // that hand is searched alone.
 import masks
-import ./batch { ByteRows, Rows, lanes, rank_bits, suit_bits }
-import ./game { Combination, Game, HandSize, Part, Shape, joker, max_hand_size }
+import ./batch { ByteRows, Rows, lanes }
+import ./game { Aspect, Combination, Game, HandSize, Part, Shape, aspect_of, joker, max_hand_size }
 import ./network
-import ./stock { Aspect, Key, Stock, aspect_of }
+import ./packing { bits_for, card_of, key_of, rank_bits, suit_bits }
+import ./stock { Stock }
 import ./swaps
 
 type Bytes = [u8; lanes]
 
-const joker_key = batch.key_of(joker)
+const joker_key = key_of(joker)
 
 // A combination's parts of one shape.
 type Need =
@@ -28,7 +29,8 @@ fn Need.of(shape: Shape, parts: [Part]) -> Need? {
 }
 
 // By key, the most ranks that a run through that card can cover from there on, including its own.
-// It's 0 if no run goes through the card, as for a joker.
+// It's 0 if no run goes through the card, as for a joker. It's filled in from the stock's keys and
+// read with those that were dealt, and src/packing.stet defines both.
 type Reaches = List<u8> where it.size == 1 << 16
 
 fn reaches_for(stock: Stock, aspect: Aspect, size: HandSize) -> Reaches {
@@ -97,8 +99,9 @@ pub fn Workspace.new(counter: Counter) -> Workspace {
   }
 }
 
-// Cards are in one group if their keys have the same `bits`.
-inline fn find_places(keys: Rows, size: HandSize, bits: Key, edit places: ByteRows) {
+// Cards are in one group if they have the same key for this aspect.
+inline fn find_places(keys: Rows, size: HandSize, aspect: Aspect, edit places: ByteRows) {
+  bits = bits_for(aspect)
   var place = [u8(0); lanes], previous = [bits; lanes]
   for at in 0..size {
     for lane in 0..lanes {
@@ -173,9 +176,9 @@ inline fn Workspace.sort(edit self, keys: Rows, size: HandSize) -> Bytes {
 
   network.sort(edit @by_rank, size)
   network.sort(edit @by_card, size)
-  find_places(@by_rank, size, rank_bits, edit @places[Int(Aspect.rank)])
-  find_places(@by_card, size, suit_bits, edit @places[Int(Aspect.suit)])
-  find_places(@by_card, size, suit_bits | rank_bits, edit @places[Int(Aspect.card)])
+  find_places(@by_rank, size, :rank, edit @places[Int(Aspect.rank)])
+  find_places(@by_card, size, :suit, edit @places[Int(Aspect.suit)])
+  find_places(@by_card, size, :card, edit @places[Int(Aspect.card)])
   wilds
 }
 
@@ -184,7 +187,7 @@ fn Counter.search(self, by_card: Rows, wilds: Bytes, parts: [Part], open: u64) -
   var left = open, found: u64 = 0
   while left != 0 {
     lane = masks.first_set_bit(left)
-    real = by_card[..@hand_size - wilds[lane]].map(row => batch.card_of(row[lane]))
+    real = by_card[..@hand_size - wilds[lane]].map(row => card_of(row[lane]))
     if swaps.find(@stock, parts, real, wilds[lane]) is not none { found |= u64(1) << lane }
     left = masks.clear_first_set_bit(left)
   }

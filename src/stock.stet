@@ -1,25 +1,6 @@
 // The cards that a wild card may stand for, which are those that the deck has a copy of.
-import ./game { Card, Game, HandSize, Part, Shape, Wrap, joker, max_hand_size }
-
-// How much of a card a shape looks at.
-pub type Aspect = rank | suit | card
-
-pub table aspect_of(shape: Shape) -> Aspect {
-  :set or :run               => :rank
-  :flush                     => :suit
-  :suited_set or :suited_run => :card
-}
-
-// A number for a rank, a suit or a card. If there's a rank in it, that's its low byte.
-pub type Key = u16
-
-pub fn Aspect.key(self, card: Card) -> Key {
-  match self {
-    :rank => u16(card.rank)
-    :suit => u16(card.suit)
-    :card => u16(card.suit) * 256 + u16(card.rank)
-  }
-}
+import ./game { Aspect, Card, Game, HandSize, Part, Shape, Wrap, aspect_of, joker, max_hand_size }
+import ./packing { Key, card_of, key_for, suit_bits }
 
 // The ranks, the suits or the cards that the deck has.
 pub type Supply {
@@ -34,9 +15,10 @@ fn Supply.new(game: Game, aspect: Aspect) -> Supply {
   }
 
   var keys = List<Key>()
-  var cards = List<Card?>.filled(256 * (if aspect == :card { game.suits.size } else { 1 }), none)
+  highest = Card { rank: u8(game.ranks.size - 1), suit: u8(game.suits.size - 1) }
+  var cards = List<Card?>.filled(Int(key_for(aspect, highest)) + 1, none)
   for card in game.deck {
-    key = aspect.key(card)
+    key = key_for(aspect, card)
     if card == joker or cards[key] is not none { continue }
     keys.push(key)
     cards[key] = card
@@ -90,7 +72,7 @@ pub fn Stock.has(self, card: Card) -> Bool {
     if result and @is_from(game) { card != joker and game.deck.has(card) }
   }
 
-  @of(:card).card_with(Aspect.card.key(card)) == card
+  @of(:card).card_with(key_for(:card, card)) == card
 }
 
 // Whether each suit that the deck has comes in each rank that it has.
@@ -102,7 +84,7 @@ pub fn Stock.has_every_pairing(self) -> Bool {
 pub fn Stock.step(self, key: Key, steps: Int) -> Key {
   require -@ranks <= steps <= @ranks
 
-  rank = Int(key % 256) + steps
+  rank = Int(card_of(key).rank) + steps
   turn = if rank < 0 { @ranks } else if rank >= @ranks { -@ranks } else { 0 }
   Key(Int(key) + steps + turn)
 }
@@ -114,7 +96,7 @@ pub fn Stock.filled_steps(self, keys: [Key; max_hand_size], start: Key, size: Ha
   for key in keys {
     steps = i32(key) - i32(start) + (if key < start { i32(ranks) } else { 0 })
     bit = if 0 <= steps < i32(size) { u32(1) << steps } else { 0 }
-    filled |= if key / 256 == start / 256 { bit } else { 0 }
+    filled |= if (key & suit_bits) == (start & suit_bits) { bit } else { 0 }
   }
 
   filled
@@ -122,7 +104,7 @@ pub fn Stock.filled_steps(self, keys: [Key; max_hand_size], start: Key, size: Ha
 
 // Whether the game allows a run of this size from `start`, and the deck has every step of it.
 pub fn Stock.has_run(self, aspect: Aspect, start: Key, size: Int) -> Bool {
-  rank = Int(start % 256)
+  rank = Int(card_of(start).rank)
   is_allowed = match @wrap {
     :no => rank + size <= @ranks
     :ace => rank + size <= @ranks or rank == @ranks - 1

@@ -8,7 +8,7 @@ fn stock_of(lines: Str) -> Stock {
 test "a part can't be a joker, or a rank, a suit or a card with no copies" {
   stock = stock_of("copies: 2\ncopies of suit a: 0\ncopies of rank 2: 0")
   expect stock.places(:set, 9) == [0, 1, 3, 4, 5]
-  expect stock.places(:flush, 9) == [1]
+  expect stock.places(:flush, 9) == [256]
   expect stock.places(:suited_set, 9) == [256, 257, 259, 260, 261]
 }
 
@@ -29,7 +29,7 @@ test "a run's filled steps are those that lead to one of the keys" (drawn: List<
   stock = stock_of("")
   var keys = [Key.max_value(); max_hand_size]
   for at, (rank, suit) in drawn.first_items(max_hand_size) {
-    keys[at] = Aspect.card.key(Card { rank: rank % 6, suit: u8(suit) })
+    keys[at] = key_for(:card, Card { rank: rank % 6, suit: u8(suit) })
   }
 
   for start in stock.of(:card).keys {

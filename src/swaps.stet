@@ -3,8 +3,9 @@
 // It tries places for the parts, and not cards for the wild cards, of which there are far more
 // ways. Suited parts go first, since they need particular cards. Runs and sets then ask only for
 // ranks, and flushes only for suits, and last those are paired up into cards that the deck has.
-import ./game { Card, HandSize, Part, Shape, max_hand_size }
-import ./stock { Aspect, Key, Stock, aspect_of }
+import ./game { Aspect, Card, HandSize, Part, Shape, aspect_of, max_hand_size }
+import ./packing { Key, key_for }
+import ./stock { Stock }
 
 table turn_of(shape: Shape) -> Int {
   :suited_run => 0
@@ -64,7 +65,7 @@ type Draft { held: [Held; 3] }
 fn Draft.of(self, aspect: Aspect) -> read Held { @held[Int(aspect)] }
 
 fn Draft.add_card(edit self, card: Card, copies: Int) {
-  for aspect in Aspect.all { @held[Int(aspect)].add(aspect.key(card), copies) }
+  for aspect in Aspect.all { @held[Int(aspect)].add(key_for(aspect, card), copies) }
 }
 
 type Search {
@@ -196,7 +197,7 @@ type Blank { rank: Key?, suit: Key? = none }
 // Returns none if the deck has no card with that rank and that suit.
 fn Blank.card_in(self, stock: Stock) -> Card? {
   match (@rank, @suit) {
-    (some(rank), some(suit)) => stock.of(:card).card_with(256 * suit + rank)
+    (some(rank), some(suit)) => stock.of(:card).card_with(rank | suit)
     (some(rank), none) => stock.of(:rank).card_with(rank)
     (none, some(suit)) => stock.of(:suit).card_with(suit)
     (none, none) => stock.of(:rank).card_with(stock.of(:rank).keys[0])

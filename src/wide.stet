@@ -3,12 +3,13 @@ part proofs/wide
 
 import masks
 import random
-import ./batch { Row, Rows, cards_in, lanes, rank_bits, suit_bits, wide_lane }
+import ./batch { Row, Rows, cards_in, lanes, wide_lane }
 import ./block { Links, Sorted, Word, stretch_size, stretches }
 import ./dealer
 import ./game { Game, HandSize }
 import ./lists
 import ./network
+import ./packing { rank_bits, suit_bits }
 import ./rules { keys_for }
 
 pub type Deck { pub readonly cards: dealer.Deck, hand_size: HandSize, top_rank: u16 }
