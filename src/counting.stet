@@ -3,7 +3,7 @@
 part proofs/groups, proofs/needs, proofs/runs
 
 import ./block { Links, Plane, Planes, Sorted, Word, words }
-import ./game { Card, Combination, Game, HandSize, Part, Shape, Wrap, max_hand_size }
+import ./game { Card, Combination, Game, HandSize, Part, Shape, Wrap, aspect_of, max_hand_size }
 import ./lists { ascending }
 import ./rules { Hand, has_ranks, keys_for }
 
@@ -32,8 +32,8 @@ fn Need.of(part: Part, parts: [Part]) -> Need {
 fn Need.can_be_met(self, game: Game) -> Bool {
   claim result == @is_in_reach(game)
 
-  is_run = @shape is :run | :suited_run
-  @size * @times <= game.hand_size and not (is_run and (@size > game.ranks.size or @times > 1))
+  @size * @times <= game.hand_size
+    and not (@shape.is_run() and (@size > game.ranks.size or @times > 1))
 }
 
 // Returns no needs if no hand could hold the combination.
@@ -648,14 +648,15 @@ inline fn Counter.search(
   proved require search.is_part_of(@needs, @game), met.size == search.needs.size
   claim every at, need in search.needs { marks_need(met[at], @game, sorted, need) }
 
-  links = if search.shape is :set | :run { sorted.ranks } else { sorted.cards }
-  if search.shape is :run | :suited_run {
+  aspect = aspect_of(search.shape)
+  links = if aspect == :rank { sorted.ranks } else { sorted.cards }
+  if search.shape.is_run() {
     @find_runs_in(links, search.needs, edit reached, edit spare, edit met)
     prove every at, need in search.needs { marks_need(met[at], @game, sorted, need) } by {
       runs_meet_need(met[at], @game, sorted, need)
     }
   } else {
-    together = if search.shape == :flush { links.in_suit } else { links.is_same }
+    together = if aspect == :suit { links.in_suit } else { links.is_same }
     find_groups(together, @hand_size, search.needs, edit reached, edit spare, edit met)
     prove every at, need in search.needs { marks_need(met[at], @game, sorted, need) } by {
       groups_meet_need(met[at], @game, sorted, need)

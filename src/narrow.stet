@@ -7,7 +7,7 @@ import random
 import ./batch { byte_lane, lanes }
 import ./block { Level, Links, Planes, Sorted, Word, differ_only_in, stretch_size, stretches }
 import ./draws { Bytes, Draws, Generators, Round, vectors }
-import ./game { Card, Game, HandSize, max_hand_size }
+import ./game { Card, Game, HandSize, aspect_of, max_hand_size }
 import ./lists { ascending }
 import ./network
 import ./rules { keys_for }
@@ -56,7 +56,7 @@ pub fn Deck.of(game: Game) -> Deck? {
   claim if result is some(deck) { identical(deck.game, game) }
 
   shapes = game.combinations.flat_map(combination => combination.parts.map(part => part.shape))
-  needs_suits = shapes.any(shape => shape is :flush | :suited_set | :suited_run)
+  needs_suits = shapes.any(shape => aspect_of(shape) != :rank)
   stride = 2 << (game.ranks.size - 1).bit_width()
   suit_step = if needs_suits { stride } else { 0 }
   if game.deck.size > 255 or (game.suits.size - 1) * suit_step + stride > 256 { return none }
@@ -73,7 +73,7 @@ pub fn Deck.of(game: Game) -> Deck? {
     rounds: newest[..game.hand_size].map(position => Round.new(Int(position) + 1)),
     newest,
     needs_suits,
-    needs_both_sorts: needs_suits and shapes.any(shape => shape is :set | :run),
+    needs_both_sorts: needs_suits and shapes.any(shape => aspect_of(shape) == :rank),
     has_equal_keys: Set.of(keys).size < keys.size,
     wraps: game.wrap != :no,
   }
