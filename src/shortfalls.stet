@@ -1,4 +1,5 @@
-// Finds which hands of a batch can hold each combination, in a game with wild cards.
+// Finds which hands of a batch can hold each combination. It's for games with wild cards, and
+// src/counting.stet is for the others.
 //
 // A hand's shortfall is how many cards would have to join its real ones to make the parts of one
 // shape. If it has a wild card for each of a combination's shortfalls, it can hold that, and if it
@@ -16,12 +17,12 @@ type Bytes = [u8; lanes]
 
 const joker_key = key_of(joker)
 
-// A combination's parts of one shape.
-type Need =
+// All of a combination's parts of one shape. A hand has a shortfall for each pattern.
+type Pattern =
   | groups(Aspect, wanted: List<u8>)  // `wanted[n]` of them have more than n cards
   | run(Aspect, size: HandSize)
 
-fn Need.of(shape: Shape, parts: [Part]) -> Need? {
+fn Pattern.of(shape: Shape, parts: [Part]) -> Pattern? {
   sizes = parts.filter(part => part.shape == shape).map(part => part.size)
   largest = try sizes.max()
   if shape.is_run() { return :run(aspect_of(shape), largest) }
@@ -46,55 +47,58 @@ fn reaches_for(stock: Stock, aspect: Aspect, size: HandSize) -> Reaches {
   reaches
 }
 
-// `needs` has positions among the counter's, and is empty if no hand could hold the combination.
-type Goal { parts: List<Part>, needs: List<Int> }
+// `patterns` has positions among the counter's, and is empty if no hand could hold the combination.
+type Goal { parts: List<Part>, patterns: List<Int> }
 
-// A game's combinations, prepared for counting. A need that several of them share is measured once.
-pub type Counter {
+// A game's combinations, prepared for counting. A pattern that several of them share is measured
+// once.
+pub type WildCounter {
   stock: Stock,
   hand_size: HandSize,
   ranks: u8,
   wraps: Bool,
-  needs: List<Need>,
-  reaches: List<Reaches?>,  // for each need that's a run
+  patterns: List<Pattern>,
+  reaches: List<Reaches?>,  // for each pattern that's a run
   goals: List<Goal>,
 }
 
-pub fn Counter.new(game: Game) -> Counter {
+pub fn WildCounter.new(game: Game) -> WildCounter {
   stock = Stock.new(game)
   wanted = game.combinations.map(combination => {
-    if not stock.has_room_for(combination.parts, game.hand_size) { return List<Need>() }
-    Shape.all.filter_map(shape => Need.of(shape, combination.parts))
+    if not stock.has_room_for(combination.parts, game.hand_size) { return List<Pattern>() }
+    Shape.all.filter_map(shape => Pattern.of(shape, combination.parts))
   })
 
-  needs = Set.of(wanted.flat_map(its_needs => its_needs)).keys()
-  reaches: List<Reaches?> = needs.map(need => {
-    if need is :run(aspect, size) { reaches_for(stock, aspect, size) } else { none }
+  patterns = Set.of(wanted.flat_map(its_patterns => its_patterns)).keys()
+  reaches: List<Reaches?> = patterns.map(pattern => {
+    if pattern is :run(aspect, size) { reaches_for(stock, aspect, size) } else { none }
   })
 
   goals = List.filled_by(wanted.size, at => Goal {
     parts: game.combinations[at].parts,
-    needs: wanted[at].map(need => needs.find(need) else panic("every need is listed")),
+    patterns: wanted[at].map(
+      pattern => patterns.find(pattern) else panic("every pattern is listed")
+    ),
   })
 
   (hand_size, ranks, wraps) = (game.hand_size, u8(game.ranks.size), game.wrap != :no)
-  Counter { stock, hand_size, ranks, wraps, needs, reaches, goals }
+  WildCounter { stock, hand_size, ranks, wraps, patterns, reaches, goals }
 }
 
 // The memory that counting works in, which is reused from one batch to the next.
-pub type Workspace {
+pub type WildWorkspace {
   by_rank: Rows = batch.empty_rows(),
   by_card: Rows = batch.empty_rows(),
 
   // By aspect, each sorted card's place in its group, from 1 up. A joker's is 0.
   places: [ByteRows; 3] = [[[0; lanes]; max_hand_size]; 3],
-  shortfalls: List<Bytes>,          // for each need
+  shortfalls: List<Bytes>,          // for each pattern
   pub readonly holders: List<u64>,  // for each combination, a bit for each lane
 }
 
-pub fn Workspace.new(counter: Counter) -> Workspace {
-  Workspace {
-    shortfalls: List.filled(counter.needs.size, [0; lanes]),
+pub fn WildWorkspace.new(counter: WildCounter) -> WildWorkspace {
+  WildWorkspace {
+    shortfalls: List.filled(counter.patterns.size, [0; lanes]),
     holders: List.filled(counter.goals.size, 0),
   }
 }
@@ -133,7 +137,7 @@ inline fn groups_shortfall(places: ByteRows, size: HandSize, wanted: [u8]) -> By
 }
 
 // Tries each card as the first real one of a run, and counts the different cards within its reach.
-inline fn Counter.run_shortfall(
+inline fn WildCounter.run_shortfall(
   self,
   keys: Rows,
   places: ByteRows,
@@ -165,7 +169,7 @@ inline fn Counter.run_shortfall(
 }
 
 // Sorts the hands in both ways, which puts their jokers last, and returns how many each has.
-inline fn Workspace.sort(edit self, keys: Rows, size: HandSize) -> Bytes {
+inline fn WildWorkspace.sort(edit self, keys: Rows, size: HandSize) -> Bytes {
   var wilds = [u8(0); lanes]
   for at in 0..size {
     row = keys[at]
@@ -183,7 +187,7 @@ inline fn Workspace.sort(edit self, keys: Rows, size: HandSize) -> Bytes {
 }
 
 // Returns those of the `open` lanes whose wild cards can make all the parts at once.
-fn Counter.search(self, by_card: Rows, wilds: Bytes, parts: [Part], open: u64) -> u64 {
+fn WildCounter.search(self, by_card: Rows, wilds: Bytes, parts: [Part], open: u64) -> u64 {
   var left = open, found: u64 = 0
   while left != 0 {
     lane = masks.first_set_bit(left)
@@ -195,12 +199,12 @@ fn Counter.search(self, by_card: Rows, wilds: Bytes, parts: [Part], open: u64) -
   found
 }
 
-inline fn Counter.holders(self, work: Workspace, wilds: Bytes, goal: Goal) -> u64 {
-  if goal.needs.is_empty() { return 0 }
+inline fn WildCounter.holders(self, work: WildWorkspace, wilds: Bytes, goal: Goal) -> u64 {
+  if goal.patterns.is_empty() { return 0 }
 
   var total = [u8(0); lanes], largest = [u8(0); lanes]
-  for need in goal.needs {
-    missing = work.shortfalls[need]
+  for pattern in goal.patterns {
+    missing = work.shortfalls[pattern]
     for lane in 0..lanes {
       total[lane] +%= missing[lane]
       largest[lane] = max(largest[lane], missing[lane])
@@ -214,10 +218,10 @@ inline fn Counter.holders(self, work: Workspace, wilds: Bytes, goal: Goal) -> u6
 
 // Sets `work.holders`. Each wild card in `keys` has to be given as a joker. No byte here really
 // wraps, since five shortfalls of a whole hand come to 100.
-pub simd fn Counter.inspect(self, keys: Rows, edit work: Workspace) {
+pub simd fn WildCounter.inspect(self, keys: Rows, edit work: WildWorkspace) {
   wilds = work.sort(keys, @hand_size)
-  for at, need in @needs {
-    work.shortfalls[at] = match need {
+  for at, pattern in @patterns {
+    work.shortfalls[at] = match pattern {
       :groups(aspect, wanted) => groups_shortfall(work.places[Int(aspect)], @hand_size, wanted)
       :run(aspect, size) => {
         sorted = if aspect == :rank { work.by_rank } else { work.by_card }

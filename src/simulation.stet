@@ -11,7 +11,7 @@ import ./game { Card, Combination, Game, joker }
 import ./narrow
 import ./plain
 import ./rules
-import ./shortfalls
+import ./shortfalls { WildCounter, WildWorkspace }
 import ./stock { Stock }
 import ./tally { Sightings, Tally }
 import ./totals { Register, Total, Totals }
@@ -108,7 +108,7 @@ inline fn count_bundle(
 
 type Deck = narrow(narrow.Deck) | wide(wide.Deck)
 
-fn count_deals(game: Game, deals: Deals, seed: Int) -> Totals {
+fn count_without_wild_cards(game: Game, deals: Deals, seed: Int) -> Totals {
   proved require game.lacks_wild_cards()
 
   counter = Counter.new(game)
@@ -166,8 +166,8 @@ fn count_deals(game: Game, deals: Deals, seed: Int) -> Totals {
   )
 }
 
-fn count_wild_deals(game: Game, deals: Deals, seed: Int) -> Totals {
-  counter = shortfalls.Counter.new(game)
+fn count_with_wild_cards(game: Game, deals: Deals, seed: Int) -> Totals {
+  counter = WildCounter.new(game)
 
   // All wild cards count alike, so each is dealt as a joker, from its own place in the deck.
   cards = game.deck.map(card => if game.is_wild(card) { joker } else { card })
@@ -177,10 +177,10 @@ fn count_wild_deals(game: Game, deals: Deals, seed: Int) -> Totals {
     parallel_parts,
     Totals.new(game.combinations.size),
     (edit totals, stretch) => {
-      var work = shortfalls.Workspace.new(counter), start = stretch * stretch_size
+      var work = WildWorkspace.new(counter), start = stretch * stretch_size
       deal_stretch(deck, deals, seed, stretch, (keys, size) => {
         counter.inspect(keys, edit work)
-        totals.add_batch(work.holders, u64.max_value() >> (lanes - size), start)
+        totals.add_wild_batch(work.holders, u64.max_value() >> (lanes - size), start)
         start += size
       })
     },
@@ -201,9 +201,9 @@ pub fn simulate_deals(game: Game, deals: Deals, seed: Int) -> Tally {
   }
 
   totals = if game.has_wild_cards() {
-    count_wild_deals(game, deals, seed)
+    count_with_wild_cards(game, deals, seed)
   } else {
-    count_deals(game, deals, seed)
+    count_without_wild_cards(game, deals, seed)
   }
 
   (deck, stock) = (dealer.Deck.new(game), Stock.new(game))

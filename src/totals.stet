@@ -1,4 +1,7 @@
-// Running totals of the hands that held each combination.
+// Running totals of the hands that held each combination. Each path adds its hands in its own way:
+// - With wild cards, src/shortfalls.stet inspects a batch at a time, for `Totals.add_wild_batch`.
+// - Without them, src/counting.stet inspects a block at a time, for `Register.add_block`. The
+//   register is turned into `Totals` at the end.
 import masks
 import ./block { Plane, Word, words }
 import ./counting { Counter, Workspace }
@@ -29,7 +32,7 @@ pub fn Totals.add(edit self, other: Totals) {
 
 // Adds the `dealt` lanes of a batch that comes after all those so far, and whose first hand is
 // number `start` of the deals. `holders` has the lanes that hold each combination.
-pub simd fn Totals.add_batch(edit self, holders: [u64], dealt: u64, start: Int) {
+pub simd fn Totals.add_wild_batch(edit self, holders: [u64], dealt: u64, start: Int) {
   var scorers: u64 = 0
   for at, edit total in @combinations {
     hands = holders[at] & dealt
