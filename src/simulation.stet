@@ -4,18 +4,17 @@ import masks
 import parallel
 import random
 import ./batch { Rows, lanes }
-import ./block { Sorted, Word, stretch_size }
+import ./block { Sorted, stretch_size }
+import ./bundles { bundle_size }
 import ./counting { Counter, Workspace }
 import ./dealer
 import ./game { Card, Combination, Game, joker }
-import ./narrow
 import ./plain
 import ./rules
 import ./shortfalls { WildCounter, WildWorkspace }
 import ./stock { Stock }
 import ./tally { Sightings, Tally }
 import ./totals { Register, Total, Totals }
-import ./wide
 
 pub type Deals = Int where it >= 1
 
@@ -76,50 +75,43 @@ fn sightings_of(
   Sightings { count: total.count, example }
 }
 
-// A bundle is the stretches that are dealt side by side, a block at a time.
-const bundle_size = block.stretches * stretch_size
-
-// Counts the bundle whose first hand is number `start`. `deal_block` sorts its next block, with the
-// hands where `hand_at` says.
-inline fn count_bundle(
+fn count_bundle(
+  deck: bundles.Deck,
   counter: Counter,
   deals: Deals,
-  start: Int,
+  seed: Int,
+  bundle: Int,
   edit sorted: Sorted,
   edit work: Workspace,
   edit register: Register,
-  hand_at: fn(Word, Int) -> Int,
-  deal_block: fn(edit Sorted),
 ) {
-  var dealt = block.all_hands
+  proved require deck.can_fill(sorted)
+  claim deck.can_fill(sorted)
+
+  start = bundle * bundle_size
   left = deals - start
+  var source = bundles.Dealer.new(deck, seed, bundle, left), dealt = block.all_hands
   for done in 0..min(left, stretch_size) by block.depth * lanes {
+    invariant identical(source.deck(), deck), deck.can_fill(sorted)
+
     if left < bundle_size {
       for word in 0..block.words {
-        dealt[word] = masks.bitmask_x64(bit => done + hand_at(word, bit) < left)
+        dealt[word] = masks.bitmask_x64(bit => done + deck.hand_at(word, bit) < left)
       }
     }
 
-    deal_block(edit sorted)
+    source.deal_block(edit sorted)
     counter.inspect(sorted, edit work)
-    register.add_block(counter, work, dealt, start + done, hand_at)
+    register.add_block(counter, work, dealt, start + done, (word, bit) => deck.hand_at(word, bit))
   }
 }
-
-type Deck = narrow(narrow.Deck) | wide(wide.Deck)
 
 fn count_without_wild_cards(game: Game, deals: Deals, seed: Int) -> Totals {
   proved require game.lacks_wild_cards()
 
-  counter = Counter.new(game)
-  deck: Deck = if narrow.Deck.of(game) is some(fits) {
-    :narrow(fits)
-  } else {
-    :wide(wide.Deck.new(game))
-  }
-
-  bundles = deals.ceil_div(bundle_size)
-  parts = min(bundles, parallel_parts)
+  (deck, counter) = (bundles.Deck.new(game), Counter.new(game))
+  bundle_count = deals.ceil_div(bundle_size)
+  parts = min(bundle_count, parallel_parts)
   parallel.fold(
     parts,
     parts,
@@ -127,37 +119,8 @@ fn count_without_wild_cards(game: Game, deals: Deals, seed: Int) -> Totals {
     (edit totals, part) => {
       var sorted = Sorted.new(), work = Workspace.new(counter)
       var register = Register.new(game.combinations.size)
-      for bundle in bundles * part / parts..bundles * (part + 1) / parts {
-        (start, first_stretch) = (bundle * bundle_size, bundle * block.stretches)
-        match deck {
-          :narrow(cards) => {
-            var source = narrow.Dealer.new(seed, first_stretch)
-            count_bundle(
-              counter,
-              deals,
-              start,
-              edit sorted,
-              edit work,
-              edit register,
-              narrow.hand_at,
-              (edit next) => source.deal_block(cards, edit next),
-            )
-          }
-          :wide(cards) => {
-            stretches = min((deals - start).ceil_div(stretch_size), block.stretches)
-            var source = wide.Dealer.new(seed, first_stretch, stretches)
-            count_bundle(
-              counter,
-              deals,
-              start,
-              edit sorted,
-              edit work,
-              edit register,
-              wide.hand_at,
-              (edit next) => source.deal_block(cards, edit next),
-            )
-          }
-        }
+      for bundle in bundle_count * part / parts..bundle_count * (part + 1) / parts {
+        count_bundle(deck, counter, deals, seed, bundle, edit sorted, edit work, edit register)
       }
 
       totals.add(register.totals())

@@ -1,5 +1,6 @@
 import ./description
 import ./game { Shape }
+import ./narrow
 import ./samples
 
 const rare_pair = "suits: a b\nranks: 1..200\nhand: 2\nPair = set 2\nTwins = suited set 2"
