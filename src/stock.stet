@@ -1,6 +1,6 @@
 // The cards that a wild card may stand for, which are those that the deck has a copy of.
-import ./game { Aspect, Card, Game, HandSize, Part, Shape, Wrap, aspect_of, joker, max_hand_size }
-import ./packing { Key, card_of, key_for, suit_bits }
+import ./game { Aspect, Card, Game, Part, Shape, Wrap, aspect_of, joker, max_hand_size }
+import ./packing { Key, card_of, key_for }
 
 // The ranks, the suits or the cards that the deck has.
 pub type Supply {
@@ -29,7 +29,7 @@ fn Supply.new(game: Game, aspect: Aspect) -> Supply {
 
 pub fn Supply.card_with(self, key: Key) -> Card? { @cards[key] }
 
-pub type Stock { supplies: List<Supply>, ranks: Int, wrap: Wrap }
+pub type Stock { supplies: List<Supply>, pub readonly ranks: Int, wrap: Wrap }
 
 // It has only real cards from the game's deck.
 pub spec fn Stock.is_from(self, game: Game) -> Bool {
@@ -87,19 +87,6 @@ pub fn Stock.step(self, key: Key, steps: Int) -> Key {
   rank = Int(card_of(key).rank) + steps
   turn = if rank < 0 { @ranks } else if rank >= @ranks { -@ranks } else { 0 }
   Key(Int(key) + steps + turn)
-}
-
-// Has a bit for each of the first `size` steps up from `start` that comes to one of the keys.
-pub fn Stock.filled_steps(self, keys: [Key; max_hand_size], start: Key, size: HandSize) -> u32 {
-  var filled: u32 = 0
-  ranks = u8(@ranks)
-  for key in keys {
-    steps = i32(key) - i32(start) + (if key < start { i32(ranks) } else { 0 })
-    bit = if 0 <= steps < i32(size) { u32(1) << steps } else { 0 }
-    filled |= if (key & suit_bits) == (start & suit_bits) { bit } else { 0 }
-  }
-
-  filled
 }
 
 // Whether the game allows a run of this size from `start`, and the deck has every step of it.

@@ -24,20 +24,3 @@ test "no run gets past a missing rank, and no suited run past a missing card" {
   expect stock.places(:run, 4) == [3, 4]
   expect stock.places(:suited_run, 4) == [259, 260]
 }
-
-test "a run's filled steps are those that lead to one of the keys" (drawn: List<(u8, Bool)>) {
-  stock = stock_of("")
-  var keys = [Key.max_value(); max_hand_size]
-  for at, (rank, suit) in drawn.first_items(max_hand_size) {
-    keys[at] = key_for(:card, Card { rank: rank % 6, suit: u8(suit) })
-  }
-
-  for start in stock.of(:card).keys {
-    for size in 1..=6 {
-      filled = stock.filled_steps(keys, start, size)
-      for steps in 0..32 {
-        expect ((filled >> steps) % 2 == 1) == (steps < size and keys.has(stock.step(start, steps)))
-      }
-    }
-  }
-}

@@ -3,8 +3,9 @@
 // It tries places for the parts, and not cards for the wild cards, of which there are far more
 // ways. Suited parts go first, since they need particular cards. Runs and sets then ask only for
 // ranks, and flushes only for suits, and last those are paired up into cards that the deck has.
-import ./game { Aspect, Card, HandSize, Part, Shape, aspect_of, max_hand_size }
-import ./packing { Key, key_for }
+import ./draft { Draft }
+import ./game { Aspect, Card, Part, Shape, aspect_of, max_hand_size }
+import ./packing { Key }
 import ./stock { Stock }
 
 table turn_of(shape: Shape) -> Int {
@@ -15,59 +16,6 @@ table turn_of(shape: Shape) -> Int {
   :flush      => 4
 }
 
-// The ranks, the suits or the cards that a hand has so far. The rest of `keys` is a joker's.
-type Held {
-  keys: [Key; max_hand_size] = [Key.max_value(); max_hand_size],
-  size: Int = 0,
-
-  // The parts that aren't runs need `lacking[n]` more groups with more than n cards. So they need
-  // `lacking[0]` new keys, and the rest add up to `repeats`, of keys that are there by then.
-  lacking: [u8; max_hand_size] = [0; max_hand_size],
-  repeats: Int = 0,
-}
-
-fn Held.ask_for_group(edit self, size: HandSize) {
-  for n in 0..size { @lacking[n] += 1 }
-  @repeats += size - 1
-}
-
-fn Held.count(self, key: Key) -> Int {
-  var count: Key = 0
-  for held in @keys { count += Key(held == key) }
-  count
-}
-
-fn Held.add(edit self, key: Key, copies: Int) {
-  had = @count(key)
-  for added in 0..copies {
-    n = had + added
-    is_needed = @lacking[n] > 0
-    @lacking[n] -= u8(is_needed)
-    @repeats -= Int(is_needed & (n > 0))
-    @keys[@size + added] = key
-  }
-
-  @size += copies
-}
-
-// Each key once, with the largest groups first.
-fn Held.groups(self) -> List<Key> {
-  var groups = List<Key>()
-  for key in @keys[..@size] { groups.push_unique(key) }
-  if groups.size < @size { groups.sort_by(key => -@count(key)) }
-  groups
-}
-
-// A hand that's partly chosen, by aspect. Its real cards come first in each, and then the wild
-// cards that have been given a card, a rank or a suit.
-type Draft { held: [Held; 3] }
-
-fn Draft.of(self, aspect: Aspect) -> read Held { @held[Int(aspect)] }
-
-fn Draft.add_card(edit self, card: Card, copies: Int) {
-  for aspect in Aspect.all { @held[Int(aspect)].add(key_for(aspect, card), copies) }
-}
-
 type Search {
   stock: read Stock,
   parts: List<Part>,  // in the order that they're placed, with each shape's largest first
@@ -75,31 +23,32 @@ type Search {
   hand_size: Int,
 }
 
-fn Search.add(self, edit draft: Draft, aspect: Aspect, key: Key, copies: Int) {
+// It's inline for the same reason as `Draft.add_card`.
+inline fn Search.add(self, edit draft: Draft, aspect: Aspect, key: Key, copies: Int) {
   if aspect == :card {
     card = @stock.of(:card).card_with(key) else panic("parts are placed in the deck")
     draft.add_card(card, copies)
   } else {
-    draft.held[Int(aspect)].add(key, copies)
+    draft.add_key(aspect, key, copies)
   }
 }
 
 // How many wild cards are still free to choose this aspect.
-fn Search.spare(self, draft: Draft, aspect: Aspect) -> Int { @hand_size - draft.of(aspect).size }
+fn Search.spare(self, draft: Draft, aspect: Aspect) -> Int { @hand_size - draft.held(aspect).size }
 
 // How many of those can bring in a key that the hand lacks. A wild card that has to repeat a key
 // can't. Nor can one that has to repeat a card, since it repeats a rank and a suit too.
 fn Search.spare_for_new(self, draft: Draft, aspect: Aspect) -> Int {
   min(
-    @spare(draft, aspect) - draft.of(aspect).repeats,
-    @spare(draft, :card) - draft.of(:card).repeats,
+    @spare(draft, aspect) - draft.lacking(aspect).repeats,
+    @spare(draft, :card) - draft.lacking(:card).repeats,
   )
 }
 
 // If this is false, no way to place the parts from `at` on can help.
 fn Search.has_hope(self, draft: Draft, at: Int) -> Bool {
   for aspect in Aspect.all {
-    if draft.of(aspect).lacking[0] > @spare_for_new(draft, aspect) { return false }
+    if draft.lacking(aspect).new_keys() > @spare_for_new(draft, aspect) { return false }
   }
 
   // Suited parts have many places to try, so first see that the rest could be made without them.
@@ -114,7 +63,7 @@ fn Search.place_shape(self, draft: Draft, at: Int) -> List<Card>? {
   if part.shape.is_run() { return @place_run(draft, at) }
 
   var taken = List<Int>()
-  @place_group(draft, at, draft.of(aspect_of(part.shape)).groups(), edit taken)
+  @place_group(draft, at, draft.held(aspect_of(part.shape)).groups(), edit taken)
 }
 
 // `filled` has a bit for each step of the run that the hand already has.
@@ -133,10 +82,10 @@ fn Search.try_run(self, draft: Draft, at: Int, start: Key, filled: u32) -> List<
 // that are all wild.
 fn Search.place_run(self, draft: Draft, at: Int) -> List<Card>? {
   (aspect, size) = (aspect_of(@parts[at].shape), @parts[at].size)
-  (held, spare) = (draft.of(aspect), @spare_for_new(draft, aspect))
-  for index, key in held.keys[..held.size] {
-    var filled = @stock.filled_steps(held.keys, key, size), start = key
-    if size - filled.count_ones() > spare or held.keys[..index].has(key) { continue }
+  (held, spare) = (draft.held(aspect), @spare_for_new(draft, aspect))
+  for index, key in held.keys() {
+    var filled = held.filled_steps(key, size, @stock.ranks), start = key
+    if size - filled.count_ones() > spare or held.keys()[..index].has(key) { continue }
 
     // Each step down adds a gap, and may lose a card off the top, so it never needs fewer.
     while filled != 0 and size - filled.count_ones() <= spare {
@@ -149,7 +98,7 @@ fn Search.place_run(self, draft: Draft, at: Int) -> List<Card>? {
 
   if size > spare { return none }
   for start in @stock.of(aspect).keys {
-    if @stock.filled_steps(held.keys, start, size) != 0 { continue }
+    if held.filled_steps(start, size, @stock.ranks) != 0 { continue }
     if @try_run(draft, at, start, filled: 0) is some(cards) { return cards }
   }
 
@@ -174,7 +123,7 @@ fn Search.place_group(
   for choice in first..groups.size + others.size {
     key = groups.get(choice) else others[choice - groups.size]
     if taken.has(choice) or (choice >= groups.size and groups.has(key)) { continue }
-    missing = max(part.size - draft.of(aspect).count(key), 0)
+    missing = max(part.size - draft.held(aspect).count(key), 0)
     if missing > @spare(draft, aspect) { break }
 
     var next = draft
@@ -227,18 +176,18 @@ fn give_suit(stock: Stock, suit: Key, edit blanks: [Blank], edit tried: u32) -> 
 }
 
 fn Search.pair_up(self, draft: Draft) -> List<Card>? {
-  (cards, ranks, suits) = (draft.of(:card), draft.of(:rank), draft.of(:suit))
+  (cards, ranks, suits) = (draft.held(:card), draft.held(:rank), draft.held(:suit))
   var blanks = List.filled_by(@spare(draft, :card), at => {
-    Blank { rank: ranks.keys[cards.size..ranks.size].get(at) }
+    Blank { rank: ranks.keys()[cards.size..].get(at) }
   })
 
-  for suit in suits.keys[cards.size..suits.size] {
+  for suit in suits.keys()[cards.size..] {
     var tried: u32 = 0
     if not give_suit(@stock, suit, edit blanks, edit tried) { return none }
   }
 
   claimed = List.filled_by(cards.size - @real_cards, at => {
-    Blank { rank: ranks.keys[@real_cards + at], suit: suits.keys[@real_cards + at] }
+    Blank { rank: ranks.keys()[@real_cards + at], suit: suits.keys()[@real_cards + at] }
   })
 
   (claimed + blanks).map(blank => blank.card_in(@stock) else panic("the deck has each choice"))
@@ -252,15 +201,7 @@ pub fn find(stock: Stock, parts: [Part], real: [Card], wilds: Size) -> List<Card
   hand_size = real.size + wilds
   if not stock.has_room_for(parts, hand_size) { return none }
 
-  var draft = Draft { held: [Held {}; 3] }
-  for part in parts {
-    if not part.shape.is_run() {
-      draft.held[Int(aspect_of(part.shape))].ask_for_group(part.size)
-    }
-  }
-
-  for card in real { draft.add_card(card, 1) }
-
+  draft = Draft.new(parts, real)
   in_turn = parts.sorted_by(part => (turn_of(part.shape), -part.size))
   Search { stock, parts: in_turn, real_cards: real.size, hand_size }.place_shape(draft, 0)
 }
