@@ -12,11 +12,6 @@ pub type Held {
 
 pub fn Held.keys(self) -> [Key] { @padded[..@size] }
 
-fn Held.add(edit self, key: Key, copies: Int) {
-  for added in 0..copies { @padded[@size + added] = key }
-  @size += copies
-}
-
 pub fn Held.count(self, key: Key) -> Int {
   var count: Key = 0
   for held in @padded { count += Key(held == key) }
@@ -60,13 +55,11 @@ fn Lacking.ask_for_group(edit self, size: HandSize) {
   @repeats += size - 1
 }
 
-// Some cards have joined a group that `had` this many.
-fn Lacking.cross_off(edit self, had: Int, copies: Int) {
-  for n in had..had + copies {
-    is_needed = @groups[n] > 0
-    @groups[n] -= u8(is_needed)
-    @repeats -= Int(is_needed & (n > 0))
-  }
+// A card has joined a group that `had` this many.
+fn Lacking.cross_off(edit self, had: Int) {
+  is_needed = @groups[had] > 0
+  @groups[had] -= u8(is_needed)
+  @repeats -= Int(is_needed & (had > 0))
 }
 
 // Both are by aspect. The hand's real cards come first in each `Held`, and then the wild cards that
@@ -89,11 +82,16 @@ pub fn Draft.held(self, aspect: Aspect) -> read Held { @all_held[Int(aspect)] }
 
 pub fn Draft.lacking(self, aspect: Aspect) -> read Lacking { @all_lacking[Int(aspect)] }
 
-// Adds the key for just one aspect.
+// Adds the key for just one aspect. A separate loop for the keys would slow the hardest mixes.
 pub fn Draft.add_key(edit self, aspect: Aspect, key: Key, copies: Int) {
   edit held = @all_held[Int(aspect)]
-  @all_lacking[Int(aspect)].cross_off(held.count(key), copies)
-  held.add(key, copies)
+  had = held.count(key)
+  for added in 0..copies {
+    @all_lacking[Int(aspect)].cross_off(had + added)
+    held.padded[held.size + added] = key
+  }
+
+  held.size += copies
 }
 
 // Most calls add one copy, and they're far quicker if this is inlined.
