@@ -4,7 +4,7 @@
 // ways. Suited parts go first, since they need particular cards. Runs and sets then ask only for
 // ranks, and flushes only for suits, and last those are paired up into cards that the deck has.
 import ./draft { Draft }
-import ./game { Aspect, Card, Part, Shape, aspect_of, max_hand_size }
+import ./game { Aspect, Card, HandSize, Part, Shape, aspect_of, max_hand_size }
 import ./packing { Key }
 import ./stock { Stock }
 
@@ -67,7 +67,10 @@ fn Search.place_shape(self, draft: Draft, at: Int) -> List<Card>? {
 }
 
 // `filled` has a bit for each step of the run that the hand already has.
-fn Search.try_run(self, draft: Draft, at: Int, start: Key, filled: u32) -> List<Card>? {
+fn gaps(size: HandSize, filled: u32) -> Int { size - filled.count_ones() }
+
+// Fills the gaps of the run from `start` with wild cards, and goes on to the next part.
+inline fn Search.try_run(self, draft: Draft, at: Int, start: Key, filled: u32) -> List<Card>? {
   (aspect, size) = (aspect_of(@parts[at].shape), @parts[at].size)
   if not @stock.has_run(aspect, start, size) { return none }
   var next = draft
@@ -78,22 +81,32 @@ fn Search.try_run(self, draft: Draft, at: Int, start: Key, filled: u32) -> List<
   @place_shape(next, at + 1)
 }
 
-// Tries the runs that use some of the hand, each from the first card that it uses, and then those
-// that are all wild.
+// Tries the runs whose first card from the hand has this key. `above` is the filled steps of the
+// one that starts there, and the others start lower, with some wild cards in the lead.
+fn Search.try_runs_through(self, draft: Draft, at: Int, key: Key, above: u32) -> List<Card>? {
+  (aspect, size) = (aspect_of(@parts[at].shape), @parts[at].size)
+  spare = @spare_for_new(draft, aspect)
+  for lead in 0..size {
+    start = @stock.step(key, -lead)
+    filled = (above % (u32(1) << (size - lead))) << lead
+
+    // The runs from here down have too many gaps, or else are tried through an earlier card.
+    has_earlier_card = lead > 0 and draft.held(aspect).count(start) > 0
+    if gaps(size, filled) > spare or has_earlier_card { break }
+    if @try_run(draft, at, start, filled) is some(cards) { return cards }
+  }
+
+  none
+}
+
+// Tries the runs that use some of the hand, and then those that are all wild.
 fn Search.place_run(self, draft: Draft, at: Int) -> List<Card>? {
   (aspect, size) = (aspect_of(@parts[at].shape), @parts[at].size)
   (held, spare) = (draft.held(aspect), @spare_for_new(draft, aspect))
   for index, key in held.keys() {
-    var filled = held.filled_steps(key, size, @stock.ranks), start = key
-    if size - filled.count_ones() > spare or held.keys()[..index].has(key) { continue }
-
-    // Each step down adds a gap, and may lose a card off the top, so it never needs fewer.
-    while filled != 0 and size - filled.count_ones() <= spare {
-      if @try_run(draft, at, start, filled) is some(cards) { return cards }
-      start = @stock.step(start, -1)
-      if held.count(start) > 0 { break }
-      filled = (filled << 1) % (u32(1) << size)
-    }
+    above = held.filled_steps(key, size, @stock.ranks)
+    if gaps(size, above) > spare or held.keys()[..index].has(key) { continue }
+    if @try_runs_through(draft, at, key, above) is some(cards) { return cards }
   }
 
   if size > spare { return none }
