@@ -5,7 +5,7 @@
 // ranks, and flushes only for suits, and last those are paired up into cards that the deck has.
 import ./draft { Draft }
 import ./game { Aspect, Card, HandSize, Part, Shape, aspect_of, max_hand_size }
-import ./packing { Key }
+import ./packing { Key, card_of }
 import ./stock { Stock }
 
 table turn_of(shape: Shape) -> Int {
@@ -153,11 +153,11 @@ fn Search.place_group(
   none
 }
 
-// A wild card that no suited part has claimed.
-type Blank { rank: Key?, suit: Key? = none }
+// A wild card that no suited part has claimed, with the rank and the suit that it has been given.
+type FreeWild { rank: Key?, suit: Key? = none }
 
 // Returns none if the deck has no card with that rank and that suit.
-fn Blank.card_in(self, stock: Stock) -> Card? {
+fn FreeWild.card_in(self, stock: Stock) -> Card? {
   match (@rank, @suit) {
     (some(rank), some(suit)) => stock.of(:card).card_with(rank | suit)
     (some(rank), none) => stock.of(:rank).card_with(rank)
@@ -166,21 +166,21 @@ fn Blank.card_in(self, stock: Stock) -> Card? {
   }
 }
 
-// Gives the suit to a blank that can have it, and finds another for the suit that had that one.
-// This is Kuhn's method, which fails only if there's no way at all. `tried` has a bit for each
-// blank.
-fn give_suit(stock: Stock, suit: Key, edit blanks: [Blank], edit tried: u32) -> Bool {
+// Gives the suit to a wild card that can have it, and finds another for the suit that had that one.
+// This is Kuhn's method, which fails only if there's no way at all. `tried` has a bit for each wild
+// card.
+fn give_suit(stock: Stock, suit: Key, edit wilds: [FreeWild], edit tried: u32) -> Bool {
   for may_move in [false, true] {
-    for at in 0..blanks.size {
-      (blank, bit) = (blanks[at], u32(1) << at)
-      if (blank.suit is not none) != may_move or (tried & bit) != 0 { continue }
-      if Blank { rank: blank.rank, suit }.card_in(stock) is none { continue }
+    for at in 0..wilds.size {
+      (wild, bit) = (wilds[at], u32(1) << at)
+      if (wild.suit is not none) != may_move or (tried & bit) != 0 { continue }
+      if FreeWild { rank: wild.rank, suit }.card_in(stock) is none { continue }
       tried |= bit
-      if blank.suit is some(other) and not give_suit(stock, other, edit blanks, edit tried) {
+      if wild.suit is some(other) and not give_suit(stock, other, edit wilds, edit tried) {
         continue
       }
 
-      blanks[at].suit = suit
+      wilds[at].suit = suit
       return true
     }
   }
@@ -188,22 +188,19 @@ fn give_suit(stock: Stock, suit: Key, edit blanks: [Blank], edit tried: u32) -> 
   false
 }
 
+// Pairs the ranks that runs and sets asked for with the suits that flushes did, and returns a card
+// for every wild card.
 fn Search.pair_up(self, draft: Draft) -> List<Card>? {
-  (cards, ranks, suits) = (draft.held(:card), draft.held(:rank), draft.held(:suit))
-  var blanks = List.filled_by(@spare(draft, :card), at => {
-    Blank { rank: ranks.keys()[cards.size..].get(at) }
-  })
-
-  for suit in suits.keys()[cards.size..] {
+  cards = draft.held(:card).keys()
+  (ranks, suits) = (draft.held(:rank).keys()[cards.size..], draft.held(:suit).keys()[cards.size..])
+  var free = List.filled_by(@spare(draft, :card), at => FreeWild { rank: ranks.get(at) })
+  for suit in suits {
     var tried: u32 = 0
-    if not give_suit(@stock, suit, edit blanks, edit tried) { return none }
+    if not give_suit(@stock, suit, edit free, edit tried) { return none }
   }
 
-  claimed = List.filled_by(cards.size - @real_cards, at => {
-    Blank { rank: ranks.keys()[@real_cards + at], suit: suits.keys()[@real_cards + at] }
-  })
-
-  (claimed + blanks).map(blank => blank.card_in(@stock) else panic("the deck has each choice"))
+  claimed = cards[@real_cards..].map(card_of)
+  claimed + free.map(wild => wild.card_in(@stock) else panic("the deck has each choice"))
 }
 
 // Returns a card for each of `wilds` wild cards, with which the `real` cards have all these parts.
