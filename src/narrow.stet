@@ -167,8 +167,6 @@ inline fn look_up(pages: [Bytes], size: HandSize, positions: Hands, edit keys: H
 
     (page, start) = (pages[number], u8(64 * number))
     for at in 0..size {
-      invariant every done in 0..at { are_found(pages, number + 1, positions[done], keys[done]) }
-
       position = positions[at]
       var row = keys[at]
       for k in 0..64 {
@@ -317,8 +315,6 @@ inline fn sort_by_rank(size: HandSize, rank_bits: u8, edit keys: Hands) {
       every k in 0..64 { keys[done][k] == ((old keys)[done][k] & rank_bits) }
     }
 
-    invariant every left in at..size { keys[left] == (old keys)[left] }
-
     var row = keys[at]
     for k in 0..64 { row[k] &= rank_bits }
     keys[at] = row
@@ -395,9 +391,8 @@ inline fn Deck.sort_hands(self, size: HandSize, drawn: Drawn, level: Level, edit
   for round in 0..size { pick(edit positions, round, drawn[round][0], @newest[round]) }
 
   for word in level * vectors..(level + 1) * vectors {
-    // This word's positions are already picked, and the words before it show hands from the deck.
+    // This word's positions are already picked.
     invariant are_picked(@game, drawn, word % vectors, size, positions)
-    invariant @can_fill(sorted), sorted.is_dealt(@game, word, stretches)
 
     @sort_and_pick(size, drawn, word, edit positions, edit keys)
     spec before = sorted

@@ -147,7 +147,6 @@ proof fn groups_are_found(
     game.hand_size - need.size + 1,
   ) == rules.times_held(game, hand, need.shape, need.size)
 
-  rules.dealt_cards_are_listed(game, hand)
   cards = keys_for(:suited_set, hand)
   keys = if need.shape == :flush {
     ascending(cards).map(key => key / 256)

@@ -117,8 +117,6 @@ proof fn keys_are_the_hand(
     == deck.keys_of(hand_of(deck.game, drawn, vector, lane))
 
   hand_is_from_deck(deck.game, drawn, vector, lane)
-  hand = hand_of(deck.game, drawn, vector, lane)
-  prove every at in 0..deck.hand_size { deck.game.deck.get(positions[at][lane]) == hand[at] }
 }
 
 spec fn are_paged(keys: [Int], pages: [Bytes]) -> Bool {

@@ -353,9 +353,6 @@ proof fn gain_is_marked(line: Line, at: Int) {
     (suit, rank, previous, ranks) =
       (line.keys[at] / 256, line.keys[at] % 256, line.keys[at - 1] % 256, line.game.ranks.size)
     (low, high) = (lowest_end(line.keys, suit, ranks), highest_start(line.keys, suit, ranks))
-    prove has_ranks(line.keys, suit, rank, ranks) == (high <= rank)
-    prove has_ranks(line.keys, suit, 0, previous + 1) == (previous < low)
-    prove if rank > previous + 1 { low <= previous + 1 and high >= rank }
 
     // A card gains a rank if it rises from one in the lowest run or the highest.
     prove gains
