@@ -1,10 +1,19 @@
 # handrank
 
-Describe an invented deck, and handrank deals ten million hands from it and ranks your scoring
-combinations from rarest to most common, with odds and an example of each.
+handrank is a command for game designers. If you give a deck seven suits and nine ranks, should a
+run still beat three of a kind? Describe your deck, your hand size and your scoring combinations in
+a text file. handrank deals ten million hands, and ranks the combinations from rarest to most
+common, with the odds and an example of each.
+
+## Running it
+
+From this folder, the first command builds handrank, which takes a few minutes because it checks the
+proofs and runs the tests. The second ranks the hands of [a sample deck](decks/seven-suits.deck).
 
     stet release -o out/handrank
     out/handrank decks/seven-suits.deck --seed 1
+
+It prints this report:
 
     Dealt 10,000,000 hands of 5 from 63 cards (7 suits, 9 ranks), with seed 1.
     Runs don't wrap. A hand counts toward every combination that it holds.
@@ -28,7 +37,7 @@ combinations from rarest to most common, with odds and an example of each.
 
 So with this deck a run still beats three of a kind, but a flush now beats four of a kind.
 
-| Option | |
+| Option | What it does |
 |-|-|
 | `-n N`, `--deals N` | Deals N hands, in place of 10,000,000. |
 | `--seed N` | Repeats a report's deals. Without it, each run has a new seed, which it prints. |
@@ -39,6 +48,8 @@ With `-` for the file, it reads standard input. It exits with 1 for a mistake in
 for a wrong option or a file that can't be read, and 3 if the report couldn't be written.
 
 ## Describing a deck
+
+A description has settings for the cards, and a line for each combination. decks/ has more samples.
 
     # A comment has a line of its own.
     suits: Moons Waves Shells Storms
@@ -60,31 +71,16 @@ for a wrong option or a file that can't be read, and 3 if the report couldn't be
 - `wrap` is `no` if it's left out. With `ace`, the top rank may also start a run, as in A 2 3. With
   `around`, a run may go through it, as in K A 2. A run uses each rank once at most.
 
-The name of a rank or a suit is one of these. Anything else, such as `J-A`, `C#` or `♠♥♦♣`, is
-pointed out as a mistake.
+A rank or a suit is named by a word, one symbol or emoji, or a signed number, as
+[Names and slips](#names-and-slips) explains. Some slips can't be told from names, so **check the
+counts of cards, suits and ranks in the report's heading.**
 
-- **A word** of letters, numerals and underscores, in any script, with their accents and joiners:
-  `Queen`, `10`, `Épées`, `萬`, `Red_Dragon`.
-- **One symbol or one emoji,** however many characters draw it: `♠`, `☾`, `$`, `=`, `🇫🇷`, `👍🏽`. A
-  symbol is what Unicode classes as one, other than a dash or a tilde. Punctuation such as `&`, `/`
-  and `*` isn't a symbol.
-- **A signed number,** which is a plain `+` or `-` and then digits: `-1`, `+2`.
-
-Three symbols look like nothing, and are refused anywhere but in a comment: U+2800 (the blank Braille
-cell), U+FFFC (left by a pasted picture) and U+1D159 (the null notehead). The rule covers only these
-three, so any other symbol is a name, even if your font draws nothing for it.
-
-A range that's typed as `2-10` or `2 to 10` is pointed out, with advice to write `2..10`. That goes
-for the digits of any script, and between two numbers `ー` and `ｰ` count as dashes. A range can't
-have a sign, so in place of `-3 to 3`, list the names one by one.
-
-Some slips can't be told from names: `SHDC` is one suit, `J to A` is three ranks, and `2 -10` is
-two. **So check the counts of cards, suits and ranks in the report's heading.**
+### Combinations
 
 A combination is a name, which may have spaces and punctuation, then `=`, and parts that are joined
 by `+`.
 
-| Part | At least N cards |
+| Part | It needs at least N cards |
 |-|-|
 | `set N` | of one rank |
 | `flush N` | of one suit |
@@ -100,7 +96,23 @@ combination can have one `run` and one `suited run` at most.
 **A hand counts toward every combination that it holds.** A full house also counts as a pair, so
 no count depends on the ranking, or on what else you've listed.
 
+## Reading the report
+
+- **Odds** are estimates, and the **95% range** is their confidence interval (Wilson's, with a
+  continuity correction). About one range in twenty misses the true odds.
+- **Too close to** names the rows whose counts aren't more than three standard deviations from this
+  one's. The column only appears when it's needed. Try `out/handrank decks/tides.deck --seed 1`.
+  It errs toward marking, and may mark two combinations even where one always comes with the other.
+- A combination that **never turned up** is listed apart, and isn't ranked. Dealing can't tell
+  whether it's impossible or just very rare.
+- An **example** is the first hand that held the combination. Its other cards are in parentheses.
+  It shows wild cards as they were dealt, with `Joker` last, and has as few of them outside the
+  parentheses as that hand allows: `K♠ K♥ K♦ K♣ (Joker)`.
+- If any card is wild, the **heading** has a third line that counts them, jokers included.
+
 ## Wild cards
+
+A description can add jokers, and can make some of its other cards wild:
 
     jokers: 2
     wild: rank 2
@@ -147,29 +159,15 @@ Mixes are never approximated. In a familiar deck, where up to one card in seven 
 deals of a mix usually take about a second on four cores. Going by a sample of deals for each of
 100,000 random mixes, about one in a thousand takes over 10 s, and the slowest half a minute.
 
-**These mixes can still take minutes or more,** even far below the limit, so try a small `-n` first:
+**Some mixes can take minutes or more,** even far below the limit, so try a small `-n` first:
 
-- One with a `suited set` or a `suited run`, **in hands that are largely wild,** above all if its
-  parts barely fit in the hand together, or don't. With poker's cards, 52 jokers and hands of 15,
-  `run 10 + set 5 + set 2 + suited run 3 + suited set 3 + suited set 3` takes about half an hour.
-  Near the limit, one hand can take a second.
-- One with a `suited set` or a `suited run`, **in a deck with many hundreds of different cards.**
-  With 100 suits, 100 ranks, 1,500 jokers and hands of 20, `set 4 + suited run 3` takes four minutes.
-- One with several sets or flushes, **in a deck whose suits lack many of its ranks.**
-
-## Reading the report
-
-- **Odds** are estimates, and the **95% range** is their confidence interval (Wilson's, with a
-  continuity correction). About one range in twenty misses the true odds.
-- **Too close to** names the rows whose counts aren't more than three standard deviations from this
-  one's. The column only appears when it's needed. Try `out/handrank decks/tides.deck --seed 1`.
-  It errs toward marking, and may mark two combinations even where one always comes with the other.
-- A combination that **never turned up** is listed apart, and isn't ranked. Dealing can't tell
-  whether it's impossible or just very rare.
-- An **example** is the first hand that held the combination. Its other cards are in parentheses.
-  It shows wild cards as they were dealt, with `Joker` last, and has as few of them outside the
-  parentheses as that hand allows: `K♠ K♥ K♦ K♣ (Joker)`.
-- If any card is wild, the **heading** has a third line that counts them, jokers included.
+- A mix with a `suited set` or a `suited run` is slow **in hands that are largely wild,** above all
+  if its parts barely fit in the hand together, or don't. With poker's cards, 52 jokers and hands of
+  15, `run 10 + set 5 + set 2 + suited run 3 + suited set 3 + suited set 3` takes about half an
+  hour. Near the limit, one hand can take a second.
+- Such a mix is also slow **in a deck with many hundreds of different cards.** With 100 suits, 100
+  ranks, 1,500 jokers and hands of 20, `set 4 + suited run 3` takes four minutes.
+- A mix with several sets or flushes is slow **in a deck whose suits lack many of its ranks.**
 
 ## The ranking on one line
 
@@ -192,17 +190,104 @@ the ranking, the line says so, as the report does:
   turned up, they're all that the line has.
 
 So that no name can pass for these marks, **with `--brief` a combination's name can't have `>`, `≈`,
-`|` or `;` in it.** The first that does is pointed out before any dealing, unless the description has
-another mistake. The rule covers only those four, and not lookalikes such as `＞`. Without `--brief`,
-a name may have them.
+`|` or `;` in it.** The first that does is pointed out before any dealing, unless the description
+has another mistake. The rule covers only those four, and not lookalikes such as `＞`. Without
+`--brief`, a name may have them.
 
 The line doesn't show its seed, so give `--seed` if you'll want to repeat it.
 
+## Names and slips
+
+The name of a rank or a suit is one of these. Anything else, such as `J-A`, `C#` or `♠♥♦♣`, is
+pointed out as a mistake.
+
+- **A word** of letters, numerals and underscores, in any script, with their accents and joiners:
+  `Queen`, `10`, `Épées`, `萬`, `Red_Dragon`.
+- **One symbol or one emoji,** however many characters draw it: `♠`, `☾`, `$`, `=`, `🇫🇷`, `👍🏽`. A
+  symbol is what Unicode classes as one, other than a dash or a tilde. Punctuation such as `&`, `/`
+  and `*` isn't a symbol.
+- **A signed number,** which is a plain `+` or `-` and then digits: `-1`, `+2`.
+
+A range that's typed as `2-10` or `2 to 10` is pointed out, with advice to write `2..10`. That goes
+for the digits of any script, and between two numbers `ー` and `ｰ` count as dashes. A range can't
+have a sign, so in place of `-3 to 3`, list the names one by one.
+
+Some slips can't be told from names: `SHDC` is one suit, `J to A` is three ranks, and `2 -10` is
+two. Only the counts in the report's heading will show those.
+
+Three symbols look like nothing, and are refused anywhere but in a comment: U+2800 (the blank
+Braille cell), U+FFFC (left by a pasted picture) and U+1D159 (the null notehead). The rule covers
+only these three, so any other symbol is a name, even if your font draws nothing for it.
+
+## What's proved, and what's tested
+
+### Proved, for every input
+
+- **The deck** has just the copies of each card, the jokers and the wild cards that were read from
+  your description, and every rank and suit has passed the test of a name.
+- **No hand has more jokers, or more copies of a card, than the deck that it's dealt from.** That
+  holds with any seed, on any path and in an example.
+- **Without wild cards, the vector code and the plain version agree on what each hand holds.** Both
+  match the rules in src/rules.stet, from sorting to counting, in bytes and in 16-bit lanes, and
+  with any `wrap`. The code for AVX-512 gives the answers that other processors' loops do.
+- **`--plain`** counts a hand with no wild card toward just the combinations that it holds, and
+  makes it an example of no others. It never runs the vector tally, and only it runs the plain one.
+- **Making more cards wild takes no combination away from a hand,** by the rules in src/rules.stet.
+- **The ranking** lists each combination once, either in its place or as never having turned up, and
+  none is above a rarer one.
+- **Two counts are too close to order** whenever they're fewer than ten hands apart, or some overlap
+  between their combinations would put them within three standard deviations. "Too close to" leaves
+  out no such row, and `--brief` chooses `>` for just those neighbors that aren't too close. So no
+  `>` comes anywhere between two that are.
+- **No name in a `--brief` line has one of its marks,** and a description that `--brief` accepts is
+  the same game without it.
+- **Reading a description** can't overflow or index out of range in this program's own code for it.
+
+That last proof leaves out the libraries and the check of the limit on mixes. The others don't rule
+out a crash, and none limits how long a run takes.
+
+### Checked as it's built or run
+
+- The build tries each sorting network on every input of zeros and ones, and stops if one isn't
+  sorted. The proof of sorting starts from that.
+- Each example is checked to hold its combination, and so is each hand with wild cards that
+  `--plain` counts. Wild cards are first swapped for cards that the deck has. If a check failed,
+  handrank would stop without a report.
+
+### Only tested
+
+- **Your lines are read as they're written,** and slips and mixes over the limit are pointed out.
+  The test of a name allows just the three kinds, going by every single character and samples of
+  longer names. `--brief` refuses no name that lacks its marks.
+- **The deals are fair.** They match poker's known odds, and those of an uneven deck.
+- **The totals equal the plain version's,** on random games and at every hand size. The proofs cover
+  only one hand at a time, so it's also tests that show that each deal counts once, that both
+  dealers give a seed the same hands, and that an example is the first hand that was counted.
+- **A hand with wild cards counts toward just what it can hold.** The search for swaps is compared
+  with trying every swap. Both versions share that search and the list of what a wild card may stand
+  for, so the counts are also compared with true odds.
+- **A `wild` line leaves a seed's deals alone, and lowers no count,** going by the deck's order, the
+  first deal and the counts. The vector code deals from a copy of the deck that has each wild card
+  written as a joker, and making that copy is only tested too.
+- **The report and the `--brief` line are printed correctly,** with their odds, their ranges and the
+  parentheses in their examples. The proofs about ranking start from the counts, and end before
+  printing.
+- **A seed gives the counts and examples that it did in the first version.** That, and the
+  comparison with the plain version, are tried with and without AVX-512, but on no other kind of
+  processor.
+- **Mixes are quick in familiar decks.** Three hard ones get 10 s of four cores for ten million
+  deals, and over a thousand random ones have to keep to a pace of a minute.
+
 ## How it works
+
+src/description.stet reads a description, with the modules in src/description/. src/simulation.stet
+deals and counts the hands, and src/report.stet writes the report. The longer proofs are in
+src/proofs/, and `stet doc FILE --code` prints a module without its proofs. To check a change, run
+`stet prove --thorough`, and then `stet test --thorough --scripts`.
 
 Sixty-four hands lie side by side, one in each vector lane. They're dealt by Floyd's method, and
 sorted by Batcher's network once by suit and once by rank (src/network.stet). Without wild cards
-there are two paths, which give a seed the same deals.
+there are two paths, which give a seed the same deals (src/bundles.stet).
 
 - Most decks **fit in bytes** (src/narrow.stet), and take their random numbers from eight generators
   in one vector (src/draws.stet). Such a deck has up to 255 cards. Its number of ranks, rounded up
@@ -238,87 +323,3 @@ sets aside the wild cards that have to repeat a card or a rank, since those can'
 A billion hands of decks/jokers.deck take about 5 s, or 8 s with only AVX2. Ten million of
 fourteen.deck with its aces wild take 5 s, and ten million of the largest hand from the largest
 deck, with wild cards and 100 combinations, take 7 s.
-
-## What's proved, and what's tested
-
-Proved, for every input:
-- **The deck** has just the jokers, and the copies of each card, that your description gives it. Its
-  wild cards are just its jokers and those that a `wild` line covers. The proof starts from the
-  names and numbers that were read from your lines, and reading them is only tested.
-- **Every rank and suit** has passed the test of a name (src/naming.stet). That the test allows just
-  the three kinds of name is only tested.
-- **No hand has more jokers, or more copies of a card, than its deck,** with any seed, on any path,
-  or in an example. With wild cards, the vector code deals from a copy of the deck that has each of
-  them written as a joker, and making that copy is only tested.
-- **Without wild cards, the vector code and the plain version agree on what each hand holds.** Both
-  match src/rules.stet, which says what holding a combination means. In bytes and in 16-bit lanes:
-  - the network sorts every hand;
-  - the bits that are kept are true of the hand that was dealt;
-  - counting from those bits finds just the combinations that the hand holds, with any `wrap`;
-  - a combination is skipped as impossible only if no hand holds it.
-
-  This is about one hand at a time. That the two give the same totals is only tested.
-- **`--plain`** counts a hand with no wild card toward just the combinations that it holds, and makes
-  it an example of no others. That option never runs the vector tally, and a run without it never
-  runs the plain one.
-- **Making more cards wild takes no combination away from a hand,** by the rule in src/rules.stet.
-  That the counts follow this rule is checked or tested, as below. It isn't proved that a `wild`
-  line leaves a seed's deals alone.
-- **The code for AVX-512,** which is unrolled to pick and sort hands of each size, gives the same
-  answers as the loops that other processors run.
-- **The ranking** has each combination that turned up once, and none above a rarer one. Each of the
-  others is listed once, as never having turned up.
-- **Two counts are too close to order** whenever they're fewer than ten hands apart, or some overlap
-  between their combinations would put them within three standard deviations. A row's "Too close to"
-  leaves out no such row.
-- **`--brief`** chooses `>` for just those neighbors that aren't too close. So no `>` comes anywhere
-  between two combinations that are.
-- **No name in a `--brief` line has `>`, `≈`, `|` or `;` in it.** A description that `--brief`
-  accepts is read as the same game as without it. That it refuses no other names is only tested.
-- **Reading a description** can't overflow or index out of range. That leaves out the libraries that
-  it uses, and the check of the limit on mixes.
-
-The rules for the ranking, "too close" and `--brief` are proved of what's worked out from the counts.
-Passing the counts in, and printing the answers, is only tested.
-
-Apart from the one about reading a description, the proofs don't rule out a crash, and none limits
-how long a run takes. The longer ones are in src/proofs/, and `stet doc FILE --code` prints a module
-without its proofs.
-
-Checked as it's built or run:
-- The build tries each network on every input of zeros and ones, and stops if one isn't sorted. The
-  proof of sorting starts from that.
-- Each example that's dealt again is checked to hold its combination. If it didn't, handrank would
-  stop without a report.
-- Whenever `--plain` counts a hand with wild cards, and for each example that has some, they're
-  swapped for cards that the deck has, and that hand is checked to hold the combination.
-
-Only tested:
-- A hand with wild cards counts toward just the combinations that it can hold. The search is
-  compared with trying every swap, on small decks with gaps, and has to find the mixes that large
-  hands held before some of their cards were made wild. The vector tallies equal the plain
-  version's on random games and at every hand size. They share the search, and the list of what a
-  wild card may stand for, so the counts are also compared with true odds: poker's with two jokers
-  and with deuces wild, and an uneven deck's, where every swap of every hand was tried.
-- How long mixes take. Three with long runs and suited sets get 10 s of four cores for ten million
-  deals, and over a thousand random ones in familiar decks have to keep to a pace of a minute.
-- Making another card wild lowers no count, and leaves a seed's first deal alone, on random games.
-  That test changes the game itself, and doesn't add a `wild` line to a description.
-- The totals: each deal counts once, the first holder is found, and so is the number of hands that
-  held nothing. The vector tallies equal the plain version's on random games, and in the built
-  program on ten million deals and at every hand size, in bytes and in 16-bit lanes. Runs of up to
-  100 million deals count that many hands.
-- The two dealers give a seed the same hands, and an example is the very hand that was counted.
-- A seed gives the counts and examples that it did in the first version. That, and the built
-  program's comparisons with the plain version, are tried with this machine's instructions and again
-  without AVX-512. Nothing tries another kind of processor.
-- The deals are fair. They match poker's known odds, and those of an uneven deck whose every hand
-  was counted separately.
-- The test of a name allows the three kinds and nothing else. It's tried on each character by
-  itself, on each emoji character with each skin tone, and on samples of longer names.
-- A range or a count is pointed out in every script's digits, and a range with signs too. The ranges
-  that are advised are tried, and accepted. A blank symbol is tried at every place in a description.
-- Reading the lines of a description, the error messages, the limit on mixes, the odds, their
-  ranges, and the printing of the report, including which of an example's cards go in parentheses.
-- The printing of the `--brief` line. On random games, it has the full report's order, marks and
-  unseen combinations, and with random names it has just one mark between each two.
